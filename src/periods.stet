@@ -1,0 +1,78 @@
+// Who wore a collar when, and so where each of its readings belongs.
+
+// One animal's time with a collar. `number` is 1 the first time that this animal wore this collar.
+pub data Wearing { animal: Text, number: Int }
+
+// The collar was worn from `fitted` up to, but not including, `removed`. With no `removed`, it's
+// still being worn.
+pub data Period { wearing: Wearing, fitted: Moment, removed: Moment? }
+
+// Where a reading is filed. It's `undated` if its time can't be read.
+pub type Place = worn(Wearing) | unworn | undated
+
+pub fn Period.covers(self, time: Moment) -> Bool {
+  // The instant of a fitting is inside the period, and the instant of a removal is outside it.
+  claim result == (@fitted <= time and not (@removed is some(end) and end <= time))
+
+  time >= @fitted and (@removed is none or (@removed is some(end) and time < end))
+}
+
+// If two periods share an instant, they share the later of their two fittings.
+fn Period.overlaps(self, other: Period) -> Bool {
+  claim every time: Moment {
+    if @covers(time) and other.covers(time) { result }
+  }
+
+  start = if @fitted < other.fitted { other.fitted } else { @fitted }
+  @covers(start) and other.covers(start)
+}
+
+// The periods of one collar.
+pub type Schedule { pub readonly periods: List<Period> = [] }
+  // The collar is never on two animals at once.
+  claim every i in 0..@periods.size {
+    every j in 0..i {
+      every time: Moment { not (@periods[i].covers(time) and @periods[j].covers(time)) }
+    }
+  }
+
+pub fn Schedule.new() -> Schedule { Schedule {} }
+
+// `earlier` is the position in `periods` of the one that's in the way, and both cover `time`.
+pub data Clash { earlier: Size, time: Moment }
+
+pub fn Schedule.add(edit self, take period: Period) fails Clash {
+  claim if succeeds { @periods == old @periods + [old period] } else { @periods == old @periods }
+
+  // A period is only refused for a real clash, so a handover with no gap is accepted.
+  claim if fails Clash { earlier, time } {
+    earlier < @periods.size and @periods[earlier].covers(time) and (old period).covers(time)
+  }
+
+  if @periods.find_where(other => other.overlaps(period)) is some(earlier) {
+    other = @periods[earlier].fitted
+    fail Clash { earlier, time: if other < period.fitted { period.fitted } else { other } }
+  }
+
+  @periods.push(period)
+}
+
+pub fn Schedule.place_at(self, time: Moment) -> Place {
+  claim every period in @periods {
+    if period.covers(time) { result is :worn(wearing) and wearing == period.wearing }
+  }
+
+  // No animal is given a reading from a time when the collar wasn't on one.
+  claim (result is :unworn) == not @periods.any(period => period.covers(time))
+
+  period = @periods.first_where(period => period.covers(time)) else return :unworn
+  :worn(period.wearing)
+}
+
+// A reading at the instant of a handover belongs to the later period.
+pub proof fn handover_goes_to_later(schedule: Schedule, earlier: Period, later: Period) {
+  require schedule.periods.has(earlier), schedule.periods.has(later)
+  require earlier.removed is some(end) and end == later.fitted
+  require not (later.removed is some(end) and end <= later.fitted)
+  claim schedule.place_at(later.fitted) is :worn(wearing) and wearing == later.wearing
+}

@@ -1,0 +1,39 @@
+fn hour(count: Int) -> Moment { Moment.epoch() + 1h * count }
+
+fn period(animal: Str, fitted: Int, removed: Int?) -> Period {
+  Period {
+    wearing: Wearing { animal, number: 1 },
+    fitted: hour(fitted),
+    removed: removed.map(count => hour(count)),
+  }
+}
+
+fn worn_by(animal: Str) -> Place { :worn(Wearing { animal, number: 1 }) }
+
+test "a collar goes from the workshop to one animal, then another, and falls off" {
+  var schedule = Schedule.new()
+  schedule.add(period("Rex", 20, 30))
+  schedule.add(period("Luna", 10, 20))
+
+  expect schedule.place_at(hour(10) - 1us) == :unworn
+  expect schedule.place_at(hour(10)) == worn_by("Luna")
+  expect schedule.place_at(hour(20) - 1us) == worn_by("Luna")
+  expect schedule.place_at(hour(20)) == worn_by("Rex")
+  expect schedule.place_at(hour(30)) == :unworn
+}
+
+test "a collar that was never removed is still worn, and can't be fitted again" {
+  var schedule = Schedule.new()
+  expect schedule.place_at(hour(0)) == :unworn
+  schedule.add(period("Luna", 10, none))
+
+  expect schedule.place_at(hour(70_000_000)) == worn_by("Luna")
+  expect schedule.add(period("Rex", 500, 600)) fails Clash { earlier: 0, .. }
+}
+
+test "a period is refused if it shares any time with another" {
+  var schedule = Schedule.new()
+  schedule.add(period("Luna", 10, 20))
+  (fitted, removed) = each((10, 20), (5, 11), (19, 25), (12, 13), (5, 25))
+  expect schedule.add(period("Rex", fitted, removed)) fails Clash { earlier: 0, .. }
+}
