@@ -1,0 +1,56 @@
+const header = "collar,animal,fitted,removed\n"
+
+// Returns who wore the collar at that time, and for which time, as in "Luna 2".
+fn wearer(table: Str, collar: Str, at: Str) -> Text {
+  fittings = parse(table)
+  schedule = fittings.get(collar) else panic("the collar is in the table")
+  time = times.of_fitting(at) else panic("that's a time")
+  if schedule.place_at(time) is :worn(worn) { "{worn.animal} {worn.number}" } else { "nobody" }
+}
+
+fn refusal(table: Str) -> Text {
+  _ = parse(table) catch e { return "{e.line}: {e.reason}" }
+  "accepted"
+}
+
+test "an animal's periods with a collar are numbered by time, whatever the order of the rows" {
+  table =
+    header + "C1,Luna,2026-05-01,\nC1,Rex,2026-03-01,2026-04-01\nC1,Luna,2026-01-01,2026-03-01"
+  expect wearer(table, "C1", "2026-02-01") == "Luna 1"
+  expect wearer(table, "C1", "2026-03-01") == "Rex 1"
+  expect wearer(table, "C1", "2026-04-01") == "nobody"
+  expect wearer(table, "C1", "9999-12-31") == "Luna 2"
+}
+
+test "a spreadsheet's table is read" {
+  table = "\u{feff}Animal;Notes; Collar;Fitted;Removed\r\n Åsa ;\"a;\nb\";007;2026-01-01 08:15;\r\n;;;;\r\n"
+  expect wearer(table, "007", "2026-01-01 08:15") == "Åsa 1"
+}
+
+expect refusal(header) == "accepted"
+expect refusal(header + "C1,Luna,2026-01-01,\nC2,Luna,2026-01-01,") == "accepted"
+
+test "a collar can't be on two animals at once, or twice on one" {
+  animal = each("Rex", "Luna")
+  expect refusal(header + "C1,{animal},2026-02-01,\nC1,Luna,2026-01-01,2026-02-01 00:00:01")
+    == "2: collar C1 is fitted to {animal} at 2026-02-01T00:00:00Z, while line 3 still has it on Luna"
+}
+
+test "a removal has to come after its fitting" {
+  expect refusal(header + "C1,Luna,2026-02-01,{each("2026-02-01", "2026-01-31")}")
+    == "2: the removal isn't later than the fitting"
+}
+
+test "a name can't lead to another folder" {
+  name = each("", "..", "../up", "a/b", "a\tb")
+  expect refusal(header + "C1,{name},2026-01-01,") == "2: animal '{name}' can't be a folder's name"
+  expect refusal(header + "{name},Rex,2026-01-01,") == "2: collar '{name}' can't be a folder's name"
+}
+
+test "a malformed table is refused" {
+  expect refusal("") == "1: there's no column called collar"
+  expect refusal("collar,animal,fitted\n") == "1: there's no column called removed"
+  expect refusal(header + "C1,Luna,2026-01-01\n").starts_with("2: ")
+  expect refusal(header + "C1,Luna,2026-01-01,lost\n")
+    == "2: removed is 'lost', and not a time like 2026-03-01 or 2026-03-01 12:30"
+}

@@ -1,0 +1,28 @@
+const half_past_noon = Moment.from_seconds(1_772_368_200)  // on 1 March 2026, in UTC
+
+test "an offset is applied, and a time without one is in UTC" {
+  cell = each("2026-03-01T12:30:00Z", "2026-03-01 12:30:00.000", "2026-03-01T14:30:00+02:00")
+  expect of_reading(cell) == half_past_noon
+  expect of_fitting(cell) == half_past_noon
+}
+
+test "only the table may leave out the seconds" {
+  cell = each("2026-03-01 12:30", "2026-03-01T12:30Z", "2026-03-01T07:30-05:00")
+  expect of_reading(cell) is none
+  expect of_fitting(cell) == half_past_noon
+}
+
+test "only the table may give a date alone, which means the start of that day" {
+  expect of_reading("2026-03-01") is none
+  expect of_fitting("2026-03-01") == half_past_noon - 750m
+}
+
+test "what isn't a time is refused" {
+  cell = each("", "soon", "01/03/2026", "2026-02-30", "2026-03-01 25:00", "2026-03-01 12:30:0")
+  expect of_reading(cell) is none
+  expect of_fitting(cell) is none
+}
+
+test "a reading a nanosecond before a handover stays before it" {
+  expect of_reading("2026-03-01T12:29:59.999999999Z") == half_past_noon - 1us
+}
