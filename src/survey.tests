@@ -1,0 +1,35 @@
+import system { FakeDisk }
+import ./fittings
+
+with Fs, Disk, FileInfo, FileControl = FakeDisk.new()
+
+const table = "collar,animal,fitted,removed\nC1,Luna,2026-03-02,2026-03-05\n"
+const luna: Place = :worn(periods.Wearing { animal: "Luna", number: 1 })
+
+// Returns each place with the lines that it gets.
+fn pieces(contents: Str) -> List<(Place, Text)> {
+  io.save("data", contents)
+  schedules = fittings.parse(table)
+  schedule = schedules.get("C1") else panic("it's in the table")
+  division = of_file(io.open("data"), contents.size, "timestamp", schedule).division
+  division.places().map(place => {
+    (place, division.runs_for(place).map(run => copy contents[run.start..run.end]).join(""))
+  })
+}
+
+test "readings needn't be in order, and the last needs no newline" {
+  expect pieces("timestamp\n2026-03-04 00:00:00\n2026-03-05 00:00:00\n\n??\n2026-03-02 00:00:00")
+    == [
+      (luna, "2026-03-04 00:00:00\n2026-03-02 00:00:00"),
+      (:unworn, "2026-03-05 00:00:00\n\n"),
+      (:undated, "??\n"),
+    ]
+}
+
+test "a file with no column of times is undated as a whole" {
+  expect pieces("firmware 2.1\nok\n") == [(:undated, "firmware 2.1\nok\n")]
+}
+
+test "a file with no readings goes nowhere" {
+  expect pieces(each("", "timestamp", "timestamp\n\n")).is_empty()
+}
