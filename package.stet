@@ -1,5 +1,7 @@
 stet 55 sha384:26ddffcae810c9e652173bd82c143449b901fbec22662ef3d37be99e9c436ea6b13803723d2f2c6d0cbd96cded67af8a
 
-// All that this program may access. If its code needs more, stet check says what to add.
+// The table and the originals can only be read. The runtime denies any change outside OUT.
 limits src/main.stet
-  may read $1
+  may read $1, $2
+  may edit $3
+  only src/output may use files except files.read

@@ -2,5 +2,22 @@
 # Runs the built program, $PROGRAM, on real files. It starts in an empty folder.
 set -eu
 
-printf 'collar,animal,fitted,removed\nC1,Luna,2026-03-02,\n' > fittings.csv
-"$PROGRAM" fittings.csv
+describe_originals() { find collars -printf '%p %i %n %m %s %T@ %C@\n' | sort; }
+set_handover() {
+  printf 'collar,animal,fitted,removed\nC1,Luna,2026-03-01,%s\nC1,Rex,%s,\n' "$1" "$1" > fittings.csv
+}
+
+odd_name=$(printf 'not utf-8 \377.csv')
+mkdir -p collars/C1
+printf 'timestamp\n2026-03-02 00:00:00\n' > "collars/C1/$odd_name"
+printf 'timestamp\n2026-03-09 00:00:00\n2026-03-10 00:00:00\n' > collars/C1/b.csv
+chmod 640 collars/C1/b.csv
+describe_originals > originals
+
+set_handover 2026-03-10
+"$PROGRAM" fittings.csv collars out
+[ "out/animals/Luna/C1/period-1/$odd_name" -ef "collars/C1/$odd_name" ]
+printf 'timestamp\n2026-03-10 00:00:00\n' | cmp - out/animals/Rex/C1/period-1/b.csv
+[ "$(stat -c %a out/animals/Rex/C1/period-1/b.csv)" = 440 ]
+
+describe_originals | cmp - originals

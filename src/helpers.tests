@@ -1,0 +1,38 @@
+// Sets up and inspects the simulated machine that main's tests run on.
+import file_details
+import io
+import server/scenarios { CommandResult, main_host, run_command, write_file }
+
+pub const command = "fittings.csv collars out"
+
+pub fn refile() -> CommandResult { run_command(command) }
+
+pub fn set_table(rows: [Str]) {
+  write_file("fittings.csv", "collar,animal,fitted,removed\n{rows.join("\n")}")
+}
+
+// Returns a file that has a reading at the start of each of these days in March.
+pub fn readings(days: [Int]) -> Text {
+  "timestamp,lat\n" + days.map(day => "2026-03-{day.zero_pad(2)}T00:00:00Z,61.{day}\n").join("")
+}
+
+pub fn link(original: Str) -> Text { "-> /here/collars/{original}" }
+
+// Returns what's in each file below `folder`, or where it leads, leaving out refile's own files.
+pub fn files_in(folder: Path) -> Map<Text, Text> {
+  main_host().run_function(() => {
+    var files = Map<Text, Text>()
+    if not io.exists(folder) { return files }
+
+    top = io.Folder.open_to_read(folder)
+    for entry in top.walk("", below => below != ".refile") {
+      if entry.stat.kind is :file {
+        files[entry.name] = top.read_text(entry.name)
+      } else if entry.stat.kind is not :folder {
+        files[entry.name] = "-> {file_details.link_target_in(top, entry.name).utf8_lossy()}"
+      }
+    }
+
+    files
+  })
+}

@@ -1,0 +1,17 @@
+// The part of an original that goes to one place: its header, and then that place's readings.
+import io
+import ./division { Division, Run }
+import ./periods { Place }
+
+pub type Piece { pub readonly source: read io.File, header_size: Size, runs: List<Run> }
+
+pub fn Piece.new(source: io.File, division: Division, place: Place) -> Piece {
+  Piece { source, header_size: division.header_size, runs: division.runs_for(place) }
+}
+
+pub fn Piece.each_chunk(self, handle: fn([u8]) fails io.Error) {
+  @source.read_with(max_bytes: @header_size, handle)
+  for run in @runs {
+    @source.read_with(at: run.start, max_bytes: run.end - run.start, handle)
+  }
+}
