@@ -36,3 +36,6 @@ pub fn files_in(folder: Path) -> Map<Text, Text> {
     files
   })
 }
+
+// Unlike `scenarios.remove_file`, this can also remove a link.
+pub fn remove(path: Path) { main_host().run_function(() => io.remove(path)) }

@@ -6,6 +6,8 @@ pub data Original { collar: Text, name: Text }
 
 pub fn Original.path(self) -> Text { "{@collar}/{@name}" }
 
+pub const trees: List<Text> = ["animals", "unworn", "undated"]
+
 pub fn path_of(original: Original, place: Place) -> Text {
   match place {
     :worn(worn) => "animals/{worn.animal}/{original.collar}/period-{worn.number}/{original.name}"
@@ -13,6 +15,25 @@ pub fn path_of(original: Original, place: Place) -> Text {
     :undated => "undated/{original.path()}"
   }
 }
+
+// Undoes `path_of`. Returns none for a path that it couldn't have made.
+pub fn original_of(path: Str) -> Original? {
+  names = path.split('/').map(name => copy name)
+  match names {
+    ["animals", _, collar, period, _, ..] if period.starts_with("period-") => Original {
+      collar,
+      name: names[4..].join("/"),
+    }
+    ["unworn" | "undated", collar, _, ..] => Original { collar, name: names[2..].join("/") }
+    else => none
+  }
+}
+
+expect original_of("animals/Rex/C1/period-2/x/a.csv") == Original { collar: "C1", name: "x/a.csv" }
+expect original_of("unworn/C1/a.csv") == Original { collar: "C1", name: "a.csv" }
+expect original_of("animals/Rex/C1/photos/a.jpg") is none
+
+pub fn parent_of(path: Str) -> Text { folders_above(path).last() else "" }
 
 // Returns the folders that lead to `path`, outermost first.
 pub fn folders_above(path: Str) -> List<Text> {

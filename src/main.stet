@@ -35,13 +35,21 @@ fn print_change(verb: Str, path: Str) {
   Console.print("{verb} {printf.replace_control_chars(path)}")
 }
 
-fn print_report(report: Report) {
+fn print_changes(report: Report) {
+  for path in report.removed { print_change("removed", path) }
   for draft in report.added {
     print_change(if draft.kind is :link { "linked" } else { "wrote" }, draft.path)
   }
 
+  Console.print(
+    "{report.added.size} made, {report.removed.size} removed, {report.unchanged} unchanged"
+  )
+}
+
+fn print_warnings(report: Report) {
   for collar in report.collars_without_files { warn("note: collar {collar} has no files yet") }
   for path in report.undated { warn("some lines have no readable time: see {path}") }
+  for path in report.set_aside { warn("kept {path}, which no original accounts for") }
   for path in report.strays {
     warn("skipped {path}: it isn't a regular file in a collar's folder")
   }
@@ -59,8 +67,10 @@ fn run(options: Options) -> u8 {
   }
 
   report = refile.run(table, originals, Output.open(out), options.time_column)
-  print_report(report)
-  if report.undated.is_empty() and report.strays.is_empty() { 0 } else { exit_needs_attention }
+  print_changes(report)
+  print_warnings(report)
+  problems = report.undated.size + report.set_aside.size + report.strays.size
+  if problems == 0 { 0 } else { exit_needs_attention }
 }
 
 fn main() -> u8 {

@@ -40,6 +40,7 @@ test "files that fit one period are linked, and the others are divided" with sce
         wrote animals/Rex/C1/period-1/c.csv
         wrote unworn/C1/c.csv
         linked animals/Luna/C2/period-1/2026/a.csv
+        6 made, 0 removed, 0 unchanged
 
         """,
     }
@@ -96,5 +97,95 @@ test "the output can't overlap the input, or go in someone else's folder" with s
     out = each("collars", "collars/C1/out", ".", "documents")
     expect run_command("fittings.csv collars {out}").exit_code == 2
     expect files_in(".") == before
+  })
+}
+
+// The study, once its trees have been built.
+fn with_built_study(scene: fn()) {
+  with_study(() => {
+    expect helpers.refile().exit_code == 0
+    scene()
+  })
+}
+
+test "a correction that moves no reading changes nothing" with scenarios {
+  with_built_study(() => {
+    set_handover(each("2026-03-10", "2026-03-09 12:00"))
+    expect helpers.refile() == CommandResult { stdout: "0 made, 0 removed, 6 unchanged\n" }
+    expect files_in("out") == study_tree()
+  })
+}
+
+test "a correction rebuilds only what it affects, and can be undone" with scenarios {
+  with_built_study(() => {
+    set_handover("2026-03-06")
+    expect helpers.refile().stdout.lines() == [
+      "removed animals/Luna/C1/period-1/c.csv",
+      "wrote animals/Luna/C1/period-1/b.csv",
+      "wrote animals/Rex/C1/period-1/b.csv",
+      "wrote animals/Rex/C1/period-1/c.csv",
+      "3 made, 1 removed, 3 unchanged",
+    ]
+    expect read_file("out/animals/Rex/C1/period-1/c.csv") == readings([9, 10, 11])
+    expect read_file("collars/C1/b.csv") == readings([5, 6])
+
+    set_handover("2026-03-10")
+    expect helpers.refile().exit_code == 0
+    expect files_in("out") == study_tree()
+  })
+}
+
+test "a refused correction leaves the trees as they were" with scenarios {
+  with_built_study(() => {
+    set_table(["C1,Luna,2026-03-05,2026-03-11", "C1,Rex,2026-03-10,"])
+    expect helpers.refile().exit_code == 2
+    expect files_in("out") == study_tree()
+  })
+}
+
+test "a piece that isn't in its original is set aside, and not deleted" with scenarios {
+  with_built_study(() => {
+    if each(true, false) {
+      helpers.remove("collars/C1/c.csv")
+    } else {
+      write_file("collars/C1/c.csv", readings([10]))
+    }
+
+    expect helpers.refile().exit_code == 1
+    expect files_in("out/set-aside/1") == Map.of_pairs([
+      ("animals/Luna/C1/period-1/c.csv", readings([9])),
+      ("animals/Rex/C1/period-1/c.csv", readings([10, 11])),
+      ("unworn/C1/c.csv", readings([20])),
+    ])
+    expect helpers.refile().exit_code == 0
+  })
+}
+
+test "people's own files are set aside, and never over one another" with scenarios {
+  with_built_study(() => {
+    path = each("animals/Luna/notes.txt", "unworn/C1/c.csv", "unworn/C1/a.csv/in-the-way")
+    for number in 1..=2 {
+      helpers.remove("out/unworn/C1/a.csv")
+      helpers.remove("out/unworn/C1/c.csv")
+      write_file("out/{path}", "version {number}")
+      expect helpers.refile().stderr
+        == "refile: kept set-aside/{number}/{path}, which no original accounts for\n"
+    }
+
+    var expected = study_tree()
+    for number in 1..=2 { expected["set-aside/{number}/{path}"] = "version {number}" }
+    expect files_in("out") == expected
+  })
+}
+
+test "a line that was still arriving is filed once it's whole" with scenarios {
+  with_built_study(() => {
+    write_file("collars/C1/c.csv", readings([9, 10, 11, 20]) + "2026-03-2")
+    expect helpers.refile().exit_code == 1
+
+    write_file("collars/C1/c.csv", readings([9, 10, 11, 20, 21]))
+    expect helpers.refile() == CommandResult {
+      stdout: "removed undated/C1/c.csv\nwrote unworn/C1/c.csv\n1 made, 1 removed, 5 unchanged\n",
+    }
   })
 }

@@ -15,3 +15,32 @@ pub fn Piece.each_chunk(self, handle: fn([u8]) fails io.Error) {
     @source.read_with(at: run.start, max_bytes: run.end - run.start, handle)
   }
 }
+
+pub fn Piece.has_contents_of(self, file: io.File) -> Bool {
+  if file.size() != @header_size + @runs.sum(run => run.end - run.start) { return false }
+
+  var offset = 0, is_same = true
+  @each_chunk(chunk => {
+    is_same = is_same and file.read_exact(offset, chunk.size) is some(found) and found == chunk
+    offset += chunk.size
+  })
+
+  is_same
+}
+
+// Returns true if `source` has all the lines of `file`, in the same order.
+pub fn is_excerpt(file: io.File, source: io.File) -> Bool {
+  var lines = file.reader(), candidates = source.reader(), start = 0
+  while lines.read_until('\n') is some(line) {
+    // A last line with no newline may have been filed while the rest of it was still arriving.
+    is_unfinished = lines.position() == start + line.size
+    start = lines.position()
+
+    loop {
+      candidate = candidates.read_until('\n') else return false
+      if candidate == line or (is_unfinished and candidate.starts_with(line)) { break }
+    }
+  }
+
+  true
+}

@@ -4,17 +4,25 @@ import ./fittings { Fittings }
 import ./layout { Original }
 import ./output { Draft, Output }
 import ./periods { Schedule }
-import ./piece { Piece }
+import ./piece { Piece, is_excerpt }
 import ./survey
 
 pub data Report {
-  added: List<Draft> = [],
-  undated: List<Text> = [],  // the paths of the files in undated/
-  strays: List<Text> = [],
-  collars_without_files: List<Text> = [],
+  added: List<Draft>,
+  removed: List<Text>,  // This leaves out the files that were replaced.
+  set_aside: List<Text>,
+  unchanged: Int,
+  undated: List<Text>,  // the paths of the files in undated/
+  strays: List<Text>,
+  collars_without_files: List<Text>,
 }
 
-type Job { archive: Archive, output: Output, time_name: Text, report: Report = Report {} }
+type Job {
+  archive: Archive,
+  output: Output,
+  time_name: Text,
+  kept: Set<Text> = Set(),  // the files in the trees that are already right
+}
 
 pub fn run(table: Fittings, take archive: Archive, take output: Output, time_name: Str) -> Report {
   listing = archive.list()
@@ -24,12 +32,22 @@ pub fn run(table: Fittings, take archive: Archive, take output: Output, time_nam
     job.file(original, table.get(original.collar) else never_fitted)
   }
 
-  job.output.commit()
+  outdated = job.sort_outdated(Set.of(listing.originals))
+  added = Set.of(job.output.drafts.map(draft => draft.path))
+  wanted = job.kept.keys() + added.keys()
+
+  set_aside = job.output.set_aside(outdated.to_set_aside)
+  job.output.remove(outdated.to_remove)
+  job.output.prune_folders(wanted)
+  job.output.install_drafts()
 
   collars = Set.of(listing.originals.map(original => original.collar))
   Report {
-    ..job.report,
     added: job.output.drafts,
+    removed: outdated.to_remove.filter(path => not added.has(path)),
+    set_aside,
+    unchanged: job.kept.size,
+    undated: wanted.filter(path => path.starts_with("undated/")),
     strays: listing.strays,
     collars_without_files: table.keys().filter(collar => not collars.has(collar)),
   }
@@ -43,13 +61,56 @@ fn Job.file(edit self, original: Original, schedule: Schedule) {
     places = division.places()
     for place in places {
       path = layout.path_of(original, place)
-      if place is :undated { @report.undated.push(path) }
-
       if places.size == 1 {
-        @output.draft_link(path, @archive.link_target(original))
+        @want_link(path, @archive.link_target(original))
       } else {
-        @output.draft_piece(path, Piece.new(source, division, place))
+        @want_piece(path, Piece.new(source, division, place))
       }
     }
   })
+}
+
+fn Job.want_link(edit self, path: Str, target: Str) {
+  if @output.has_link(path, target) {
+    _ = @kept.add(path)
+  } else {
+    @output.draft_link(path, target)
+  }
+}
+
+fn Job.want_piece(edit self, path: Str, piece: Piece) {
+  if @output.has_piece(path, piece) {
+    _ = @kept.add(path)
+  } else {
+    @output.draft_piece(path, piece)
+  }
+}
+
+data Outdated { to_remove: List<Text> = [], to_set_aside: List<Text> = [] }
+
+// Decides what to do with each file in the trees that isn't being kept.
+fn Job.sort_outdated(self, originals: Set<Original>) -> Outdated {
+  var outdated = Outdated {}
+  for path, _ in @output.files {
+    if @kept.has(path) { continue }
+
+    if @is_expendable(path, originals) {
+      outdated.to_remove.push(path)
+    } else {
+      outdated.to_set_aside.push(path)
+    }
+  }
+
+  outdated
+}
+
+// A file in the trees may be someone's own work, or the last copy of an original that's been lost.
+fn Job.is_expendable(self, path: Str, originals: Set<Original>) -> Bool {
+  original = layout.original_of(path) else return false
+  match @output.kind_at(path) {
+    some(:link) => true
+    some(:piece) =>
+      originals.has(original) and is_excerpt(@output.open_file(path), @archive.open_file(original))
+    none => false
+  }
 }

@@ -20,4 +20,17 @@ set_handover 2026-03-10
 printf 'timestamp\n2026-03-10 00:00:00\n' | cmp - out/animals/Rex/C1/period-1/b.csv
 [ "$(stat -c %a out/animals/Rex/C1/period-1/b.csv)" = 440 ]
 
+# A correction leaves other files alone, and takes away the folders that it empties.
+stat -c '%i %z' "out/animals/Luna/C1/period-1/$odd_name" > untouched
+set_handover 2026-03-11
+"$PROGRAM" fittings.csv collars out
+[ out/animals/Luna/C1/period-1/b.csv -ef collars/C1/b.csv ]
+[ ! -e out/animals/Rex ]
+stat -c '%i %z' "out/animals/Luna/C1/period-1/$odd_name" | cmp - untouched
+
+# A link that becomes a piece is replaced, and not written through.
+set_handover 2026-03-10
+"$PROGRAM" fittings.csv collars out
+[ ! -L out/animals/Luna/C1/period-1/b.csv ]
+
 describe_originals | cmp - originals
