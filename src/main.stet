@@ -78,7 +78,7 @@ fn main() -> u8 {
   run(options) catch failure {
     match failure {
       fittings.Refusal(e) => stop(exit_refused, "the table is refused: line {e.line}: {e.reason}")
-      output.NotOurs(_) => stop(exit_refused, "OUT isn't empty, and wasn't made by refile")
+      output.Unavailable(e) => stop(exit_refused, e.message)
       io.Error(e) => stop(exit_failed, e.unquoted())
     }
   }

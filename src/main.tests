@@ -1,5 +1,5 @@
 // These tests run the real main on a simulated machine.
-import server/scenarios { CommandResult, read_file, run_command, write_file }
+import server/scenarios { CommandResult, check_concurrent, read_file, run_command, write_file }
 import ./helpers { files_in, link, readings, set_table }
 
 // C1 passes from Luna to Rex on the 10th, when Luna gets C2. It falls off Rex on the 20th.
@@ -187,5 +187,68 @@ test "a line that was still arriving is filed once it's whole" with scenarios {
     expect helpers.refile() == CommandResult {
       stdout: "removed undated/C1/c.csv\nwrote unworn/C1/c.csv\n1 made, 1 removed, 5 unchanged\n",
     }
+  })
+}
+
+// Returns every reading in the trees, following links.
+fn filed_readings() -> List<Text> {
+  files_in("out").values().flat_map(held => {
+    contents = if held.strip_prefix("-> /here/") is some(original) {
+      read_file(original) else panic("a link leads nowhere")
+    } else {
+      held
+    }
+
+    contents.lines().filter(line => line.starts_with("2026")).map(line => copy line)
+  })
+}
+
+test "whatever fails, no reading is in two places, and the next run finishes" with scenarios {
+  set_time_limit(120s)
+  with_study(() => {
+    originals = files_in("collars")
+    if each(false, true) {
+      set_handover("2026-03-06")
+      expect helpers.refile().exit_code == 0
+      set_handover("2026-03-10")
+    }
+
+    exit_code = simulate(() => helpers.refile()).exit_code
+    filed = filed_readings()
+    expect Set.of(filed).size == filed.size
+
+    if exit_code != 0 { expect helpers.refile().exit_code == 0 }
+    scenarios.power_loss()
+    expect files_in("out") == study_tree()
+    expect files_in("collars") == originals
+  })
+}
+
+test "whatever fails, a file that's being set aside is kept" with scenarios {
+  set_time_limit(120s)
+  with_built_study(() => {
+    write_file("out/animals/Luna/notes.txt", "mine")
+    _ = simulate(() => helpers.refile())
+    _ = helpers.refile()
+    scenarios.power_loss()
+    expect files_in("out/set-aside").values().has("mine")
+  })
+}
+
+test "a full disk leaves the old trees" with scenarios {
+  with_built_study(() => {
+    set_handover("2026-03-06")
+    scenarios.main_host().edit_disk(disk => disk.free_bytes = readings([5]).size)
+    expect helpers.refile().exit_code == 3
+    expect files_in("out") == study_tree()
+    expect files_in("out/.refile/drafts").is_empty()
+  })
+}
+
+test "two runs at once act as if one came after the other" with scenarios {
+  set_time_limit(120s)
+  with_study(() => {
+    write_file("other.csv", "collar,animal,fitted,removed\nC1,Rex,2026-03-02,2026-03-11")
+    check_concurrent(helpers.command, "other.csv collars out", busy: ["another run is using OUT"])
   })
 }

@@ -10,6 +10,8 @@ import ./piece { Piece }
 
 // This folder also marks the output folder as ours.
 const own_folder = ".refile"
+
+// This one is there from before a run's first change until all of its changes are on the disk.
 const drafts_folder = ".refile/drafts"
 const aside_folder = "set-aside"
 
@@ -23,24 +25,36 @@ pub data Draft { kind: Kind, name: Text, path: Text }
 
 pub type Output {
   folder: io.Folder,
+  lock: io.Lock,
   // What was in the trees when the run began, by path.
   pub readonly files: Map<Text, io.Stat> = Map(),
   subfolders: List<Text> = [],
   pub readonly drafts: List<Draft> = [],
 }
 
-// The folder has someone else's files in it.
-pub data NotOurs {}
+pub table Unavailable | message: Str {
+  not_ours            | "OUT isn't empty, and wasn't made by refile"
+  busy                | "another run is using OUT"
+}
 
+// Opens the folder and locks it. This doesn't wait for another run, because a run that had read an
+// older table could then have the last word.
 pub fn Output.open(path: Path) -> Output {
   folder = io.Folder.open_or_create(path)
+  lock = folder.lock(wait: 0s) catch io.Error { reason: :busy, .. } { fail Unavailable.busy }
   if not folder.exists(own_folder) {
-    if folder.list_names().any(name => name != "lost+found") { fail NotOurs {} }
+    if folder.list_names().any(name => name != "lost+found") { fail Unavailable.not_ours }
     folder.make_folders(own_folder)
   }
 
+  // The last run was interrupted, so what's in the trees may not be on the disk yet.
+  if folder.exists(drafts_folder) {
+    folder.sync_tree()
+    folder.remove_tree(drafts_folder)
+  }
+
   entries = folder.walk("", is_in_trees).filter(entry => is_in_trees(entry.name))
-  var output = Output { folder }
+  var output = Output { folder, lock }
   for entry in entries {
     if entry.stat.kind is :folder {
       output.subfolders.push(entry.name)
@@ -105,8 +119,40 @@ pub fn Output.draft_piece(edit self, path: Str, piece: Piece) {
   file.close()
 }
 
+// Gives back the space of a run that failed before its commit.
+pub fn Output.discard_drafts(self) { @folder.remove_tree(drafts_folder) }
+
+// The files that have to leave the trees.
+pub data Outdated { to_remove: List<Text> = [], to_set_aside: List<Text> = [] }
+
+// Changes the trees so that they hold just the drafts and `kept`. Returns the new paths of the
+// files that were set aside.
+pub fn Output.commit(self, outdated: Outdated, kept: [Text]) -> List<Text> {
+  // Nothing old goes until all that's new is on the disk. And a reading is never in two places,
+  // because nothing new appears until all that's old has gone.
+  claim before Output.take_out(_, _) { io.Folder.sync_tree returned _ }
+  claim before Output.install_drafts(_) { Output.take_out returned _ }
+
+  if @drafts.is_empty() and outdated == Outdated {} { return [] }
+
+  @folder.make_folders(drafts_folder)
+  @folder.sync_tree(drafts_folder)
+  set_aside = @take_out(outdated)
+  @prune_folders(kept + @drafts.map(draft => draft.path))
+  @install_drafts()
+  @folder.remove_tree(drafts_folder)
+  set_aside
+}
+
+fn Output.take_out(self, outdated: Outdated) -> List<Text> {
+  set_aside = @set_aside(outdated.to_set_aside)
+  for path in outdated.to_remove { @folder.remove(path, durable: false) }
+  @folder.sync_all(Set.of(outdated.to_remove.map(layout.parent_of)).keys())
+  set_aside
+}
+
 // Moves files out of the trees, into a new numbered folder. Returns where each one now is.
-pub fn Output.set_aside(self, paths: [Text]) -> List<Text> {
+fn Output.set_aside(self, paths: [Text]) -> List<Text> {
   if paths.is_empty() { return [] }
 
   var number = 1
@@ -120,13 +166,8 @@ pub fn Output.set_aside(self, paths: [Text]) -> List<Text> {
   })
 }
 
-pub fn Output.remove(self, paths: [Text]) {
-  for path in paths { @folder.remove(path, durable: false) }
-  @folder.sync_all(Set.of(paths.map(layout.parent_of)).keys())
-}
-
 // Removes the folders that none of `paths` is in.
-pub fn Output.prune_folders(self, paths: [Text]) {
+fn Output.prune_folders(self, paths: [Text]) {
   needed = Set.of(paths.flat_map(layout.folders_above))
   for subfolder in @subfolders.sorted().reversed() {
     if not needed.has(subfolder) {
@@ -135,14 +176,10 @@ pub fn Output.prune_folders(self, paths: [Text]) {
   }
 }
 
-pub fn Output.install_drafts(self) {
-  if @drafts.is_empty() { return }
-
-  @folder.sync_tree(drafts_folder)
+fn Output.install_drafts(self) {
   folders = Set.of(@drafts.flat_map(draft => layout.folders_above(draft.path))).keys()
   for folder in folders { @folder.make_folders(folder, durable: false) }
   for draft in @drafts { @folder.rename_new(draft.name, draft.path, durable: false) }
 
   @folder.sync_all(folders + [""])
-  @folder.remove_tree(drafts_folder)
 }

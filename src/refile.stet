@@ -2,7 +2,7 @@
 import ./archive { Archive }
 import ./fittings { Fittings }
 import ./layout { Original }
-import ./output { Draft, Output }
+import ./output { Draft, Outdated, Output }
 import ./periods { Schedule }
 import ./piece { Piece, is_excerpt }
 import ./survey
@@ -27,30 +27,34 @@ type Job {
 pub fn run(table: Fittings, take archive: Archive, take output: Output, time_name: Str) -> Report {
   listing = archive.list()
   var job = Job { archive, output, time_name }
-  never_fitted = Schedule.new()
-  for original in listing.originals {
-    job.file(original, table.get(original.collar) else never_fitted)
+  outdated = job.prepare(listing.originals, table) catch e {
+    job.output.discard_drafts() catch _ {}  // If this fails too, the next run will do it.
+    fail e
   }
 
-  outdated = job.sort_outdated(Set.of(listing.originals))
+  set_aside = job.output.commit(outdated, job.kept.keys())
+
   added = Set.of(job.output.drafts.map(draft => draft.path))
-  wanted = job.kept.keys() + added.keys()
-
-  set_aside = job.output.set_aside(outdated.to_set_aside)
-  job.output.remove(outdated.to_remove)
-  job.output.prune_folders(wanted)
-  job.output.install_drafts()
-
   collars = Set.of(listing.originals.map(original => original.collar))
   Report {
     added: job.output.drafts,
     removed: outdated.to_remove.filter(path => not added.has(path)),
     set_aside,
     unchanged: job.kept.size,
-    undated: wanted.filter(path => path.starts_with("undated/")),
+    undated: (job.kept.keys() + added.keys()).filter(path => path.starts_with("undated/")),
     strays: listing.strays,
     collars_without_files: table.keys().filter(collar => not collars.has(collar)),
   }
+}
+
+// Drafts the files that are missing or wrong, and finds those that must go. The trees don't change.
+fn Job.prepare(edit self, originals: [Original], table: Fittings) -> Outdated {
+  never_fitted = Schedule.new()
+  for original in originals {
+    @file(original, table.get(original.collar) else never_fitted)
+  }
+
+  @sort_outdated(Set.of(originals))
 }
 
 // Links the original if all of its readings go to one place, and otherwise divides it.
@@ -85,8 +89,6 @@ fn Job.want_piece(edit self, path: Str, piece: Piece) {
     @output.draft_piece(path, piece)
   }
 }
-
-data Outdated { to_remove: List<Text> = [], to_set_aside: List<Text> = [] }
 
 // Decides what to do with each file in the trees that isn't being kept.
 fn Job.sort_outdated(self, originals: Set<Original>) -> Outdated {
