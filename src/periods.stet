@@ -76,3 +76,48 @@ pub proof fn handover_goes_to_later(schedule: Schedule, earlier: Period, later: 
   require not (later.removed is some(end) and end <= later.fitted)
   claim schedule.place_at(later.fitted) is :worn(wearing) and wearing == later.wearing
 }
+
+// The times from `first` to `last`, including both.
+pub data Span { first: Moment, last: Moment }
+
+pub spec fn Span.has(self, time: Moment) -> Bool { @first <= time <= @last }
+
+pub fn widened(span: Span?, time: Moment) -> Span {
+  claim result.has(time)
+  claim every other: Moment {
+    if span is some(before) and before.has(other) { result.has(other) }
+  }
+
+  known = span else return Span { first: time, last: time }
+  Span {
+    first: if time < known.first { time } else { known.first },
+    last: if time > known.last { time } else { known.last },
+  }
+}
+
+// Returns the part of this period that's in `span`. An end that's beyond the span is forgotten, so
+// that correcting it makes no difference here.
+fn Period.during(self, span: Span) -> Period? {
+  claim every time: Moment {
+    if span.has(time) {
+      @covers(time) == (result is some(part) and part.covers(time))
+    }
+  }
+
+  claim if result is some(part) { part.wearing == @wearing }
+
+  fitted = if @fitted < span.first { span.first } else { @fitted }
+  if fitted > span.last or not @covers(fitted) { return none }
+  Period { wearing: @wearing, fitted, removed: if @covers(span.last) { none } else { @removed } }
+}
+
+// Returns all that the schedule says about `span`, and nothing else.
+pub fn Schedule.during(self, span: Span) -> List<Period> {
+  @periods.filter_map(period => period.during(span))
+}
+
+// So a file needn't be read again after a correction that leaves `during` the same for its span.
+pub proof fn same_during_means_same_place(a: Schedule, b: Schedule, span: Span, time: Moment) {
+  require span.has(time)
+  claim if a.during(span) == b.during(span) { a.place_at(time) == b.place_at(time) }
+}

@@ -37,3 +37,14 @@ test "a period is refused if it shares any time with another" {
   (fitted, removed) = each((10, 20), (5, 11), (19, 25), (12, 13), (5, 25))
   expect schedule.add(period("Rex", fitted, removed)) fails Clash { earlier: 0, .. }
 }
+
+test "a span sees a correction only if one of its instants changes hands" {
+  span = Span { first: hour(2), last: hour(4) }
+  var before = Schedule.new(), after = Schedule.new()
+  before.add(period("Luna", each(0..4), each(4..8)))
+  fitted = each(0..7)
+  after.add(period("Luna", fitted, each(fitted + 1..8)))
+
+  is_same = [2, 3, 4].all(at => before.place_at(hour(at)) == after.place_at(hour(at)))
+  expect (before.during(span) == after.during(span)) == is_same
+}

@@ -2,9 +2,10 @@
 import io
 import ./division { Division }
 import ./lines { Header, Line }
-import ./periods { Place, Schedule }
+import ./periods { Schedule, Span }
 
-pub data Survey { division: Division }
+// `span` is none if no reading has a time.
+pub data Survey { division: Division, span: Span? = none }
 
 pub fn of_file(file: io.File, size: Size, time_name: Str, schedule: Schedule) -> Survey {
   var reader = file.reader(max_bytes: size)
@@ -33,8 +34,16 @@ fn Survey.add(edit self, line: Line, end: Size, schedule: Schedule) {
     }
   }
 
+  claim if line is :reading(some(time)) { @span is some(span) and span.has(time) }
+  claim every time: Moment {
+    if old @span is some(before) and before.has(time) { @span is some(span) and span.has(time) }
+  }
+
   match line {
-    :reading(some(time)) => @division.add(schedule.place_at(time), end)
+    :reading(some(time)) => {
+      @division.add(schedule.place_at(time), end)
+      @span = periods.widened(@span, time)
+    }
     :reading(none) => @division.add(:undated, end)
     :filler => @division.add_filler(end)
   }

@@ -4,10 +4,10 @@ import ./fittings
 with Fs, Disk, FileInfo, FileControl = FakeDisk.new()
 
 const table = "collar,animal,fitted,removed\nC1,Luna,2026-03-02,2026-03-05\n"
-const luna: Place = :worn(periods.Wearing { animal: "Luna", number: 1 })
+const luna: periods.Place = :worn(periods.Wearing { animal: "Luna", number: 1 })
 
 // Returns each place with the lines that it gets.
-fn pieces(contents: Str) -> List<(Place, Text)> {
+fn pieces(contents: Str) -> List<(periods.Place, Text)> {
   io.save("data", contents)
   schedules = fittings.parse(table)
   schedule = schedules.get("C1") else panic("it's in the table")
