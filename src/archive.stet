@@ -1,5 +1,7 @@
 // The folder of originals, which is only ever read.
+import file_details
 import io
+import ./index { Version }
 import ./layout { Original }
 
 // `root` is the folder's absolute path, which is what links lead to.
@@ -33,3 +35,8 @@ fn is_hidden(path: Str) -> Bool { path.starts_with(".") or path.contains("/.") }
 pub fn Archive.open_file(self, original: Original) -> io.File { @folder.open(original.path()) }
 
 pub fn Archive.link_target(self, original: Original) -> Text { "{@root}/{original.path()}" }
+
+pub fn Archive.version_of(self, original: Original) -> Version {
+  path = original.path()
+  Version.of(file_details.metadata_in(@folder, path) else fail @folder.error(path, :missing))
+}

@@ -42,7 +42,8 @@ fn print_changes(report: Report) {
   }
 
   Console.print(
-    "{report.added.size} made, {report.removed.size} removed, {report.unchanged} unchanged"
+    "read {report.originals_read} of {report.originals} originals: "
+      + "{report.added.size} made, {report.removed.size} removed, {report.unchanged} unchanged"
   )
 }
 

@@ -10,6 +10,7 @@ fn with_study(scene: fn()) {
     write_file("collars/C1/b.csv", readings([5, 6]))
     write_file("collars/C1/c.csv", readings([9, 10, 11, 20]))
     write_file("collars/C2/2026/a.csv", readings([12]))
+    scenarios.wait(1m)  // A file that has only just been written isn't put in the index.
     scene()
   })
 }
@@ -40,7 +41,7 @@ test "files that fit one period are linked, and the others are divided" with sce
         wrote animals/Rex/C1/period-1/c.csv
         wrote unworn/C1/c.csv
         linked animals/Luna/C2/period-1/2026/a.csv
-        6 made, 0 removed, 0 unchanged
+        read 4 of 4 originals: 6 made, 0 removed, 0 unchanged
 
         """,
     }
@@ -110,8 +111,10 @@ fn with_built_study(scene: fn()) {
 
 test "a correction that moves no reading changes nothing" with scenarios {
   with_built_study(() => {
-    set_handover(each("2026-03-10", "2026-03-09 12:00"))
-    expect helpers.refile() == CommandResult { stdout: "0 made, 0 removed, 6 unchanged\n" }
+    (handover, count) = each(("2026-03-10", 0), ("2026-03-09 12:00", 1))
+    set_handover(handover)
+    expect helpers.refile()
+      == CommandResult { stdout: "read {count} of 4 originals: 0 made, 0 removed, 6 unchanged\n" }
     expect files_in("out") == study_tree()
   })
 }
@@ -124,7 +127,7 @@ test "a correction rebuilds only what it affects, and can be undone" with scenar
       "wrote animals/Luna/C1/period-1/b.csv",
       "wrote animals/Rex/C1/period-1/b.csv",
       "wrote animals/Rex/C1/period-1/c.csv",
-      "3 made, 1 removed, 3 unchanged",
+      "read 2 of 4 originals: 3 made, 1 removed, 3 unchanged",
     ]
     expect read_file("out/animals/Rex/C1/period-1/c.csv") == readings([9, 10, 11])
     expect read_file("collars/C1/b.csv") == readings([5, 6])
@@ -185,7 +188,8 @@ test "a line that was still arriving is filed once it's whole" with scenarios {
 
     write_file("collars/C1/c.csv", readings([9, 10, 11, 20, 21]))
     expect helpers.refile() == CommandResult {
-      stdout: "removed undated/C1/c.csv\nwrote unworn/C1/c.csv\n1 made, 1 removed, 5 unchanged\n",
+      stdout: "removed undated/C1/c.csv\nwrote unworn/C1/c.csv\n"
+        + "read 1 of 4 originals: 1 made, 1 removed, 5 unchanged\n",
     }
   })
 }
@@ -250,5 +254,33 @@ test "two runs at once act as if one came after the other" with scenarios {
   with_study(() => {
     write_file("other.csv", "collar,animal,fitted,removed\nC1,Rex,2026-03-02,2026-03-11")
     check_concurrent(helpers.command, "other.csv collars out", busy: ["another run is using OUT"])
+  })
+}
+
+test "a lost or damaged index only costs a reading of every original" with scenarios {
+  with_built_study(() => {
+    if each(true, false) {
+      helpers.remove("out/.refile/index")
+    } else {
+      write_file("out/.refile/index", "damaged")
+    }
+
+    expect helpers.refile().stdout == "read 4 of 4 originals: 0 made, 0 removed, 6 unchanged\n"
+    expect helpers.refile().stdout == "read 0 of 4 originals: 0 made, 0 removed, 6 unchanged\n"
+  })
+}
+
+test "another time column refiles everything" with scenarios {
+  with_built_study(() => {
+    expect run_command("{helpers.command} --time-column lat").exit_code == 1
+    expect files_in("out").keys().sorted()
+      == ["undated/C1/a.csv", "undated/C1/b.csv", "undated/C1/c.csv", "undated/C2/2026/a.csv"]
+  })
+}
+
+test "a file that was written just before a run is read again by the next" with scenarios {
+  with_built_study(() => {
+    write_file("collars/C1/a.csv", readings([1, 3]))
+    for _ in 0..2 { expect helpers.refile().stdout.starts_with("read 1 of 4") }
   })
 }

@@ -5,6 +5,7 @@ import file_details
 import io
 import system
 import unix { FileControl }
+import ./index { Index, Stamp }
 import ./layout
 import ./piece { Piece }
 
@@ -13,6 +14,7 @@ const own_folder = ".refile"
 
 // This one is there from before a run's first change until all of its changes are on the disk.
 const drafts_folder = ".refile/drafts"
+const index_file = ".refile/index"
 const aside_folder = "set-aside"
 
 // Pieces are read-only, because an edit would be lost when the piece is next rebuilt.
@@ -68,6 +70,13 @@ pub fn Output.open(path: Path) -> Output {
 
 fn is_in_trees(path: Str) -> Bool { layout.trees.has(path.cut('/').0) }
 
+pub fn Output.load_index(self, root: Str, time_name: Str) -> Index {
+  saved = @folder.read(index_file) catch io.Error { reason: :missing, .. } { [] }
+  Index.decode(saved, root, time_name)
+}
+
+pub fn Output.save_index(self, index: Index) { @folder.save(index_file, index.encode()) }
+
 pub fn Output.kind_at(self, path: Str) -> Kind? {
   match (try @files.get(path)).kind {
     :link => :link
@@ -99,17 +108,26 @@ fn Output.begin_draft(edit self, kind: Kind, path: Str) -> Text {
   name
 }
 
-pub fn Output.draft_link(edit self, path: Str, target: Str) {
+// A draft keeps its stamp when it's moved into the trees.
+fn Output.stamp_of_draft(self, name: Str) -> Stamp {
+  Stamp.of(@folder.stat(name) else fail @folder.error(name, :missing))
+}
+
+pub fn Output.draft_link(edit self, path: Str, target: Str) -> Stamp {
+  name = @begin_draft(:link, path)
+
   // An ordinary link may only lead where the program may write, and it mustn't write the originals.
-  @folder.with_parent(@begin_draft(:link, path), (parent, name) => {
-    match FileControl.any_link_in(system.raw_name_bytes(target), parent.handle, name) {
+  @folder.with_parent(name, (parent, last_name) => {
+    match FileControl.any_link_in(system.raw_name_bytes(target), parent.handle, last_name) {
       :done => {}
       :failed(reason) => fail reason
     }
   })
+
+  @stamp_of_draft(name)
 }
 
-pub fn Output.draft_piece(edit self, path: Str, piece: Piece) {
+pub fn Output.draft_piece(edit self, path: Str, piece: Piece) -> Stamp {
   name = @begin_draft(:piece, path)
   file = @folder.create_new(name, replacing: none, mode: 0o600)
   file_changes.write_from(file, 0, (edit writer) => piece.each_chunk(chunk => writer.add(chunk)))
@@ -117,6 +135,7 @@ pub fn Output.draft_piece(edit self, path: Str, piece: Piece) {
   // Where animals are can be a secret, so a piece is no more widely readable than its original.
   _ = file_details.copy_permissions(piece.source, file, mask: piece_permissions)
   file.close()
+  @stamp_of_draft(name)
 }
 
 // Gives back the space of a run that failed before its commit.

@@ -1,6 +1,7 @@
 // Brings the output folder into line with the originals and the table.
 import ./archive { Archive }
 import ./fittings { Fittings }
+import ./index { Entry, Filed, Index, Stamp, Version }
 import ./layout { Original }
 import ./output { Draft, Outdated, Output }
 import ./periods { Schedule }
@@ -8,6 +9,8 @@ import ./piece { Piece, is_excerpt }
 import ./survey
 
 pub data Report {
+  originals: Int,
+  originals_read: Int,
   added: List<Draft>,
   removed: List<Text>,  // This leaves out the files that were replaced.
   set_aside: List<Text>,
@@ -21,6 +24,7 @@ type Job {
   archive: Archive,
   output: Output,
   time_name: Text,
+  originals_read: Int = 0,
   kept: Set<Text> = Set(),  // the files in the trees that are already right
 }
 
@@ -37,6 +41,8 @@ pub fn run(table: Fittings, take archive: Archive, take output: Output, time_nam
   added = Set.of(job.output.drafts.map(draft => draft.path))
   collars = Set.of(listing.originals.map(original => original.collar))
   Report {
+    originals: listing.originals.size,
+    originals_read: job.originals_read,
     added: job.output.drafts,
     removed: outdated.to_remove.filter(path => not added.has(path)),
     set_aside,
@@ -49,45 +55,67 @@ pub fn run(table: Fittings, take archive: Archive, take output: Output, time_nam
 
 // Drafts the files that are missing or wrong, and finds those that must go. The trees don't change.
 fn Job.prepare(edit self, originals: [Original], table: Fittings) -> Outdated {
+  previous = @output.load_index(@archive.root, @time_name)
+  var next = Index { root: @archive.root, time_name: @time_name }
   never_fitted = Schedule.new()
+  started = Clock.now()
+
   for original in originals {
-    @file(original, table.get(original.collar) else never_fitted)
+    schedule = table.get(original.collar) else never_fitted
+    entry = @refresh(original, schedule, previous.entries.get(original.path()))
+    if entry.version.is_settled(started) { next.entries[original.path()] = entry }
   }
 
+  // This can come before the commit, since an entry is ignored unless its files are in place.
+  if next != previous { @output.save_index(next) }
   @sort_outdated(Set.of(originals))
 }
 
+// Reads the original only if it, its periods or its files in the trees have changed.
+fn Job.refresh(edit self, original: Original, schedule: Schedule, known: read Entry?) -> Entry {
+  // This comes before the reading, so that a write in between is noticed by the next run.
+  version = @archive.version_of(original)
+  if known is some(entry) and entry.is_current(version, schedule, @output.files) {
+    for filed in entry.filed { _ = @keep(filed.path) }
+    return entry
+  }
+
+  @file(original, version, schedule)
+}
+
 // Links the original if all of its readings go to one place, and otherwise divides it.
-fn Job.file(edit self, original: Original, schedule: Schedule) {
+fn Job.file(edit self, original: Original, version: Version, schedule: Schedule) -> Entry {
+  @originals_read += 1
   source = @archive.open_file(original)
   source.fail_if_changed(() => {
-    division = survey.of_file(source, source.size(), @time_name, schedule).division
-    places = division.places()
-    for place in places {
+    found = survey.of_file(source, source.size(), @time_name, schedule)
+    places = found.division.places()
+    filed = places.map(place => {
       path = layout.path_of(original, place)
-      if places.size == 1 {
+      stamp = if places.size == 1 {
         @want_link(path, @archive.link_target(original))
       } else {
-        @want_piece(path, Piece.new(source, division, place))
+        @want_piece(path, Piece.new(source, found.division, place))
       }
-    }
+
+      Filed { path, stamp }
+    })
+
+    Entry.new(version, found.span, schedule, filed)
   })
 }
 
-fn Job.want_link(edit self, path: Str, target: Str) {
-  if @output.has_link(path, target) {
-    _ = @kept.add(path)
-  } else {
-    @output.draft_link(path, target)
-  }
+fn Job.want_link(edit self, path: Str, target: Str) -> Stamp {
+  if @output.has_link(path, target) { @keep(path) } else { @output.draft_link(path, target) }
 }
 
-fn Job.want_piece(edit self, path: Str, piece: Piece) {
-  if @output.has_piece(path, piece) {
-    _ = @kept.add(path)
-  } else {
-    @output.draft_piece(path, piece)
-  }
+fn Job.want_piece(edit self, path: Str, piece: Piece) -> Stamp {
+  if @output.has_piece(path, piece) { @keep(path) } else { @output.draft_piece(path, piece) }
+}
+
+fn Job.keep(edit self, path: Str) -> Stamp {
+  _ = @kept.add(path)
+  Stamp.of(@output.files.get(path) else panic("only a file that's there can be kept"))
 }
 
 // Decides what to do with each file in the trees that isn't being kept.

@@ -13,6 +13,7 @@ printf 'timestamp\n2026-03-02 00:00:00\n' > "collars/C1/$odd_name"
 printf 'timestamp\n2026-03-09 00:00:00\n2026-03-10 00:00:00\n' > collars/C1/b.csv
 chmod 640 collars/C1/b.csv
 describe_originals > originals
+sleep 3  # A file that has only just been written isn't put in the index.
 
 set_handover 2026-03-10
 "$PROGRAM" fittings.csv collars out
@@ -34,3 +35,15 @@ set_handover 2026-03-10
 [ ! -L out/animals/Luna/C1/period-1/b.csv ]
 
 describe_originals | cmp - originals
+
+# An original that's rewritten in place is noticed, even with its old size and time.
+touch -r "collars/C1/$odd_name" old-time
+printf 'timestamp\n2026-03-22 00:00:00\n' > "collars/C1/$odd_name"
+touch -r old-time "collars/C1/$odd_name"
+"$PROGRAM" fittings.csv collars out | grep -a '^read 1 of 2 originals'
+[ "out/animals/Rex/C1/period-1/$odd_name" -ef "collars/C1/$odd_name" ]
+
+# Links follow the originals to a new folder.
+mv collars moved
+"$PROGRAM" fittings.csv moved out
+[ "out/animals/Rex/C1/period-1/$odd_name" -ef "moved/C1/$odd_name" ]

@@ -1,0 +1,91 @@
+// What the last run found in each original, so that the next needn't read it again. This is only a
+// cache. An entry is checked against the disk and the table before it's believed.
+import bytes { Bytes }
+import io
+import system { FileTime }
+import unix { Metadata }
+import ./periods { Period, Schedule, Span }
+
+// Identifies one version of a file.
+pub data Stamp { inode: Int, size: Int, modified: FileTime }
+
+pub fn Stamp.of(stat: io.Stat) -> Stamp {
+  Stamp { inode: stat.inode, size: stat.size, modified: stat.modified }
+}
+
+// An original also has its time of last change, which `cp -p` and `touch` can't put back. A file in
+// the trees can't use that, since renaming its draft moves it on.
+pub data Version { stamp: Stamp, changed: FileTime }
+
+pub fn Version.of(file: Metadata) -> Version {
+  Version {
+    stamp: Stamp { inode: file.inode, size: file.size, modified: file.modified },
+    changed: file.changed,
+  }
+}
+
+// Two writes within one tick of the disk's clock get the same time. The coarsest clocks tick in 2
+// s.
+const longest_tick = 2s
+
+// Returns true if any write after `now` is sure to make a different version.
+pub fn Version.is_settled(self, now: Moment) -> Bool { @changed < FileTime.of(now - longest_tick) }
+
+// A file in the trees.
+pub data Filed { path: Text, stamp: Stamp }
+
+// `periods` are those that the readings were placed by, cut down to `span`.
+pub data Entry { version: Version, span: Span?, periods: List<Period>, filed: List<Filed> }
+
+pub fn Entry.new(version: Version, span: Span?, schedule: Schedule, filed: [Filed]) -> Entry {
+  Entry { version, span, periods: periods_during(span, schedule), filed }
+}
+
+fn periods_during(span: Span?, schedule: Schedule) -> List<Period> {
+  if span is some(known) { schedule.during(known) } else { [] }
+}
+
+// Returns true if reading the original again would only make the files that are already there.
+pub fn Entry.is_current(
+  self,
+  version: Version,
+  schedule: Schedule,
+  files: Map<Text, io.Stat>,
+) -> Bool {
+  @version == version
+    and @periods == periods_during(@span, schedule)
+    and @filed.all(filed => files.get(filed.path) is some(stat) and Stamp.of(stat) == filed.stamp)
+}
+
+// An entry that's still current never hides a correction.
+pub proof fn current_entry_has_same_places(
+  entry: Entry,
+  before: Schedule,
+  after: Schedule,
+  version: Version,
+  files: Map<Text, io.Stat>,
+  span: Span,
+  time: Moment,
+) {
+  require span.has(time)
+  claim if entry == Entry.new(entry.version, span, before, entry.filed)
+      and entry.is_current(version, after, files) {
+    before.place_at(time) == after.place_at(time)
+  }
+
+  periods.same_during_means_same_place(before, after, span, time)
+}
+
+// Entries are by the original's path. They only hold for the same `root` folder and time column.
+pub data Index { root: Text, time_name: Text, entries: Map<Text, Entry> = Map() }
+
+pub Index is Bytes { is_saved = true }
+
+pub fn Index.encode(self) -> List<u8> { bytes.encode(self) }
+
+// Returns an empty index if `saved` is damaged or is for other settings.
+pub fn Index.decode(saved: [u8], root: Str, time_name: Str) -> Index {
+  empty = Index { root, time_name }
+  index = bytes.try_decode<Index>(saved) else return empty
+  if index.root == root and index.time_name == time_name { index } else { empty }
+}
