@@ -57,14 +57,13 @@ fn print_warnings(report: Report) {
 }
 
 fn run(options: Options) -> u8 {
-  table_file = options.fittings.path()
   collars = options.collars.path()
   out = options.out.path()
 
-  table = fittings.parse(io.read_text(table_file))
+  table = fittings.parse(io.read_text(options.fittings.path()))
   originals = Archive.open(collars)
-  if io.is_within(out, collars) or io.is_within(collars, out) or io.is_within(table_file, out) {
-    return stop(exit_refused, "OUT can't be inside COLLARS, or have COLLARS or FITTINGS inside it")
+  if io.is_within(out, collars) or io.is_within(collars, out) {
+    return stop(exit_refused, "neither of COLLARS and OUT can be inside the other")
   }
 
   report = refile.run(table, originals, Output.open(out), options.time_column)

@@ -47,3 +47,6 @@ touch -r old-time "collars/C1/$odd_name"
 mv collars moved
 "$PROGRAM" fittings.csv moved out
 [ "out/animals/Rex/C1/period-1/$odd_name" -ef "moved/C1/$odd_name" ]
+
+# The table can come from a pipe.
+cat fittings.csv | "$PROGRAM" /dev/stdin moved out | grep '0 made, 0 removed, 3 unchanged'
