@@ -20,4 +20,26 @@ The spec is a short brief, so these were decided without the owner.
 4. A table that puts one collar on two animals at once is refused, and nothing changes.
 5. Corrected dates rebuild only what they affect, and give the same trees as a fresh start would.
 6. A run that's interrupted never leaves a reading in two places, and the next run finishes its work.
-7. Nothing is deleted that can't be made again from an original.
+7. No data is deleted that can't be made again from an original.
+
+## Other rules
+- The table is also refused if one animal has two overlapping rows for a collar, if a removal isn't
+  later than its fitting, or if a name is empty, starts with a dot, has a slash or a control character
+  below space, or is over 255 bytes. Only the first mistake is reported.
+- The table is UTF-8. Its columns may be in any order, and others are ignored.
+- Column names ignore case. Animals' names and serial numbers don't.
+- Times count to the microsecond, and finer digits are dropped.
+- A reading's time needs its seconds, and a quoted cell can't span lines. Otherwise the line is undated.
+- A collar that isn't in the table is unworn throughout. A collar in the table that has no files gets
+  a note, which doesn't change the exit code.
+- A file whose readings are all unworn, or all undated, is linked too. An empty file, or one with only
+  a header, appears nowhere.
+- A blank line or a repeated header stays with the line before it.
+- Names in COLLARS that start with a dot are ignored. Links, pipes and files outside a collar's folder
+  are skipped with a warning.
+- If an original can't be read, or changes while it's read, the run stops before the trees change.
+- An original that changed less than 2 s before a run is read again by the next run.
+- A piece is read-only, and has its original's read permissions, with the same owner and group where
+  the user may give them. Folders follow the umask, so restrict OUT itself if COLLARS is restricted.
+- An outdated piece is deleted only if its original still has all of its lines, and is otherwise set
+  aside. An outdated link is just removed, and so is a folder that's left empty.

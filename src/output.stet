@@ -17,7 +17,7 @@ const drafts_folder = ".refile/drafts"
 const index_file = ".refile/index"
 const aside_folder = "set-aside"
 
-// Pieces are read-only, because an edit would be lost when the piece is next rebuilt.
+// Pieces are read-only, because the next run would take an edited one out of the trees.
 const piece_permissions = 0o444
 
 pub type Kind = link | piece
@@ -132,7 +132,7 @@ pub fn Output.draft_piece(edit self, path: Str, piece: Piece) -> Stamp {
   file = @folder.create_new(name, replacing: none, mode: 0o600)
   file_changes.write_from(file, 0, (edit writer) => piece.each_chunk(chunk => writer.add(chunk)))
 
-  // Where animals are can be a secret, so a piece is no more widely readable than its original.
+  // Where animals are can be a secret, so a piece gets the same readers as its original.
   _ = file_details.copy_permissions(piece.source, file, mask: piece_permissions)
   file.close()
   @stamp_of_draft(name)
