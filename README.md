@@ -56,8 +56,8 @@ OUT has to be new, empty or from an earlier run, on a disk that has symbolic lin
 | `animals/ANIMAL/COLLAR/period-N/FILE` | Readings from the Nth time that this animal wore this collar |
 | `unworn/COLLAR/FILE` | Workshop tests, and readings after a collar came off |
 | `undated/COLLAR/FILE` | Lines with no readable time, and whole files with no column of times |
-| `set-aside/N/…` | Files that were found in those trees, but that no original accounts for, such as your own notes or the pieces of a lost original. They're yours to keep or delete |
-| `.refile/index` | A cache. Without it, the next run reads every original |
+| `set-aside/N/…` | Files that were found in those trees, but that no original accounts for, such as your own notes and links, or the pieces of a lost original. They're yours to keep or delete |
+| `.refile/index` | A cache. Without it, the next run reads every original, and sets aside any links to where COLLARS used to be |
 
 A piece has its original's header and its own lines, byte for byte and in order. A link is symbolic
 and absolute, so use `cp -rL` to send an animal's folder to someone. **A link is the original:** don't

@@ -34,7 +34,10 @@ fn is_hidden(path: Str) -> Bool { path.starts_with(".") or path.contains("/.") }
 
 pub fn Archive.open_file(self, original: Original) -> io.File { @folder.open(original.path()) }
 
-pub fn Archive.link_target(self, original: Original) -> Text { "{@root}/{original.path()}" }
+// Returns true if nothing at all has this name, not even a folder or a hidden file.
+pub fn Archive.lacks(self, original: Original) -> Bool {
+  not (@folder.exists(original.path()) catch io.Error { reason: :not_folder | :link, .. } { false })
+}
 
 pub fn Archive.version_of(self, original: Original) -> Version {
   path = original.path()

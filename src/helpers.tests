@@ -1,6 +1,7 @@
 // Sets up and inspects the simulated machine that main's tests run on.
 import file_details
 import io
+import unix { FileControl }
 import server/scenarios { CommandResult, main_host, run_command, write_file }
 
 pub const command = "fittings.csv collars out"
@@ -39,3 +40,13 @@ pub fn files_in(folder: Path) -> Map<Text, Text> {
 
 // Unlike `scenarios.remove_file`, this can also remove a link.
 pub fn remove(path: Path) { main_host().run_function(() => io.remove(path)) }
+
+pub fn make_link(at: Path, target: Str) {
+  main_host().run_function(() => {
+    file_details.with_parent(at, (parent, name) => {
+      expect FileControl.any_link_in(target, parent.handle, name) is :done
+    })
+  })
+}
+
+pub fn rename(from: Path, to: Path) { main_host().run_function(() => io.rename(from, to)) }

@@ -77,15 +77,31 @@ pub proof fn current_entry_has_same_places(
 }
 
 // Entries are by the original's path. They only hold for the same `root` folder and time column.
-pub data Index { root: Text, time_name: Text, entries: Map<Text, Entry> = Map() }
+// `linked_roots` are all the folders of originals that runs have used, which tells our own links
+// from other people's after the originals have moved.
+pub data Index {
+  root: Text,
+  time_name: Text,
+  entries: Map<Text, Entry> = Map(),
+  linked_roots: List<Text> = [],
+}
 
 pub Index is Bytes { is_saved = true }
 
 pub fn Index.encode(self) -> List<u8> { bytes.encode(self) }
 
-// Returns an empty index if `saved` is damaged or is for other settings.
+// The result has no entries if `saved` is damaged or is for other settings.
 pub fn Index.decode(saved: [u8], root: Str, time_name: Str) -> Index {
   empty = Index { root, time_name }
   index = bytes.try_decode<Index>(saved) else return empty
-  if index.root == root and index.time_name == time_name { index } else { empty }
+  if index.root == root and index.time_name == time_name { return index }
+
+  Index { ..empty, linked_roots: index.next().linked_roots }
+}
+
+// Returns the index for a run to fill in.
+pub fn Index.next(self) -> Index {
+  var linked_roots = copy @linked_roots
+  linked_roots.push_unique(@root)
+  Index { root: @root, time_name: @time_name, linked_roots }
 }

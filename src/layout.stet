@@ -6,6 +6,9 @@ pub data Original { collar: Text, name: Text }
 
 pub fn Original.path(self) -> Text { "{@collar}/{@name}" }
 
+// Where a link to this original leads, if `root` is the absolute path of the folder of originals.
+pub fn Original.link_target(self, root: Str) -> Text { "{root}/{@path()}" }
+
 pub const trees: List<Text> = ["animals", "unworn", "undated"]
 
 pub fn path_of(original: Original, place: Place) -> Text {

@@ -181,6 +181,66 @@ test "people's own files are set aside, and never over one another" with scenari
   })
 }
 
+test "people's own links are set aside, even where they look like ours" with scenarios {
+  with_built_study(() => {
+    write_file("collars/C1/photos/.hidden", "")
+    (name, target) = each(
+      ("vet.pdf", "/home/ann/vet.pdf"),
+      ("b.csv", "/backup/C1/b.csv"),  // This takes the place of one of ours.
+      ("a.csv", "/here/collars/C1/b.csv"),
+      ("a.csv", "../../../../../collars/C1/a.csv"),
+      ("photos", "/here/collars/C1/photos"),
+    )
+    helpers.remove("out/animals/Luna/C1/period-1/{name}")
+    helpers.make_link("out/animals/Luna/C1/period-1/{name}", target)
+
+    expect helpers.refile().exit_code == 1
+    var expected = study_tree()
+    expected["set-aside/1/animals/Luna/C1/period-1/{name}"] = "-> {target}"
+    expect files_in("out") == expected
+  })
+}
+
+test "our link to a lost original is just removed" with scenarios {
+  with_built_study(() => {
+    helpers.remove("collars/C2/2026/a.csv")
+    if each(false, true) {
+      helpers.remove("collars/C2/2026")
+      write_file("collars/C2/2026", "")
+    }
+
+    expect helpers.refile().exit_code == 0
+    expect files_in("out").keys().sorted()
+      == study_tree().keys().filter(path => not path.contains("C2"))
+  })
+}
+
+fn study_tree_from(folder: Str) -> Map<Text, Text> {
+  Map.of_pairs(study_tree().map((path, held) => (path, held.replace("/collars/", "/{folder}/"))))
+}
+
+test "our links are still ours after the originals move, whatever fails" with scenarios {
+  set_time_limit(120s)
+  with_built_study(() => {
+    helpers.rename("collars", "moved")
+    _ = simulate(() => run_command("fittings.csv moved out"))
+
+    helpers.rename("moved", "moved-again")
+    expect run_command("fittings.csv moved-again out").exit_code == 0
+    expect files_in("out") == study_tree_from("moved-again")
+  })
+}
+
+test "without the index, links to an earlier folder of originals are set aside" with scenarios {
+  with_built_study(() => {
+    helpers.rename("collars", "moved")
+    helpers.remove("out/.refile/index")
+    expect run_command("fittings.csv moved out").exit_code == 1
+    expect files_in("out/set-aside").values().sorted()
+      == [link("C1/a.csv"), link("C1/b.csv"), link("C2/2026/a.csv")]
+  })
+}
+
 test "a line that was still arriving is filed once it's whole" with scenarios {
   with_built_study(() => {
     write_file("collars/C1/c.csv", readings([9, 10, 11, 20]) + "2026-03-2")

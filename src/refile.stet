@@ -56,7 +56,7 @@ pub fn run(table: Fittings, take archive: Archive, take output: Output, time_nam
 // Drafts the files that are missing or wrong, and finds those that must go. The trees don't change.
 fn Job.prepare(edit self, originals: [Original], table: Fittings) -> Outdated {
   previous = @output.load_index(@archive.root, @time_name)
-  var next = Index { root: @archive.root, time_name: @time_name }
+  var next = previous.next()
   never_fitted = Schedule.new()
   started = Clock.now()
 
@@ -66,9 +66,10 @@ fn Job.prepare(edit self, originals: [Original], table: Fittings) -> Outdated {
     if entry.version.is_settled(started) { next.entries[original.path()] = entry }
   }
 
-  // This can come before the commit, since an entry is ignored unless its files are in place.
+  // This comes before the commit, so that every link's root is on record. An entry is ignored until
+  // its files are in place.
   if next != previous { @output.save_index(next) }
-  @sort_outdated(Set.of(originals))
+  @sort_outdated(Set.of(originals), next.linked_roots)
 }
 
 // Reads the original only if it, its periods or its files in the trees have changed.
@@ -93,7 +94,7 @@ fn Job.file(edit self, original: Original, version: Version, schedule: Schedule)
     filed = places.map(place => {
       path = layout.path_of(original, place)
       stamp = if places.size == 1 {
-        @want_link(path, @archive.link_target(original))
+        @want_link(path, original.link_target(@archive.root))
       } else {
         @want_piece(path, Piece.new(source, found.division, place))
       }
@@ -119,12 +120,12 @@ fn Job.keep(edit self, path: Str) -> Stamp {
 }
 
 // Decides what to do with each file in the trees that isn't being kept.
-fn Job.sort_outdated(self, originals: Set<Original>) -> Outdated {
+fn Job.sort_outdated(self, originals: Set<Original>, roots: [Text]) -> Outdated {
   var outdated = Outdated {}
   for path, _ in @output.files {
     if @kept.has(path) { continue }
 
-    if @is_expendable(path, originals) {
+    if @is_expendable(path, originals, roots) {
       outdated.to_remove.push(path)
     } else {
       outdated.to_set_aside.push(path)
@@ -135,10 +136,11 @@ fn Job.sort_outdated(self, originals: Set<Original>) -> Outdated {
 }
 
 // A file in the trees may be someone's own work, or the last copy of an original that's been lost.
-fn Job.is_expendable(self, path: Str, originals: Set<Original>) -> Bool {
+fn Job.is_expendable(self, path: Str, originals: Set<Original>, roots: [Text]) -> Bool {
   original = layout.original_of(path) else return false
   match @output.kind_at(path) {
-    some(:link) => true
+    some(:link) => roots.any(root => @output.has_link(path, original.link_target(root)))
+      and (originals.has(original) or @archive.lacks(original))
     some(:piece) =>
       originals.has(original) and is_excerpt(@output.open_file(path), @archive.open_file(original))
     none => false
