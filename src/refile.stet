@@ -137,7 +137,7 @@ fn Job.sort_outdated(self, originals: Set<Original>, roots: [Text]) -> Outdated 
 
 // A file in the trees may be someone's own work, or the last copy of an original that's been lost.
 fn Job.is_expendable(self, path: Str, originals: Set<Original>, roots: [Text]) -> Bool {
-  original = layout.original_of(path) else return false
+  (original, _) = layout.parse(path) else return false
   match @output.kind_at(path) {
     some(:link) => roots.any(root => @output.has_link(path, original.link_target(root)))
       and (originals.has(original) or @archive.lacks(original))
