@@ -11,27 +11,145 @@ pub type Fittings = Map<Text, Schedule>
 pub data Refusal { line: Int, reason: Text }
 
 data Row { line: Int, collar: Text, animal: Text, fitted: Moment, removed: Moment? }
+  where not (removed is some(end) and end <= fitted)
 
 const columns: List<Text> = ["collar", "animal", "fitted", "removed"]
 const max_name_bytes = 255  // This is Linux's limit for the name of a folder.
 
 pub fn parse(text: Str) -> Fittings fails Refusal {
+  claim if read_rows(text) returns rows { fails == has_clash(rows) } else { fails }
+
+  // An animal gets a collar's readings from just the times when a row has it wearing that collar.
+  claim if succeeds and read_rows(text) returns rows {
+    every collar: Text {
+      every time: Moment {
+        every animal: Text {
+          (result.get(collar) is some(schedule)
+              and schedule.place_at(time) is :worn(worn)
+              and worn.animal == animal)
+            == any row in rows {
+              row.collar == collar and row.animal == animal and row.covers(time)
+            }
+        }
+      }
+    }
+  }
+
   rows = read_rows(text) catch csv.ParseError(e) {
     fail Refusal { line: e.line, reason: "{e.kind.message()}" }
   }
 
+  schedules_of(rows)
+}
+
+spec fn Row.covers(self, time: Moment) -> Bool {
+  @fitted <= time and not (@removed is some(end) and end <= time)
+}
+
+spec fn wearers(rows: [Row], collar: Text, time: Moment) -> Int {
+  rows.count(row => row.collar == collar and row.covers(time))
+}
+
+spec fn has_clash(rows: [Row]) -> Bool {
+  any collar: Text {
+    any time: Moment { wearers(rows, collar, time) > 1 }
+  }
+}
+
+// An animal's periods with a collar are numbered by time.
+spec fn number_of(row: Row, rows: [Row]) -> Int {
+  rows.count(other => {
+    other.collar == row.collar and other.animal == row.animal and other.fitted <= row.fitted
+  })
+}
+
+spec fn is_period_of(period: Period, row: Row, rows: [Row]) -> Bool {
+  period.wearing.animal == row.animal
+    and period.wearing.number == number_of(row, rows)
+    and period.fitted == row.fitted
+    and period.removed == row.removed
+}
+
+fn schedules_of(rows: [Row]) -> Fittings fails Refusal {
+  // The rows are refused if they put a collar on two animals at once, and for no other reason.
+  claim fails == has_clash(rows)
+
+  // The schedules hold every row, and nothing else.
+  claim if succeeds {
+    every row in rows {
+      result.get(row.collar) is some(schedule)
+        and any period in schedule.periods { is_period_of(period, row, rows) }
+    }
+  }
+
+  claim if succeeds {
+    every collar, schedule in result {
+      every period in schedule.periods {
+        any row in rows { row.collar == collar and is_period_of(period, row, rows) }
+      }
+    }
+  }
+
+  groups = rows.group_by(row => row.collar)
   var fittings = Fittings()
-  for collar, own_rows in rows.group_by(row => row.collar) {
-    fittings[collar] = schedule_of(own_rows.sorted_by(row => row.fitted))
+  for collar, own_rows in groups {
+    invariant every done: Text {
+      if fittings.has(done) {
+        every time: Moment { wearers(rows, done, time) <= 1 }
+      }
+    }
+
+    invariant every row in rows {
+      _rest.has(row.collar)
+        or (fittings.get(row.collar) is some(schedule)
+          and any period in schedule.periods { is_period_of(period, row, rows) })
+    }
+
+    invariant every done, schedule in fittings {
+      every period in schedule.periods {
+        any row in rows { row.collar == done and is_period_of(period, row, rows) }
+      }
+    }
+
+    in_order = own_rows.sorted_by(row => row.fitted)
+    prove every row in in_order { row.collar == collar and rows.has(row) }
+    prove every row in rows {
+      if row.collar == collar { in_order.has(row) }
+    }
+
+    prove every time: Moment {
+      wearers(in_order, collar, time) == wearers(rows, collar, time)
+    }
+
+    prove every row in in_order { number_of(row, in_order) == number_of(row, rows) }
+    fittings[collar] = schedule_of(collar, in_order)
   }
 
   fittings
 }
 
-// `rows` are those of one collar, with the earliest fitting first.
-fn schedule_of(rows: [Row]) -> Schedule {
+fn schedule_of(collar: Text, rows: [Row]) -> Schedule {
+  proved require every row in rows { row.collar == collar }
+  proved require every i in 0..rows.size {
+    every j in 0..i { rows[j].fitted <= rows[i].fitted }
+  }
+
+  claim succeeds == every time: Moment { wearers(rows, collar, time) <= 1 }
+  claim if succeeds {
+    result.periods.size == rows.size
+      and every i in 0..rows.size { is_period_of(result.periods[i], rows[i], rows) }
+  }
+
   var schedule = Schedule.new(), times_worn = Map<Text, Int>()
-  for row in rows {
+  for done, row in rows {
+    invariant schedule.periods.size == done
+    invariant every i in 0..done { is_period_of(schedule.periods[i], rows[i], rows[..done]) }
+    invariant every animal: Text {
+      (times_worn.get(animal) else 0) == rows[..done].count(other => other.animal == animal)
+    }
+
+    invariant every time: Moment { wearers(rows[..done], collar, time) <= 1 }
+
     edit number = times_worn.get_or_insert(row.animal, 0)
     number += 1
 
