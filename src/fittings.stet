@@ -167,8 +167,41 @@ fn schedule_of(collar: Text, rows: [Row]) -> Schedule {
   schedule
 }
 
+type Cells = List<List<u8>>
+
+// The lines that have something in them, divided into cells as the CSV library specifies.
+spec fn filled_lines(text: [u8], separator: u8) -> List<Cells> {
+  csv.table_of(text, separator).filter(cells => not is_blank_line(cells))
+}
+
+spec fn is_blank_line(cells: Cells) -> Bool {
+  every cell in cells {
+    every char in utf8_chars(cell) { is_blank_char(char) }
+  }
+}
+
+spec fn cell_in(cells: Cells, names: [Text], column: Str) -> [u8] {
+  at = names.find_where(name => name == column) else return []
+  if at < cells.size { cells[at].trim() } else { [] }
+}
+
+spec fn time_in(cell: [u8]) -> Moment? {
+  if cell.size <= Size.max_items() { times.of_fitting(cell) } else { none }
+}
+
+spec fn Row.has_cells(self, cells: Cells, names: [Text]) -> Bool {
+  opaque
+  removed = cell_in(cells, names, "removed")
+  @collar == cell_in(cells, names, "collar")
+    and @animal == cell_in(cells, names, "animal")
+    and time_in(cell_in(cells, names, "fitted")) == @fitted
+    and if @removed is some(end) { time_in(removed) == end } else { removed.size == 0 }
+}
+
+spec fn cells_in(reader: csv.Reader) -> Cells { reader.row.map(cell => cell.bytes) }
+
 fn read_rows(text: Str) -> List<Row> {
-  var reader = csv.named_reader(text, csv.guess_separator(text)), rows = List<Row>()
+  var reader = csv.named_reader(text, csv.guess_separator(text))
   reader.rename_columns(name => name.trim().lower_ascii())
   for column in columns {
     if not reader.names.has(column) {
@@ -176,7 +209,33 @@ fn read_rows(text: Str) -> List<Row> {
     }
   }
 
+  rows_below_header(reader)
+}
+
+fn rows_below_header(take reader: csv.Reader) -> List<Row> {
+  proved require not reader.is_exact()
+  spec lines = filled_lines((old reader).remaining(), (old reader).separator_byte())
+
+  // No line is skipped or read twice, and no cell is taken from the wrong column.
+  claim if succeeds {
+    result.size == lines.size
+      and every i, row in result { row.has_cells(lines[i], (old reader).names) }
+  }
+
+  var rows = List<Row>()
   while reader.next() {
+    invariant reader.separator_byte() == (old reader).separator_byte()
+      and not reader.is_exact()
+      and reader.names == (old reader).names
+    invariant rows.size <= lines.size
+      and lines[rows.size..] == filled_lines(reader.remaining(), reader.separator_byte())
+    invariant every i, row in rows { i < lines.size and row.has_cells(lines[i], reader.names) }
+
+    prove is_blank_line(cells_in(reader)) == reader.row.all(cell => cell.is_blank())
+    prove if not is_blank_line(cells_in(reader)) {
+      rows.size < lines.size and lines[rows.size] == cells_in(reader)
+    }
+
     // A spreadsheet saves an empty row as a line of separators.
     if not reader.row.all(cell => cell.is_blank()) { rows.push(read_row(reader)) }
   }
@@ -185,6 +244,8 @@ fn read_rows(text: Str) -> List<Row> {
 }
 
 fn read_row(reader: csv.Reader) -> Row {
+  claim if succeeds { result.has_cells(cells_in(reader), reader.names) }
+
   collar = read_name(reader, "collar")
   animal = read_name(reader, "animal")
   fitted = read_time(reader, "fitted")
@@ -202,6 +263,8 @@ fn read_row(reader: csv.Reader) -> Row {
 }
 
 fn cell(reader: csv.Reader, column: Str) -> Text {
+  claim result == cell_in(cells_in(reader), reader.names, column)
+
   (reader.get(column) else panic("the header was checked")).trim()
 }
 

@@ -47,9 +47,31 @@ test "a name can't lead to another folder" {
   expect refusal(header + "{name},Rex,2026-01-01,") == "2: collar '{name}' can't be a folder's name"
 }
 
+test "a name is at most 255 bytes, and can't be hidden" {
+  expect refusal(header + "C1,{"a".repeat(255)},2026-01-01,") == "accepted"
+  name = each("å".repeat(128), ".Rex")
+  expect refusal(header + "C1,{name},2026-01-01,") == "2: animal '{name}' can't be a folder's name"
+}
+
+test "names that differ in case are different animals and collars" {
+  table = header + "C1,Rex,2026-01-01,2026-02-01\nC1,rex,2026-02-01,\nc1,Luna,2026-01-01,"
+  expect wearer(table, "C1", "2026-02-01") == "rex 1"
+  expect wearer(table, "c1", "2026-02-01") == "Luna 1"
+}
+
+test "a clash is found between rows that are far apart, identical or in other time zones" {
+  rows = each(
+    "C1,Luna,2026-01-01,\nC2,Bo,2026-01-02,\nC1,Rex,9999-12-30,9999-12-31",
+    "C1,Luna,2026-01-01,\n\nC1,Luna,2026-01-01,",
+    "C1,Luna,2026-01-01,2026-02-01 12:00\n,,,\n C1 ,Rex,2026-02-01 12:30+01:00,",
+  )
+  expect refusal(header + rows).starts_with("4: collar C1 is fitted to")
+}
+
 test "a malformed table is refused" {
   expect refusal("") == "1: there's no column called collar"
   expect refusal("collar,animal,fitted\n") == "1: there's no column called removed"
+  expect refusal("collar,animal,fitted,removed,Removed\n").starts_with("1: ")
   expect refusal(header + "C1,Luna,2026-01-01\n").starts_with("2: ")
   expect refusal(header + "C1,Luna,2026-01-01,lost\n")
     == "2: removed is 'lost', and not a time like 2026-03-01 or 2026-03-01 12:30"
