@@ -46,8 +46,9 @@ fn cells_of(text: [u8], separator: csv.Separator) -> List<Text>? {
   rows.first()
 }
 
-// Drops a byte-order mark, and the CR of a line that ended in CR LF.
+// Drops a byte-order mark, and the LF or CR LF that ends the line.
 fn content_of(line: [u8]) -> [u8] {
   unmarked = line.strip_prefix("\u{feff}") else line
-  unmarked.strip_suffix("\r") else unmarked
+  unended = unmarked.strip_suffix("\n") else unmarked
+  unended.strip_suffix("\r") else unended
 }

@@ -89,7 +89,7 @@ fn Job.file(edit self, original: Original, version: Version, schedule: Schedule)
   @originals_read += 1
   source = @archive.open_file(original)
   source.fail_if_changed(() => {
-    found = survey.of_file(source, source.size(), @time_name, schedule)
+    found = survey.of_file(source, @time_name, schedule)
     places = found.division.places()
     filed = places.map(place => {
       path = layout.path_of(original, place)

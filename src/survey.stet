@@ -1,40 +1,114 @@
 // Works out where each line of an original belongs.
 import io
 import ./division { Division }
+import ./line_reader { buffer_line, line_at, line_end }
 import ./lines { Header, Line }
-import ./periods { Schedule, Span }
+import ./periods { Place, Schedule, Span }
 
 // `span` is none if no reading has a time.
 pub data Survey { division: Division, span: Span? = none }
 
-pub fn of_file(file: io.File, size: Size, time_name: Str, schedule: Schedule) -> Survey {
-  var reader = file.reader(max_bytes: size)
-  first_line = reader.read_until('\n') else return Survey { division: Division.new(0) }
-  header = Header.parse(first_line, time_name) else return wholly_undated(size)
+// Whether the line from `start` to `end` goes, whole, to where its time belongs.
+spec fn Survey.has_line(self, line: Line, start: Int, end: Int, schedule: Schedule) -> Bool {
+  match line {
+    :reading(some(time)) => @span is some(span)
+      and span.has(time)
+      and every offset in start..end { @division.sends(offset, schedule.place_at(time)) }
+    :reading(none) => every offset in start..end { @division.sends(offset, :undated) }
+    :filler => true
+  }
+}
 
-  var survey = Survey { division: Division.new(reader.position()) }
-  while reader.read_until('\n') is some(line) {
-    survey.add(header.read(line), reader.position(), schedule)
+pub fn of_file(file: io.File, time_name: Str, schedule: Schedule) -> Survey {
+  claim never uses files except [files.read]
+
+  // The division reaches the end of the file.
+  claim every contents: List<u8> {
+    if succeeds and io.holds(file.name, contents) { result.division.size == contents.size }
   }
 
-  survey
+  // Every line below the header is placed, and a file with no header is undated throughout.
+  claim every contents: List<u8> {
+    if succeeds and io.holds(file.name, contents) {
+      if Header.parse(line_at(contents, 0), time_name) is some(header) {
+        every start in 1..contents.size {
+          if contents[start - 1] == '\n' {
+            result.has_line(
+              header.read(line_at(contents, start)),
+              start,
+              line_end(contents, start),
+              schedule,
+            )
+          }
+        }
+      } else {
+        every offset in 0..contents.size { result.division.sends(offset, :undated) }
+      }
+    }
+  }
+
+  size = file.size()
+  var reader = file.reader(max_bytes: size)
+  header_size = buffer_line(edit reader)
+  header =
+    Header.parse(reader.buffered()[..header_size], time_name) else return wholly_undated(size)
+  reader.skip(header_size)
+
+  var survey = Survey { division: Division.new(header_size) }
+  loop {
+    invariant reader.name == file.name
+      and reader.end == size
+      and survey.division.size == reader.position()
+    invariant every contents: List<u8> {
+      if io.holds(file.name, contents) {
+        size == contents.size
+          and reader.position() <= size
+          and (reader.position() == size
+            or (reader.position() > 0 and contents[reader.position() - 1] == '\n'))
+          and Header.parse(line_at(contents, 0), time_name) == header
+      }
+    }
+
+    invariant every contents: List<u8> {
+      if io.holds(file.name, contents) {
+        every start in 1..contents.size {
+          if start < reader.position() and contents[start - 1] == '\n' {
+            survey.has_line(
+              header.read(line_at(contents, start)),
+              start,
+              line_end(contents, start),
+              schedule,
+            )
+          }
+        }
+      }
+    }
+
+    line_size = buffer_line(edit reader)
+    if line_size == 0 { return survey }
+    survey.add(header.read(reader.buffered()[..line_size]), reader.position() + line_size, schedule)
+    reader.skip(line_size)
+  }
 }
 
 fn wholly_undated(size: Size) -> Survey {
   var division = Division.new(0)
-  division.add(:undated, size)
+  if size > 0 { division.add(:undated, size) }
   Survey { division }
 }
 
 // Takes in the file's next line, which ends at offset `end`.
 fn Survey.add(edit self, line: Line, end: Size, schedule: Schedule) {
-  claim if line is :reading(time) {
-    every offset in old @division.size..end {
-      @division.sends(offset, if time is some(known) { schedule.place_at(known) } else { :undated })
+  claim @division.size == end
+  claim @has_line(line, old @division.size, end, schedule)
+
+  // Earlier lines stay where they were.
+  claim every offset: Int {
+    every place: Place {
+      if (old @division).sends(offset, place) { @division.sends(offset, place) }
     }
   }
 
-  claim if line is :reading(some(time)) { @span is some(span) and span.has(time) }
   claim every time: Moment {
     if old @span is some(before) and before.has(time) { @span is some(span) and span.has(time) }
   }

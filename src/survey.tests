@@ -11,7 +11,7 @@ fn pieces(contents: Str) -> List<(periods.Place, Text)> {
   io.save("data", contents)
   schedules = fittings.parse(table)
   schedule = schedules.get("C1") else panic("it's in the table")
-  division = of_file(io.open("data"), contents.size, "timestamp", schedule).division
+  division = of_file(io.open("data"), "timestamp", schedule).division
   division.places().map(place => {
     (place, division.runs_for(place).map(run => copy contents[run.start..run.end]).join(""))
   })
@@ -32,4 +32,10 @@ test "a file with no column of times is undated as a whole" {
 
 test "a file with no readings goes nowhere" {
   expect pieces(each("", "timestamp", "timestamp\n\n")).is_empty()
+}
+
+test "a line may be longer than the reader's buffer" {
+  long = "2026-03-04 00:00:00,{"x".repeat(each(4060, 4061, 4062, 70_000))}\n"
+  expect pieces("timestamp,note\n{long}2026-03-05 00:00:00,\n{long}")
+    == [(luna, long + long), (:unworn, "2026-03-05 00:00:00,\n")]
 }
