@@ -41,8 +41,9 @@ The spec is a short brief, so these were decided without the owner.
 - An original that changed less than 2 s before a run is read again by the next run.
 - A piece is read-only, and has its original's read permissions, with the same owner and group where
   the user may give them. Folders follow the umask, so restrict OUT itself if COLLARS is restricted.
-- An outdated piece is deleted only if its original still has all of its lines, and is otherwise set
-  aside. A folder that's left empty is removed.
+- An outdated piece is deleted only if its original still has all of its lines, in the same order, and
+  is otherwise set aside. A last line with no newline only has to be the start of one of them. A
+  folder that's left empty is removed.
 - An outdated link is just removed if it's the one that refile makes for that original, from this
   COLLARS or an earlier one, even if the original is lost. Any other link is set aside, with its
   target unchanged, so a relative one has to be moved back before it works.

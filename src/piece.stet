@@ -27,20 +27,3 @@ pub fn Piece.has_contents_of(self, file: io.File) -> Bool {
 
   is_same
 }
-
-// Returns true if `source` has all the lines of `file`, in the same order.
-pub fn is_excerpt(file: io.File, source: io.File) -> Bool {
-  var lines = file.reader(), candidates = source.reader(), start = 0
-  while lines.read_until('\n') is some(line) {
-    // A last line with no newline may have been filed while the rest of it was still arriving.
-    is_unfinished = lines.position() == start + line.size
-    start = lines.position()
-
-    loop {
-      candidate = candidates.read_until('\n') else return false
-      if candidate == line or (is_unfinished and candidate.starts_with(line)) { break }
-    }
-  }
-
-  true
-}

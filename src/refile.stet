@@ -1,11 +1,12 @@
 // Brings the output folder into line with the originals and the table.
 import ./archive { Archive }
+import ./excerpt { is_excerpt }
 import ./fittings { Fittings }
 import ./index { Entry, Filed, Index, Stamp, Version }
 import ./layout { Original }
 import ./output { Draft, Outdated, Output }
 import ./periods { Schedule }
-import ./piece { Piece, is_excerpt }
+import ./piece { Piece }
 import ./survey
 
 pub data Report {
