@@ -1,10 +1,42 @@
 import cli
+import file_changes
+import file_details
 import io
 import printf
+import unix { FileControl }
 import ./archive { Archive }
 import ./fittings
 import ./output { Output }
 import ./refile { Report }
+
+// A refused table changes nothing, because nothing touches OUT until the table is accepted.
+claim before Output.open(_) { fittings.parse returned _ }
+
+// A file is only deleted once it's been found expendable, or if it's a draft or the index. The
+// other calls that are listed here can't delete or replace a file.
+claim before io.Folder.remove(_, path, _) { refile.Job.is_expendable(_, path, _, _) returned true }
+claim before io.Folder.remove_tree(_, path) { path == ".refile/drafts" }
+claim before io.Folder.save(_, path, _) { path == ".refile/index" }
+
+claim never uses files except [
+  files.read,
+  io.Folder.remove,
+  io.Folder.remove_tree,
+  io.Folder.save,
+  io.Folder.open_or_create,
+  io.Folder.lock,
+  io.Folder.make_folders,
+  io.Folder.remove_folder_if_empty,
+  io.Folder.rename_new,
+  io.Folder.sync_all,
+  io.Folder.sync_tree,
+  io.Folder.create_new,
+  io.File.close,
+  file_changes.write_from,
+  file_changes.Writer.add,
+  file_details.copy_permissions,
+  FileControl.any_link_in,
+]
 
 // Refiles tracking data from folders per collar into folders per animal.
 data Options {

@@ -181,6 +181,26 @@ test "people's own files are set aside, and never over one another" with scenari
   })
 }
 
+test "a piece that someone edited, or copied elsewhere, is set aside" with scenarios {
+  with_built_study(() => {
+    (path, contents) = each(
+      ("animals/Rex/C1/period-1/c.csv", readings([10, 11]).replace("61.11", "61.12")),
+      ("animals/Rex/C1/period-1/c.csv", readings([10, 11]) + "seen with cubs"),
+      ("animals/Rex/C1/period-1/c.csv", readings([11, 10])),
+      ("animals/Rex/C1/period-1/b.csv", readings([10, 11])),
+      ("animals/Rex/C1/period-1/copy.csv", readings([10, 11])),
+      ("animals/Rex/C1/period-best/c.csv", readings([10])),
+    )
+    helpers.remove("out/animals/Rex/C1/period-1/c.csv")
+    write_file("out/{path}", contents)
+
+    expect helpers.refile().exit_code == 1
+    var expected = study_tree()
+    expected["set-aside/1/{path}"] = contents
+    expect files_in("out") == expected
+  })
+}
+
 test "people's own links are set aside, even where they look like ours" with scenarios {
   with_built_study(() => {
     write_file("collars/C1/photos/.hidden", "")

@@ -1,4 +1,6 @@
 // Brings the output folder into line with the originals and the table.
+import file_details
+import system
 import ./archive { Archive }
 import ./excerpt { is_excerpt }
 import ./fittings { Fittings }
@@ -138,6 +140,26 @@ fn Job.sort_outdated(self, originals: Set<Original>, roots: [Text]) -> Outdated 
 
 // A file in the trees may be someone's own work, or the last copy of an original that's been lost.
 fn Job.is_expendable(self, path: Str, originals: Set<Original>, roots: [Text]) -> Bool {
+  // It has a path that we'd give it, and is either our link to that original or an excerpt of it.
+  claim if succeeds and result {
+    layout.parse(path) is some((original, _))
+      and if @output.kind_at(path) == :link {
+        any file_details.link_target_in(_, link) returned target {
+          link == path
+            and any root in roots { target == system.raw_name_bytes(original.link_target(root)) }
+        }
+      } else {
+        any is_excerpt(file, source) returned true {
+          (any Output.open_file(_, given) returned opened {
+            given == path and opened.name == file.name
+          })
+            and any Archive.open_file(_, given) returned opened {
+              given == original and opened.name == source.name
+            }
+        }
+      }
+  }
+
   (original, _) = layout.parse(path) else return false
   match @output.kind_at(path) {
     some(:link) => roots.any(root => @output.has_link(path, original.link_target(root)))

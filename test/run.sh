@@ -43,6 +43,16 @@ touch -r old-time "collars/C1/$odd_name"
 "$PROGRAM" fittings.csv collars out | grep -a '^read 1 of 2 originals'
 [ "out/animals/Rex/C1/period-1/$odd_name" -ef "collars/C1/$odd_name" ]
 
+# A link or a pipe of someone's own is set aside.
+echo mine > vet.txt
+ln -s "$PWD/vet.txt" out/animals/Luna/C1/period-1/
+mkfifo out/animals/Luna/C1/period-1/pipe
+status=0
+"$PROGRAM" fittings.csv collars out || status=$?
+[ "$status" = 1 ]
+[ out/set-aside/1/animals/Luna/C1/period-1/vet.txt -ef vet.txt ]
+[ -p out/set-aside/1/animals/Luna/C1/period-1/pipe ]
+
 # Links follow the originals to a new folder.
 mv collars moved
 "$PROGRAM" fittings.csv moved out
