@@ -164,6 +164,11 @@ pub fn Output.commit(self, outdated: Outdated, kept: [Text]) -> List<Text> {
 }
 
 fn Output.take_out(self, outdated: Outdated) -> List<Text> {
+  claim if succeeds {
+    (every path in outdated.to_remove { io.Folder.remove(_, path, _) returned _ })
+      and every path in outdated.to_set_aside { io.Folder.rename_new(_, path, _) returned _ }
+  }
+
   set_aside = @set_aside(outdated.to_set_aside)
   for path in outdated.to_remove { @folder.remove(path, durable: false) }
   @folder.sync_all(Set.of(outdated.to_remove.map(layout.parent_of)).keys())

@@ -3,7 +3,11 @@ import io
 import ./division { Division, Run }
 import ./periods { Place }
 
-pub type Piece { pub readonly source: read io.File, header_size: Size, runs: List<Run> }
+pub type Piece {
+  pub readonly source: read io.File,
+  pub readonly header_size: Size,
+  pub readonly runs: List<Run>,
+}
 
 pub fn Piece.new(source: io.File, division: Division, place: Place) -> Piece {
   Piece { source, header_size: division.header_size, runs: division.runs_for(place) }

@@ -1,13 +1,15 @@
 // Brings the output folder into line with the originals and the table.
 import file_details
+import io
 import system
 import ./archive { Archive }
+import ./division { Division }
 import ./excerpt { is_excerpt }
 import ./fittings { Fittings }
 import ./index { Entry, Filed, Index, Stamp, Version }
 import ./layout { Original }
 import ./output { Draft, Outdated, Output }
-import ./periods { Schedule }
+import ./periods { Place, Schedule }
 import ./piece { Piece }
 import ./survey
 
@@ -87,25 +89,57 @@ fn Job.refresh(edit self, original: Original, schedule: Schedule, known: read En
   @file(original, version, schedule)
 }
 
-// Links the original if all of its readings go to one place, and otherwise divides it.
 fn Job.file(edit self, original: Original, version: Version, schedule: Schedule) -> Entry {
   @originals_read += 1
   source = @archive.open_file(original)
   source.fail_if_changed(() => {
     found = survey.of_file(source, @time_name, schedule)
-    places = found.division.places()
-    filed = places.map(place => {
-      path = layout.path_of(original, place)
-      stamp = if places.size == 1 {
-        @want_link(path, original.link_target(@archive.root))
-      } else {
-        @want_piece(path, Piece.new(source, found.division, place))
+    Entry.new(version, found.span, schedule, @want_files(original, source, found.division))
+  })
+}
+
+// Links the original if all of its readings go to one place, and otherwise divides it.
+fn Job.want_files(
+  edit self,
+  original: Original,
+  source: io.File,
+  division: Division,
+) -> List<Filed> {
+  // Each place gets one file, at its own path.
+  claim if succeeds {
+    result.size == division.places().size
+      and every i, place in division.places() { result[i].path == layout.path_of(original, place) }
+  }
+
+  // A link shows the whole original, so no part of that may belong anywhere else.
+  claim before Job.want_link(_, path, _) {
+    every offset: Int {
+      every place: Place {
+        if division.sends(offset, place) { path == layout.path_of(original, place) }
       }
+    }
+  }
 
-      Filed { path, stamp }
-    })
+  // A piece has the bytes for its own place, and no others.
+  claim before Job.want_piece(_, path, piece) {
+    any layout.path_of(given, place) returned made {
+      given == original
+        and made == path
+        and piece.header_size == division.header_size
+        and piece.runs == division.runs_for(place)
+    }
+  }
 
-    Entry.new(version, found.span, schedule, filed)
+  places = division.places()
+  places.map(place => {
+    path = layout.path_of(original, place)
+    stamp = if places.size == 1 {
+      @want_link(path, original.link_target(@archive.root))
+    } else {
+      @want_piece(path, Piece.new(source, division, place))
+    }
+
+    Filed { path, stamp }
   })
 }
 
@@ -124,6 +158,14 @@ fn Job.keep(edit self, path: Str) -> Stamp {
 
 // Decides what to do with each file in the trees that isn't being kept.
 fn Job.sort_outdated(self, originals: Set<Original>, roots: [Text]) -> Outdated {
+  // No outdated file stays behind with a second copy of a reading, and no file that's kept goes.
+  claim if succeeds {
+    every path: Text {
+      (result.to_remove.has(path) or result.to_set_aside.has(path))
+        == (@output.files.has(path) and not @kept.has(path))
+    }
+  }
+
   var outdated = Outdated {}
   for path, _ in @output.files {
     if @kept.has(path) { continue }
