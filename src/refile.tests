@@ -1,38 +1,41 @@
 // Compares the whole program with a slow model of the spec, through a history of changes.
 import server/scenarios { write_file }
-import ./helpers { files_in, link, readings }
+import ./helpers { files_in, link }
 import ./main
+import ./samples { Format, Lines, Reading, Sample, Tick, Zone, table_time }
 
-// With so few values, handovers, clashes and readings on a boundary are all common.
-type Day = Int where 1 <= it <= 7
 type Length = Int where 1 <= it <= 3
 type Collar = c1 | c2
 type Animal = luna | rex
 type FileName = a | b
 
-data Row { collar: Collar, animal: Animal, fitted: Day, days: Length? }
+data Row { collar: Collar, animal: Animal, fitted: Tick, ticks: Length?, zone: Zone }
 
 type Step =
   | add_row(Row)
   | correct_row(position: u8, Row)
   | delete_row(position: u8)
-  | receive(Collar, FileName, List<Day>)
+  | receive(Collar, FileName, Format, Lines, lacks_last_newline: Bool)
   | delete_from_trees(position: u8)
 
 type Steps = List<Step> where it.size <= 12
 
-data World { rows: List<Row> = [], files: Map<(Collar, FileName), List<Int>> = Map() }
+data World { rows: List<Row> = [], files: Map<(Collar, FileName), Sample> = Map() }
 
-fn Row.is_worn_on(self, day: Int) -> Bool { @fitted <= day < @fitted + (@days else 99) }
-
-fn World.wearers(self, collar: Collar, day: Int) -> List<Row> {
-  @rows.filter(row => row.collar == collar and row.is_worn_on(day))
+fn Row.is_worn_at(self, instant: Int) -> Bool {
+  3 * @fitted <= instant < 3 * (@fitted + (@ticks else 99))
 }
 
-fn World.has_clash(self) -> Bool { @rows.any(row => @wearers(row.collar, row.fitted).size > 1) }
+fn World.wearers(self, collar: Collar, instant: Int) -> List<Row> {
+  @rows.filter(row => row.collar == collar and row.is_worn_at(instant))
+}
 
-fn World.folder_for(self, collar: Collar, day: Int) -> Text {
-  [row] = @wearers(collar, day) else return "unworn/{collar.name}"
+fn World.has_clash(self) -> Bool {
+  @rows.any(row => @wearers(row.collar, 3 * row.fitted).size > 1)
+}
+
+fn World.folder_at(self, collar: Collar, instant: Int) -> Text {
+  [row] = @wearers(collar, instant) else return "unworn/{collar.name}"
   number = @rows.count(other => {
     other.collar == collar and other.animal == row.animal and other.fitted <= row.fitted
   })
@@ -40,16 +43,39 @@ fn World.folder_for(self, collar: Collar, day: Int) -> Text {
   "animals/{row.animal.name}/{collar.name}/period-{number}"
 }
 
+// Returns the text that each folder gets of one original.
+fn World.pieces(self, collar: Collar, sample: Sample) -> Map<Text, Text> {
+  undated = "undated/{collar.name}"
+  if sample.format is :no_times { return Map.of_pairs([(undated, sample.text())]) }
+
+  var pieces = Map<Text, Text>(), header = sample.header_text(), folder: Text? = none
+  for at, line in sample.lines {
+    match line {
+      :reading(reading) => folder = @folder_at(collar, reading.instant())
+      :date_only | :cut_off => folder = undated
+      :blank | :header_again => {}
+    }
+
+    text = sample.line_text(at)
+    if folder is some(name) {
+      pieces.get_or_insert(name, header).add(text)
+    } else {
+      header.add(text)
+    }
+  }
+
+  pieces
+}
+
 fn World.tree(self) -> Map<Text, Text> {
   var tree = Map<Text, Text>()
-  for (collar, file), days in @files {
-    for day in days {
-      folder = @folder_for(collar, day)
-      own = days.filter(other => @folder_for(collar, other) == folder)
-      tree["{folder}/{file.name}"] = if own == days {
+  for (collar, file), sample in @files {
+    pieces = @pieces(collar, sample)
+    for folder, text in pieces {
+      tree["{folder}/{file.name}"] = if pieces.size == 1 {
         link("{collar.name}/{file.name}")
       } else {
-        readings(own)
+        text
       }
     }
   }
@@ -62,10 +88,13 @@ fn World.apply(edit self, step: Step, tree: Map<Text, Text>) {
     :add_row(row) => @rows.push(row)
     :correct_row(position, row) => if @rows.size > 0 { @rows[position % @rows.size] = row }
     :delete_row(position) => if @rows.size > 0 { _ = @rows.remove(position % @rows.size) }
-    :receive(collar, file, days) => {
-      edit all = @files.get_or_insert((collar, file), [])
-      for day in days { all.push(day) }
-      write_file("collars/{collar.name}/{file.name}", readings(all))
+    :receive(collar, file, format, lines, lacks_last_newline) => {
+      edit sample = @files.get_or_insert((collar, file), Sample { format })
+      if lines.size > 0 {
+        sample = Sample { ..sample, lines: sample.lines + lines, lacks_last_newline }
+      }
+
+      write_file("collars/{collar.name}/{file.name}", sample.text())
     }
     :delete_from_trees(position) => if tree.size > 0 {
       out: Path = "out"
@@ -75,18 +104,17 @@ fn World.apply(edit self, step: Step, tree: Map<Text, Text>) {
   }
 }
 
-fn date(day: Int) -> Text { "2026-03-{day.zero_pad(2)}" }
-
 fn Row.line(self) -> Text {
-  removed = if @days is some(days) { date(@fitted + days) } else { "" }
-  "{@collar.name},{@animal.name},{date(@fitted)},{removed}"
+  removed = if @ticks is some(ticks) { table_time(@fitted + ticks, @zone) } else { "" }
+  "{@collar.name},{@animal.name},{table_time(@fitted, @zone)},{removed}"
 }
 
 test "after any history, the trees match a simple model" (steps: Steps) with scenarios {
   set_time_limit(120s)
   scenarios.run(main.main, autostart: false, () => {
     var world = World {}
-    world.apply(:receive(:c1, :a, [1, 2, 3, 4, 5, 6, 7]), Map())
+    every_tick: Lines = List.filled_by(7, at => :reading(Reading { tick: at + 1 }))
+    world.apply(:receive(:c1, :a, :plain, every_tick, false), Map())
     for step in steps {
       world.apply(step, files_in("out"))
       write_file(
@@ -104,7 +132,7 @@ test "after any history, the trees match a simple model" (steps: Steps) with sce
       }
 
       expected = world.tree()
-      expect result.exit_code == 0
+      expect result.exit_code == Int(expected.any((path, _) => path.starts_with("undated/")))
       expect files_in("out") == expected
 
       // Only the files that had to change were made or removed.

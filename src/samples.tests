@@ -1,0 +1,94 @@
+// Generated times and originals for the model in refile.tests. Their text is worked out by hand, so
+// that it shares nothing with the code that reads it.
+
+// Ticks are 12 hours apart, and the even ones are midnights. With so few, handovers, clashes and
+// readings on a boundary are all common.
+pub type Tick = Int where 1 <= it <= 7
+
+// A reading is at a tick, or a microsecond to either side.
+pub type Nudge = at | before | after
+
+pub table Zone | minutes: Int | suffix: Str {
+  none_given   | 0            | ""
+  utc          | 0            | "Z"
+  india        | 330          | "+05:30"
+  alaska       | -540         | "-09:00"
+}
+
+// Returns the date and the time of day, to the minute.
+fn clock_text(utc_minutes: Int, zone: Zone) -> Text {
+  minutes = utc_minutes + zone.minutes
+  (day, hour, minute) = (2 + minutes / 1440, minutes / 60 % 24, minutes % 60)
+  "2026-03-{day.zero_pad(2)} {hour.zero_pad(2)}:{minute.zero_pad(2)}"
+}
+
+// Returns the shortest way to write a tick in the table.
+pub fn table_time(tick: Int, zone: Zone) -> Text {
+  (clock_text(tick * 720, zone) + zone.suffix).trim_suffix(" 00:00")
+}
+
+pub data Reading { tick: Tick, nudge: Nudge = :at, zone: Zone = :utc }
+
+// A number that's in the same order as the readings' times. A tick's is three times the tick.
+pub fn Reading.instant(self) -> Int {
+  3 * @tick + match @nudge {
+    :before => -1
+    :at => 0
+    :after => 1
+  }
+}
+
+fn Reading.time(self) -> Text {
+  local = match @nudge {
+    :before => clock_text(@tick * 720 - 1, @zone) + ":59.999999"
+    :at => clock_text(@tick * 720, @zone).replace(" ", "T") + ":00"
+    :after => clock_text(@tick * 720, @zone) + ":00.000001"
+  }
+
+  local + @zone.suffix
+}
+
+pub type Line = reading(Reading) | date_only | cut_off | blank | header_again
+pub type Lines = List<Line> where it.size <= 8
+
+pub table Format | header: Str           | newline: Str {
+  plain          | "timestamp,lat"       | "\n"
+  spreadsheet    | "note;Timestamp"      | "\r\n"
+  tabs           | "lat\ttimestamp\tlon" | "\n"
+  no_times       | "time,lat"            | "\n"
+}
+
+pub data Sample {
+  format: Format = :plain,
+  lines: List<Line> = [],
+  lacks_last_newline: Bool = false,
+}
+
+fn Format.row(self, time: Str) -> Text {
+  match self {
+    :plain | :no_times => "{time},61.2"
+    :spreadsheet => "\"a;b\";\"{time}\""
+    :tabs => "61,2\t{time}\t11,4"
+  }
+}
+
+pub fn Sample.header_text(self) -> Text {
+  mark = if @format is :spreadsheet { "\u{feff}" } else { "" }
+  mark + @format.header + @format.newline
+}
+
+pub fn Sample.line_text(self, at: Int) -> Text {
+  text = match @lines[at] {
+    :reading(reading) => @format.row(reading.time())
+    :date_only => @format.row("2026-03-03")
+    :cut_off => copy @format.row("2026-03-03T12:00:00Z")[..12]
+    :blank => " "
+    :header_again => copy @format.header
+  }
+
+  if @lacks_last_newline and at == @lines.size - 1 { text } else { text + @format.newline }
+}
+
+pub fn Sample.text(self) -> Text {
+  @header_text() + List.filled_by(@lines.size, at => @line_text(at)).join("")
+}
