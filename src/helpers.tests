@@ -50,3 +50,31 @@ pub fn make_link(at: Path, target: Str) {
 }
 
 pub fn rename(from: Path, to: Path) { main_host().run_function(() => io.rename(from, to)) }
+
+// Returns a text for each file and link below `folder`, which differs once that's been replaced or
+// changed in any way.
+pub fn identities_in(folder: Path) -> Map<Text, Text> {
+  main_host().run_function(() => {
+    if not io.exists(folder) { return Map<Text, Text>() }
+
+    top = io.Folder.open_to_read(folder)
+    entries =
+      top.walk("", below => below != ".refile").filter(entry => entry.stat.kind is not :folder)
+    Map.of(entries, entry => {
+      file = file_details.metadata_in(top, entry.name) else panic("it was just listed")
+      (entry.name, "{file.inode} {file.mode} {file.links} {file.modified} {file.changed}")
+    })
+  })
+}
+
+// This leaves out refile's own folder, where an empty drafts/ is harmless.
+pub fn has_empty_folder(folder: Path) -> Bool {
+  main_host().run_function(() => {
+    top = io.Folder.open_to_read(folder)
+    top.walk("", below => below != ".refile").any(entry => {
+      entry.stat.kind is :folder
+        and entry.name != ".refile"
+        and top.list_names(entry.name).is_empty()
+    })
+  })
+}

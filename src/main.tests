@@ -319,6 +319,26 @@ test "whatever fails, a file that's being set aside is kept" with scenarios {
   })
 }
 
+test "whatever fails, the next run removes the folders that were left empty" with scenarios {
+  set_time_limit(120s)
+  with_built_study(() => {
+    helpers.remove("collars/C2/2026/a.csv")
+    _ = simulate(() => helpers.refile())
+    expect helpers.refile().exit_code == 0
+    scenarios.power_loss()
+    expect not helpers.has_empty_folder("out")
+  })
+}
+
+test "an empty folder is removed, even if nothing else has to change" with scenarios {
+  with_built_study(() => {
+    helpers.remove("collars/C2/2026/a.csv")
+    helpers.remove("out/animals/Luna/C2/period-1/2026/a.csv")
+    expect helpers.refile().stdout == "read 0 of 3 originals: 0 made, 0 removed, 5 unchanged\n"
+    expect not helpers.has_empty_folder("out")
+  })
+}
+
 test "a full disk leaves the old trees" with scenarios {
   with_built_study(() => {
     set_handover("2026-03-06")

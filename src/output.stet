@@ -152,12 +152,14 @@ pub fn Output.commit(self, outdated: Outdated, kept: [Text]) -> List<Text> {
   claim before Output.take_out(_, _) { io.Folder.sync_tree returned _ }
   claim before Output.install_drafts(_) { Output.take_out returned _ }
 
-  if @drafts.is_empty() and outdated == Outdated {} { return [] }
+  // An interrupted run may have left empty folders, and nothing else to do.
+  unused = @folders_without(kept + @drafts.map(draft => draft.path))
+  if @drafts.is_empty() and outdated == Outdated {} and unused.is_empty() { return [] }
 
   @folder.make_folders(drafts_folder)
   @folder.sync_tree(drafts_folder)
   set_aside = @take_out(outdated)
-  @prune_folders(kept + @drafts.map(draft => draft.path))
+  @prune_folders(unused)
   @install_drafts()
   @folder.remove_tree(drafts_folder)
   set_aside
@@ -190,14 +192,22 @@ fn Output.set_aside(self, paths: [Text]) -> List<Text> {
   })
 }
 
-// Removes the folders that none of `paths` is in.
-fn Output.prune_folders(self, paths: [Text]) {
+// Returns the folders that none of `paths` is in, each before the one that holds it.
+fn Output.folders_without(self, paths: [Text]) -> List<Text> {
   needed = Set.of(paths.flat_map(layout.folders_above))
-  for subfolder in @subfolders.sorted().reversed() {
-    if not needed.has(subfolder) {
-      _ = @folder.remove_folder_if_empty(subfolder, durable: false)
+  @subfolders.filter(subfolder => not needed.has(subfolder)).sorted().reversed()
+}
+
+fn Output.prune_folders(self, unused: [Text]) {
+  var removed = Set<Text>(), parents = Set<Text>()
+  for subfolder in unused {
+    if @folder.remove_folder_if_empty(subfolder, durable: false) {
+      _ = removed.add(subfolder)
+      _ = parents.add(layout.parent_of(subfolder))
     }
   }
+
+  @folder.sync_all(parents.difference(removed).keys())
 }
 
 fn Output.install_drafts(self) {

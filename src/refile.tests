@@ -1,6 +1,6 @@
 // Compares the whole program with a slow model of the spec, through a history of changes.
 import server/scenarios { write_file }
-import ./helpers { files_in, link }
+import ./helpers { files_in, identities_in }
 import ./main
 import ./samples { Format, Lines, Reading, Sample, Tick, Zone, table_time }
 
@@ -16,11 +16,35 @@ type Step =
   | correct_row(position: u8, Row)
   | delete_row(position: u8)
   | receive(Collar, FileName, Format, Lines, lacks_last_newline: Bool)
+  | rewrite(position: u8, Format, Lines)
+  | delete_line(position: u8, line: u8)
+  | lose(position: u8)
+  | move_originals
   | delete_from_trees(position: u8)
+  | overwrite_in_trees(position: u8, Foreign)
+  | add_to_trees(position: u8, Foreign)
+  | lose_index
 
-type Steps = List<Step> where it.size <= 12
+// Something that a person puts in the trees.
+table Foreign | held: Str {
+  note        | "my note\n"
+  link        | "-> /backup/c1/a"
+}
 
-data World { rows: List<Row> = [], files: Map<(Collar, FileName), Sample> = Map() }
+// The program runs after each round, which has one step or two.
+type Rounds = List<(Step, Step?)> where it.size <= 12
+
+data World {
+  rows: List<Row> = [],
+  files: Map<(Collar, FileName), Sample> = Map(),
+  moves: Int = 0,
+  // The `folders_over` each original at the last run, unless it's been disturbed since.
+  remembered: Map<(Collar, FileName), List<Text>> = Map(),
+  // The folders of originals that the program has seen since its index was last lost.
+  known_roots: List<Text> = [],
+}
+
+fn World.root(self) -> Text { "collars-{@moves}" }
 
 fn Row.is_worn_at(self, instant: Int) -> Bool {
   3 * @fitted <= instant < 3 * (@fitted + (@ticks else 99))
@@ -73,7 +97,7 @@ fn World.tree(self) -> Map<Text, Text> {
     pieces = @pieces(collar, sample)
     for folder, text in pieces {
       tree["{folder}/{file.name}"] = if pieces.size == 1 {
-        link("{collar.name}/{file.name}")
+        "-> /here/{@root()}/{collar.name}/{file.name}"
       } else {
         text
       }
@@ -83,23 +107,114 @@ fn World.tree(self) -> Map<Text, Text> {
   tree
 }
 
-fn World.apply(edit self, step: Step, tree: Map<Text, Text>) {
+// Returns the folder for each instant from an original's earliest reading to its latest.
+fn World.folders_over(self, collar: Collar, sample: Sample) -> List<Text> {
+  instants = sample.lines.filter_map(line => if line is :reading(reading) {
+    some(reading.instant())
+  } else {
+    none
+  })
+
+  (some(first), some(last)) = (instants.min(), instants.max()) else return []
+  if sample.format is :no_times { return [] }
+  List.filled_by(last - first + 1, at => @folder_at(collar, first + at))
+}
+
+fn original_at(path: Str) -> (Collar, FileName)? {
+  collar = if path.contains("/c1/") { Collar.c1 } else { Collar.c2 }
+  (collar, try FileName.from_name(try path.cut_last('/').1))
+}
+
+// Whether an outdated file in the trees could be made again.
+fn World.accounts_for(self, path: Str, held: Str) -> Bool {
+  (collar, file) = original_at(path) else return false
+  if held.starts_with("-> ") {
+    return @known_roots.any(root => held == "-> /here/{root}/{collar.name}/{file.name}")
+  }
+
+  sample = @files.get((collar, file)) else return false
+  var rest = "\n{sample.text()}\n"
+  for line in held.split('\n').list().filter(line => not line.is_empty()) {
+    is_unfinished = held.ends_with(line) and not held.ends_with("\n")
+    rest = "\n"
+      + (rest.cut_text(if is_unfinished { "\n{line}" } else { "\n{line}\n" }).1 else return false)
+  }
+
+  true
+}
+
+fn here(path: Str) -> Path {
+  top: Path = "."
+  top.inside(path) else panic("it's a relative path")
+}
+
+fn World.write(edit self, collar: Collar, file: FileName, take sample: Sample) {
+  write_file("{@root()}/{collar.name}/{file.name}", sample.text())
+  @files[(collar, file)] = sample
+  _ = @remembered.swap_remove((collar, file))
+}
+
+// Removes one of the files in the trees, and returns its path.
+fn World.take_from_trees(edit self, position: u8) -> Text? {
+  path = try pick(trees_in(files_in("out")).keys(), position)
+  helpers.remove(here("out/{path}"))
+  if original_at(path) is some(original) { _ = @remembered.swap_remove(original) }
+  path
+}
+
+fn pick<T: Copy>(items: [T], position: u8) -> T? {
+  if items.is_empty() { none } else { items[position % items.size] }
+}
+
+fn put(path: Str, foreign: Foreign) {
+  match foreign {
+    :note => write_file("out/{path}", foreign.held)
+    :link => helpers.make_link(here("out/{path}"), foreign.held.trim_prefix("-> "))
+  }
+}
+
+fn World.apply(edit self, step: Step) {
   match step {
     :add_row(row) => @rows.push(row)
     :correct_row(position, row) => if @rows.size > 0 { @rows[position % @rows.size] = row }
     :delete_row(position) => if @rows.size > 0 { _ = @rows.remove(position % @rows.size) }
     :receive(collar, file, format, lines, lacks_last_newline) => {
-      edit sample = @files.get_or_insert((collar, file), Sample { format })
-      if lines.size > 0 {
-        sample = Sample { ..sample, lines: sample.lines + lines, lacks_last_newline }
-      }
-
-      write_file("collars/{collar.name}/{file.name}", sample.text())
+      var sample = copy @files.get((collar, file)) else Sample { format }
+      sample.lines += lines
+      if lines.size > 0 { sample.lacks_last_newline = lacks_last_newline }
+      @write(collar, file, sample)
     }
-    :delete_from_trees(position) => if tree.size > 0 {
-      out: Path = "out"
-      names = tree.keys()[position % tree.size]
-      helpers.remove(out.inside(names) else panic("it's a relative path"))
+    :rewrite(position, format, lines) => if pick(@files.keys(), position) is some((collar, file)) {
+      @write(collar, file, Sample { format, lines })
+    }
+    :delete_line(position, line) => if pick(@files.keys(), position) is some((collar, file)) {
+      var sample = copy @files[(collar, file)]
+      if sample.lines.size > 0 { _ = sample.lines.remove(line % sample.lines.size) }
+      @write(collar, file, sample)
+    }
+    :lose(position) => if pick(@files.keys(), position) is some((collar, file)) {
+      helpers.remove(here("{@root()}/{collar.name}/{file.name}"))
+      _ = @files.swap_remove((collar, file))
+    }
+    :move_originals => {
+      from = @root()
+      @moves += 1
+      helpers.rename(here(from), here(@root()))
+      @remembered.clear()
+    }
+    :delete_from_trees(position) => _ = @take_from_trees(position)
+    :overwrite_in_trees(position, foreign) => if @take_from_trees(position) is some(path) {
+      put(path, foreign)
+    }
+    :add_to_trees(position, foreign) => if pick(trees_in(files_in("out")).keys(), position)
+        is some(path) {
+      helpers.remove(here("out/{path}-mine"))
+      put("{path}-mine", foreign)
+    }
+    :lose_index => {
+      helpers.remove("out/.refile/index")
+      @remembered.clear()
+      @known_roots.clear()
     }
   }
 }
@@ -109,36 +224,81 @@ fn Row.line(self) -> Text {
   "{@collar.name},{@animal.name},{table_time(@fitted, @zone)},{removed}"
 }
 
-test "after any history, the trees match a simple model" (steps: Steps) with scenarios {
+fn trees_in(files: Map<Text, Text>) -> Map<Text, Text> {
+  var trees = copy files
+  trees.retain((path, _) => not path.starts_with("set-aside/"))
+  trees
+}
+
+// Runs the program, and compares all that it did with the model.
+fn World.check_run(edit self) {
+  write_file("fittings.csv", "collar,animal,fitted,removed\n" + @rows.map(Row.line).join("\n"))
+  scenarios.wait(3s)
+
+  before = files_in("out")
+  identities = identities_in("out")
+  originals = identities_in(here(@root()))
+  result = scenarios.run_command("fittings.csv {@root()} out")
+  expect identities_in(here(@root())) == originals
+
+  if @has_clash() {
+    expect result.exit_code == 2
+      and files_in("out") == before
+      and identities_in("out") == identities
+    while @has_clash() { _ = @rows.pop() }  // So that later steps have an effect.
+    return
+  }
+
+  // What was set aside before stays, and is joined by each outdated file that can't be made again.
+  @known_roots.push(@root())
+  tree = @tree()
+  var expected = copy tree, number = 1, set_aside = 0, removed = 0
+  while before.any((path, _) => path.starts_with("set-aside/{number}/")) { number += 1 }
+  for path, held in before {
+    if path.starts_with("set-aside/") {
+      expected[path] = held
+    } else if tree.get(path) != held and not @accounts_for(path, held) {
+      expected["set-aside/{number}/{path}"] = held
+      set_aside += 1
+    } else if not tree.has(path) {
+      removed += 1
+    }
+  }
+
+  expect files_in("out") == expected
+  expect not helpers.has_empty_folder("out")
+  expect result.exit_code
+    == Int(set_aside > 0 or tree.any((path, _) => path.starts_with("undated/")))
+
+  // A file that was already right is still the very same file.
+  for path, identity in identities_in("out") {
+    if before.get(path) == expected.get(path) { expect identities.get(path) == identity }
+  }
+
+  remembered = Map.of_pairs(
+    @files.map(((collar, file), sample) => ((collar, file), @folders_over(collar, sample)))
+  )
+  read = remembered.count((original, folders) => @remembered.get(original) != folders)
+  made = tree.count((path, held) => before.get(path) != held)
+  expect result.stdout.lines().last()
+    == "read {read} of {@files.size} originals: {made} made, {removed} removed, {tree.size - made} unchanged"
+  @remembered = remembered
+}
+
+test "after any history, the trees match a simple model" (first_rows: (Row?, Row?), rounds: Rounds)
+    with scenarios {
   set_time_limit(120s)
   scenarios.run(main.main, autostart: false, () => {
-    var world = World {}
-    every_tick: Lines = List.filled_by(7, at => :reading(Reading { tick: at + 1 }))
-    world.apply(:receive(:c1, :a, :plain, every_tick, false), Map())
-    for step in steps {
-      world.apply(step, files_in("out"))
-      write_file(
-        "fittings.csv",
-        "collar,animal,fitted,removed\n" + world.rows.map(Row.line).join("\n"),
-      )
-      scenarios.wait(3s)
+    var world = World { rows: [first_rows.0, first_rows.1].filter_map(row => row) }
+    world.write(:c1, :a, Sample {
+      lines: List.filled_by(7, at => :reading(Reading { tick: at + 1 })),
+    })
 
-      before = files_in("out")
-      result = helpers.refile()
-      if world.has_clash() {
-        expect result.exit_code == 2 and files_in("out") == before
-        while world.has_clash() { _ = world.rows.pop() }  // So that later steps have an effect.
-        continue
-      }
-
-      expected = world.tree()
-      expect result.exit_code == Int(expected.any((path, _) => path.starts_with("undated/")))
-      expect files_in("out") == expected
-
-      // Only the files that had to change were made or removed.
-      made = expected.count((path, contents) => before.get(path) != contents)
-      removed = before.count((path, _) => not expected.has(path))
-      expect result.stdout.contains(": {made} made, {removed} removed")
+    world.check_run()
+    for (first, second) in rounds {
+      world.apply(first)
+      if second is some(step) { world.apply(step) }
+      world.check_run()
     }
   })
 }
