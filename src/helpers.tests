@@ -78,3 +78,9 @@ pub fn has_empty_folder(folder: Path) -> Bool {
     })
   })
 }
+
+pub fn trees_in(files: Map<Text, Text>) -> Map<Text, Text> {
+  var trees = copy files
+  trees.retain((path, _) => not path.starts_with("set-aside/"))
+  trees
+}

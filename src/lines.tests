@@ -27,6 +27,14 @@ test "a damaged line is a reading with no time" {
   expect read("lat,timestamp,note", line) == :reading(none)
 }
 
+test "a reading that has run into a repeated header isn't taken for filler" {
+  expect read("timestamp,lat", "timestamp,lat{noon},61.2") == :reading(none)
+}
+
+test "a column with a similar name isn't the column of times" {
+  expect is_at_noon(read("timestamp_sent,gps_timestamp,timestamp", "2026-04-01T00:00:00Z,,{noon}"))
+}
+
 test "a header needs one column of times" {
   line = each("", "time,lat", "timestamp,timestamp", "timestamp,lat\r{noon},1\r")
   expect Header.parse(line, "timestamp") is none

@@ -1,4 +1,6 @@
 // These tests run the real main on a simulated machine.
+import file_details
+import sim
 import server/scenarios { CommandResult, check_concurrent, read_file, run_command, write_file }
 import ./helpers { files_in, link, readings, set_table }
 
@@ -101,6 +103,33 @@ test "the output can't overlap the input, or go in someone else's folder" with s
   })
 }
 
+test "the originals can't be inside the output of an earlier run" with scenarios {
+  with_built_study(() => {
+    helpers.rename("collars", "out/unworn/collars")
+    before = files_in("out")
+    expect run_command("fittings.csv out/unworn/collars out").exit_code == 2
+    expect files_in("out") == before
+  })
+}
+
+test "a disk that has only lost+found counts as empty" with scenarios {
+  with_study(() => {
+    write_file("out/lost+found/1", "")
+    expect helpers.refile().exit_code == 0
+  })
+}
+
+test "a link among the originals is skipped, so its readings aren't filed twice" with scenarios {
+  with_study(() => {
+    helpers.make_link("collars/C1/latest.csv", "c.csv")
+    result = helpers.refile()
+    expect result.exit_code == 1
+    expect result.stderr
+      == "refile: skipped C1/latest.csv: it isn't a regular file in a collar's folder\n"
+    expect files_in("out") == study_tree()
+  })
+}
+
 // The study, once its trees have been built.
 fn with_built_study(scene: fn()) {
   with_study(() => {
@@ -135,6 +164,54 @@ test "a correction rebuilds only what it affects, and can be undone" with scenar
     set_handover("2026-03-10")
     expect helpers.refile().exit_code == 0
     expect files_in("out") == study_tree()
+  })
+}
+
+test "a piece follows its original's permissions" with scenarios {
+  with_built_study(() => {
+    scenarios.main_host().run_function(() => file_details.chmod("collars/C1/c.csv", 0o600))
+    expect helpers.refile().stdout.ends_with(": 3 made, 0 removed, 3 unchanged\n")
+    piece = scenarios.main_host()
+      .run_function(() => file_details.metadata("out/unworn/C1/c.csv", follow: false))
+    expect piece?.mode == 0o400
+  })
+}
+
+test "an original that can't be read leaves the old trees" with scenarios {
+  with_built_study(() => {
+    set_handover("2026-03-06")
+    scenarios.main_host().run_function(() => file_details.chmod("collars/C1/c.csv", 0))
+    expect helpers.refile().exit_code == 3
+    expect files_in("out") == study_tree()
+  })
+}
+
+test "an original that's rewritten during a run is never filed half old and half new"
+    with scenarios {
+  set_time_limit(120s)
+  with_study(() => {
+    last_operation = 400
+    operation = each(1..=last_operation)
+    (result, rewrite) = sim.pause_at_file_operation(
+      operation,
+      1m,
+      () => helpers.refile(),
+      _ => { write_file("collars/C1/c.csv", readings([20, 11, 10, 9])) },
+    )
+    if operation == last_operation { expect rewrite is none }  // So no operation was left out.
+
+    var rewritten = study_tree()
+    rewritten["animals/Rex/C1/period-1/c.csv"] = readings([11, 10])
+    if result.exit_code == 3 {
+      expect files_in("out").is_empty()
+    } else {
+      expect result.exit_code == 0 and [study_tree(), rewritten].has(files_in("out"))
+    }
+
+    if rewrite is not none {
+      _ = helpers.refile()
+      expect helpers.trees_in(files_in("out")) == rewritten
+    }
   })
 }
 
@@ -305,6 +382,19 @@ test "whatever fails, no reading is in two places, and the next run finishes" wi
     scenarios.power_loss()
     expect files_in("out") == study_tree()
     expect files_in("collars") == originals
+  })
+}
+
+test "whatever fails, a correction can be withdrawn before it's finished" with scenarios {
+  set_time_limit(120s)
+  with_built_study(() => {
+    set_handover("2026-03-06")
+    _ = simulate(() => helpers.refile())
+
+    set_handover("2026-03-10")
+    expect helpers.refile().exit_code == 0
+    scenarios.power_loss()
+    expect files_in("out") == study_tree()
   })
 }
 

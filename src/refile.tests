@@ -1,6 +1,6 @@
 // Compares the whole program with a slow model of the spec, through a history of changes.
 import server/scenarios { write_file }
-import ./helpers { files_in, identities_in }
+import ./helpers { files_in, identities_in, trees_in }
 import ./main
 import ./samples { Format, Lines, Reading, Sample, Tick, Zone, table_time }
 
@@ -222,12 +222,6 @@ fn World.apply(edit self, step: Step) {
 fn Row.line(self) -> Text {
   removed = if @ticks is some(ticks) { table_time(@fitted + ticks, @zone) } else { "" }
   "{@collar.name},{@animal.name},{table_time(@fitted, @zone)},{removed}"
-}
-
-fn trees_in(files: Map<Text, Text>) -> Map<Text, Text> {
-  var trees = copy files
-  trees.retain((path, _) => not path.starts_with("set-aside/"))
-  trees
 }
 
 // Runs the program, and compares all that it did with the model.
