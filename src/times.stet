@@ -9,6 +9,6 @@ pub fn of_fitting(cell: [u8]) -> Moment? {
   minutes_end = "2026-03-01 12:30".size
 
   if time.Date.parse(cell) is some(date) { return date.start_of_day() }
-  if cell.size < minutes_end or cell.get(minutes_end) == ':' { return of_reading(cell) }
+  if cell.size < minutes_end or cell.get(minutes_end) is some(':' | '.') { return of_reading(cell) }
   of_reading(concat([cell[..minutes_end], ":00", cell[minutes_end..]]))
 }

@@ -23,6 +23,10 @@ test "what isn't a time is refused" {
   expect of_fitting(cell) is none
 }
 
+test "a fraction of a minute isn't taken for a fraction of a second" {
+  expect of_fitting(each("2026-03-01 12:30.45", "2026-03-01T12:30.5Z")) is none
+}
+
 test "a reading a nanosecond before a handover stays before it" {
   expect of_reading("2026-03-01T12:29:59.999999999Z") == half_past_noon - 1us
 }
