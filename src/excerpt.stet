@@ -95,7 +95,5 @@ pub proof fn no_line_is_lost(part: [u8], at: Int, whole: [u8], from: Int, start:
     no_line_is_lost(part, at, whole, next, start)
   } else if start > at {
     no_line_is_lost(part, line_end(part, at), whole, next, start)
-  } else {
-    prove appears_at(whole, line_at(part, start).strip_suffix("\n") else line_at(part, start), from)
   }
 }

@@ -88,6 +88,7 @@ pub proof fn paths_differ(a: Original, a_place: Place, b: Original, b_place: Pla
   claim if path_of(a, a_place) == path_of(b, b_place) { a == b and a_place == b_place }
   claim if a.path() == b.path() { a == b }
 
+  // Each path parses back to what it was made from, and one path can only parse one way.
   path_parses_back(a, a_place)
   path_parses_back(b, b_place)
 }

@@ -13,7 +13,8 @@ import ./refile { Report }
 claim before Output.open(_) { fittings.parse returned _ }
 
 // A file is only deleted once it's been found expendable, or if it's a draft or the index. The
-// other calls that are listed here can't delete or replace a file.
+// other calls that are listed here can't delete or replace a file, and only a new one can be opened
+// for writing.
 claim before io.Folder.remove(_, path, _) { refile.Job.is_expendable(_, path, _, _) returned true }
 claim before io.Folder.remove_tree(_, path) { path == ".refile/drafts" }
 claim before io.Folder.save(_, path, _) { path == ".refile/index" }
