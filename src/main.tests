@@ -167,6 +167,18 @@ test "a correction rebuilds only what it affects, and can be undone" with scenar
   })
 }
 
+test "a correction reaches a file's earliest reading, wherever in the file that is" with scenarios {
+  with_study(() => {
+    write_file("collars/C1/b.csv", readings([6, 4, 7]))
+    scenarios.wait(1m)
+    expect helpers.refile().exit_code == 0
+
+    set_table(["C1,Luna,2026-03-04,"])
+    expect helpers.refile().exit_code == 0
+    expect files_in("out").get("animals/Luna/C1/period-1/b.csv") == link("C1/b.csv")
+  })
+}
+
 test "a piece follows its original's permissions" with scenarios {
   with_built_study(() => {
     scenarios.main_host().run_function(() => file_details.chmod("collars/C1/c.csv", 0o600))
