@@ -75,23 +75,43 @@ After a crash or a failing disk, some readings may be missing from the trees unt
 none is in two places.
 
 ## How sure it is
-**Proved:**
-- A collar's periods never share an instant, and a period is only refused as a clash if it does share
-  one with another. Reading the periods from the table is only tested.
-- A reading is assigned to the period that covers its time, to the later one at a handover, and to
-  `unworn` only if none covers it. Finding a line's time is only tested.
-- In the plan for dividing a file, every byte after the header goes to exactly one place, once and in
-  order. Splitting the file into lines, naming the pieces and writing them are only tested.
-- If the index says that a correction doesn't affect a file, then every instant from its earliest
-  reading to its latest has the same place as before. Saving the index, and noticing that a file has
-  changed, are only tested.
+**Proved,** with where each proof stops:
+- **The table.** In an accepted table, each line below the header that isn't blank becomes one period
+  of its collar, with its own animal and times, and there are no other periods. An animal's periods
+  with a collar are numbered by time. Well-formed rows are refused if two of them have one collar on
+  at the same instant, and not otherwise. OUT isn't opened until the table is accepted. Finding the
+  separator and the columns' names, reading a time, and judging what's well formed are only tested.
+- **Who gets a reading.** An instant belongs to an animal just when a row has it wearing that collar,
+  to the later period at a handover, and to `unworn` if no row covers it.
+- **Dividing a file.** If the file doesn't change while it's read, the plan for it reaches its last
+  byte. Every reading goes whole to the place for its time, or to `undated`, and every byte after the
+  header goes to exactly one place, once and in order. A file is only linked if all of it has one
+  place. Recognizing a header or a blank line, finding a line's time, listing the originals, picking
+  their collar's periods, and writing the planned files are only tested.
+- **Paths.** Different originals or places never get the same path. That's of the path's text, so OUT
+  should be on a disk that tells `Rex` from `rex`.
+- **Corrections.** The span of time that's found for a file covers all of its readings. If the index
+  says that a correction doesn't affect that span, every instant in it has the same place as before.
+  Filling in and saving the index, and noticing that a file has changed, are only tested.
+- **Deleting.** Apart from its drafts and its index, the program only deletes a file that has a path
+  that it would make, and that it found to be either a link to that path's original, or a file whose
+  lines are all in that original, in order. The index is the only file that it writes over. Keeping
+  the list of where COLLARS has been is only tested. The look comes before the deletion, so don't edit
+  the trees during a run.
+- **The order of an update.** The drafts are synced before any old file leaves the trees, and the old
+  files leave before any new one appears. That this survives a crash is only tested.
 
 **Checked at run time:** the program can only read FITTINGS and COLLARS, and only write in OUT
-(package.stet).
+(package.stet). No name with a slash is used for an animal's or a collar's folder.
 
-**Only tested:** that after any history of corrections the trees match a simple model, with no other
-file rebuilt; that a kill, a power cut or a failing disk at any step never files a reading twice, and
-the next run finishes; that nothing irreplaceable is deleted; and two runs at once.
+**Only tested:**
+- After generated histories, the trees, what's set aside, the counts and the exit code match a simple
+  model, and the originals and every file that was already right keep their inodes and times. The
+  histories have corrections, offsets, readings a microsecond from a handover, untidy files, originals
+  that grow, change, move or are lost, people's own files and links, and a lost index.
+- A kill, a power cut or a failing disk at any step never files a reading twice, or loses a file
+  that's being set aside, and the next run finishes.
+- Two runs at once, and an original that's rewritten at any step of a run.
 
 On 100,000 small originals, the first run took 8 s and a correction 0.8 s, in about 120 MB. Dividing
 one file of 940 MB took 4 s, in 13 MB.
