@@ -80,6 +80,23 @@ test "what can't be filed by animal is reported" with scenarios {
   })
 }
 
+test "a damaged line is undated, and not filed by another time that's in it" with scenarios {
+  with_study(() => {
+    (luna, rex) = ("2026-03-09T00:00:00Z", "2026-03-11T00:00:00Z")
+    contents = each(
+      "timestamp,lat,lon\n{luna},61.2,11.{rex},61.3,11.5\n",  // A write was cut off.
+      "note,received,timestamp\nok, moving,{rex},{luna}\n",   // The note has a comma.
+      "timestamp,lat{luna},61.2\n",                           // The header lost its newline.
+    )
+    write_file("collars/C1/d.csv", contents)
+
+    expect helpers.refile().exit_code == 1
+    var expected = study_tree()
+    expected["undated/C1/d.csv"] = link("C1/d.csv")
+    expect files_in("out") == expected
+  })
+}
+
 test "a table that puts a collar on two animals is refused" with scenarios {
   with_study(() => {
     set_table(["C1,Luna,2026-03-02,", "C1,Rex,2026-03-05,"])
