@@ -39,3 +39,50 @@ test "a header needs one column of times" {
   line = each("", "time,lat", "timestamp,timestamp", "timestamp,lat\r{noon},1\r")
   expect Header.parse(line, "timestamp") is none
 }
+
+// A file's columns, apart from the one with the readings' times.
+table Column | title: Str | cell: Str {
+  number     | "lat"      | "61.25"
+  empty      | "note"     | ""
+  received   | "received" | "2026-04-01 00:00:00"
+}
+
+type Columns = List<Column> where it.size <= 3
+type Separator = u8 where it is ',' | ';' | '\t'
+
+data Layout { before: Columns, after: Columns, separator: Separator, is_quoted: Bool }
+
+fn Layout.line(self, time: Str, cell: fn(Column) -> Text) -> Text {
+  cells = @before.map(cell) + [copy time] + @after.map(cell)
+  cells.map(text => if @is_quoted { "\"{text}\"" } else { copy text }).join("{Char(@separator)}")
+}
+
+fn Layout.header(self) -> Text { @line("timestamp", column => column.title) }
+fn Layout.row(self, time: Str) -> Text { @line(time, column => column.cell) }
+
+test "a whole row is read at its own time, whatever its other columns hold" (layout: Layout) {
+  expect is_at_noon(read(layout.header(), layout.row(noon)))
+}
+
+test "wherever a line is cut off, the next reading is never lost or given another's time" (
+  layout: Layout,
+) {
+  earlier = layout.row("2026-02-01 08:00:00")
+  for size in 1..=earlier.size {
+    line = read(layout.header(), earlier[..size] + layout.row(noon))
+    expect line == :reading(none) or (is_at_noon(line) and not earlier[..size].contains("08:00:00"))
+  }
+
+  header = layout.header()
+  for size in 1..=header.size {
+    expect Header.parse(header[..size] + layout.row(noon), "timestamp") is none
+  }
+}
+
+test "wherever a stray separator is, a reading isn't given another column's time" (layout: Layout) {
+  row = layout.row(noon)
+  for at in 0..=row.size {
+    line = read(layout.header(), "{row[..at]}{Char(layout.separator)}{row[at..]}")
+    expect line == :reading(none) or is_at_noon(line)
+  }
+}
