@@ -76,7 +76,10 @@ pub proof fn current_entry_has_same_places(
   periods.same_during_means_same_place(before, after, span, time)
 }
 
-// Entries are by the original's path. They only hold for the same `root` folder and time column.
+// Raise this whenever a new release would file an unchanged original differently.
+const current_rules = 1
+
+// Entries are by the original's path. They only hold for the same `root`, time column and `rules`.
 // `linked_roots` are all the folders of originals that runs have used, which tells our own links
 // from other people's after the originals have moved.
 pub data Index {
@@ -84,17 +87,18 @@ pub data Index {
   time_name: Text,
   entries: Map<Text, Entry> = Map(),
   linked_roots: List<Text> = [],
+  rules: Int = 0,
 }
 
 pub Index is Bytes { is_saved = true }
 
 pub fn Index.encode(self) -> List<u8> { bytes.encode(self) }
 
-// The result has no entries if `saved` is damaged or is for other settings.
+// The result has no entries if `saved` is damaged, or is for other settings or rules.
 pub fn Index.decode(saved: [u8], root: Str, time_name: Str) -> Index {
-  empty = Index { root, time_name }
+  empty = Index { root, time_name, rules: current_rules }
   index = bytes.try_decode<Index>(saved) else return empty
-  if index.root == root and index.time_name == time_name { return index }
+  if (index.root, index.time_name, index.rules) == (root, time_name, current_rules) { return index }
 
   Index { ..empty, linked_roots: index.next().linked_roots }
 }
@@ -103,5 +107,5 @@ pub fn Index.decode(saved: [u8], root: Str, time_name: Str) -> Index {
 pub fn Index.next(self) -> Index {
   var linked_roots = copy @linked_roots
   linked_roots.push_unique(@root)
-  Index { root: @root, time_name: @time_name, linked_roots }
+  Index { root: @root, time_name: @time_name, linked_roots, rules: @rules }
 }

@@ -20,3 +20,13 @@ test "an index that was saved with no list of roots still vouches for its own ro
   saved = Index { root: "/old", time_name: "timestamp" }.encode()
   expect Index.decode(saved, "/new", "timestamp").next().linked_roots == ["/old", "/new"]
 }
+
+test "entries that were made under earlier rules aren't believed" {
+  var index = Index.decode([], "/collars", "timestamp").next()
+  index.entries["C1/a.csv"] = Entry.new(version(now), none, Schedule.new(), [])
+  expect Index.decode(index.encode(), "/collars", "timestamp") == index
+
+  index.rules = each(0..current_rules)
+  loaded = Index.decode(index.encode(), "/collars", "timestamp")
+  expect loaded.entries.is_empty() and loaded.linked_roots == ["/collars"]
+}

@@ -6,18 +6,21 @@ import ./times
 pub type Line = reading(Moment?) | filler
 
 // What a file's first line says about the others.
-pub type Header { text: List<u8>, separator: csv.Separator, time_column: Size }
+pub type Header { text: List<u8>, separator: csv.Separator, columns: Size, time_column: Size }
 
 const separators: [csv.Separator; 3] = [',', ';', '\t']
 
-// Returns none unless `line` has exactly one column called `time_name`.
+// Returns none unless `line` has exactly one column called `time_name`. A line with a time in it
+// isn't a header, since a reading may have run into it.
 pub fn Header.parse(line: [u8], time_name: Str) -> Header? {
   text = content_of(line)
+  if times.count_in(text) > 0 { return none }
+
   for separator in separators {
     names = cells_of(text, separator) else continue
     time_column = names.find_where(name => is_named(name, time_name)) else continue
     if names.count(name => is_named(name, time_name)) > 1 { return none }
-    return Header { text, separator, time_column }
+    return Header { text, separator, columns: names.size, time_column }
   }
 
   none
@@ -34,10 +37,18 @@ fn Header.time_in(self, text: [u8]) -> Moment? {
   // Few lines have quotes, and the others are much quicker to split by hand.
   if text.has('"') or text.has('\r') {
     cells = try cells_of(text, @separator)
+    if @is_ambiguous(text, cells.size) { return none }
     return times.of_reading((try cells.get(@time_column)).trim())
   }
 
+  if @is_ambiguous(text, text.count(byte => byte == @separator) + 1) { return none }
   times.of_reading((try text.split(@separator).get(@time_column)).trim())
+}
+
+// A line with too many cells may be two readings that ran together, or have a stray separator that
+// moved another time into the column of times. If it has only one time, neither does any harm.
+fn Header.is_ambiguous(self, text: [u8], cell_count: Int) -> Bool {
+  cell_count > @columns and times.count_in(text) > 1
 }
 
 // Returns none unless `text` is one whole row of CSV.

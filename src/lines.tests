@@ -31,6 +31,11 @@ test "a reading that has run into a repeated header isn't taken for filler" {
   expect read("timestamp,lat", "timestamp,lat{noon},61.2") == :reading(none)
 }
 
+test "a line may have too few cells, or too many if it has only one time" {
+  expect is_at_noon(read("timestamp,lat", each(noon, "{noon},61.2,", "{noon},61.2,11.4")))
+  expect is_at_noon(read("timestamp,received,lat", "{noon},2026-04-01T00:00:00Z"))
+}
+
 test "a column with a similar name isn't the column of times" {
   expect is_at_noon(read("timestamp_sent,gps_timestamp,timestamp", "2026-04-01T00:00:00Z,,{noon}"))
 }
