@@ -196,13 +196,42 @@ test "a correction reaches a file's earliest reading, wherever in the file that 
   })
 }
 
+// Returns the user, the group and the mode of one of the pieces of C1/c.csv.
+fn piece_permissions() -> (Int, Int, Int) {
+  piece = scenarios.main_host()
+      .run_function(() => file_details.metadata("out/unworn/C1/c.csv", follow: false))
+    else panic("it's been built")
+  (piece.user, piece.group, piece.mode)
+}
+
 test "a piece follows its original's permissions" with scenarios {
   with_built_study(() => {
     scenarios.main_host().run_function(() => file_details.chmod("collars/C1/c.csv", 0o600))
     expect helpers.refile().stdout.ends_with(": 3 made, 0 removed, 3 unchanged\n")
-    piece = scenarios.main_host()
-      .run_function(() => file_details.metadata("out/unworn/C1/c.csv", follow: false))
-    expect piece?.mode == 0o400
+    expect piece_permissions() == (0, 0, 0o400)
+  })
+}
+
+test "a piece follows its original to another owner and group" with scenarios {
+  with_built_study(() => {
+    scenarios.main_host().run_function(() => file_details.chown("collars/C1/c.csv", 7, 50))
+    expect helpers.refile().stdout.ends_with(": 3 made, 0 removed, 3 unchanged\n")
+    expect piece_permissions() == (7, 50, 0o444)
+  })
+}
+
+test "a piece that can't have its original's group is private, and isn't rebuilt" with scenarios {
+  with_study(() => {
+    scenarios.main_host().run_function(() => {
+      file_details.chown("collars/C1/c.csv", 7, 50)
+      file_details.chmod("collars/C1/c.csv", 0o640)
+    })
+
+    scenarios.main_host().edit_disk(disk => disk.user = 7)
+
+    expect helpers.refile().exit_code == 0
+    expect piece_permissions() == (7, 0, 0o400)
+    expect helpers.refile().stdout == "read 1 of 4 originals: 0 made, 0 removed, 6 unchanged\n"
   })
 }
 
