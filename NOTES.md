@@ -41,8 +41,11 @@ The spec is a short brief, so these were decided without the owner.
   are skipped with a warning.
 - If an original can't be read, or changes while it's read, the run stops before the trees change.
 - An original that changed less than 2 s before a run is read again by the next run.
-- A piece is read-only, and has its original's read permissions, with the same owner and group where
-  the user may give them. Folders follow the umask, so restrict OUT itself if COLLARS is restricted.
+- A piece is read-only, and has its original's read permissions and ACL, with the same owner and
+  group where the user may give them. If the group matters and can't be given, only the user can read
+  the piece. Whenever an original is read again, as it is after its permissions change, a piece is
+  rebuilt if a new one would have other permissions. Folders follow the umask, so restrict OUT itself
+  if COLLARS is restricted.
 - An outdated piece is deleted only if its original still has all of its lines, in the same order, and
   is otherwise set aside. A last line with no newline only has to be the start of one of them. A
   folder in the trees that has no files is removed, whoever made it.

@@ -5,6 +5,7 @@ import file_details
 import io
 import system
 import unix { FileControl }
+import ./access { Access }
 import ./index { Index, Stamp }
 import ./layout
 import ./piece { Piece }
@@ -32,6 +33,8 @@ pub type Output {
   pub readonly files: Map<Text, io.Stat> = Map(),
   subfolders: List<Text> = [],
   pub readonly drafts: List<Draft> = [],
+  // The access that a new piece gets, by that of its original.
+  trials: Map<Access, Access> = Map(),
 }
 
 pub table Unavailable | message: Str {
@@ -92,12 +95,30 @@ pub fn Output.has_link(self, path: Str, target: Str) -> Bool {
     and file_details.link_target_in(@folder, path) == system.raw_name_bytes(target)
 }
 
-pub fn Output.has_piece(self, path: Str, piece: Piece) -> Bool {
+pub fn Output.has_piece(edit self, path: Str, piece: Piece) -> Bool {
   if @kind_at(path) != :piece { return false }
 
   file = @open_file(path)
-  permissions = file_details.metadata_of(piece.source).mode & piece_permissions
-  file_details.metadata_of(file).mode == permissions and piece.has_contents_of(file)
+  piece.has_contents_of(file) and Access.of(file) == @access_of_new_piece(piece.source)
+}
+
+// This depends on what the user and the disk allow, so it's found by trying it on an empty file.
+fn Output.access_of_new_piece(edit self, source: io.File) -> Access {
+  wanted = Access.of(source)
+  if @trials.get(wanted) is some(known) { return known }
+
+  @folder.make_folders(drafts_folder)
+  given = Access.of(@create_piece("{drafts_folder}/trial-{@trials.size}", source))
+  @trials[wanted] = given
+  given
+}
+
+// Where animals are can be a secret, so a piece gets the same readers as its original. If this user
+// can't give it the original's group, and that matters, it stays private.
+fn Output.create_piece(self, name: Str, source: io.File) -> io.File {
+  file = @folder.create_new(name, replacing: none, mode: 0o400)
+  _ = file_details.copy_permissions(source, file, mask: piece_permissions)
+  file
 }
 
 // Returns the name under which to write the new file for `path`.
@@ -129,16 +150,13 @@ pub fn Output.draft_link(edit self, path: Str, target: Str) -> Stamp {
 
 pub fn Output.draft_piece(edit self, path: Str, piece: Piece) -> Stamp {
   name = @begin_draft(:piece, path)
-  file = @folder.create_new(name, replacing: none, mode: 0o600)
+  file = @create_piece(name, piece.source)
   file_changes.write_from(file, 0, (edit writer) => piece.each_chunk(chunk => writer.add(chunk)))
-
-  // Where animals are can be a secret, so a piece gets the same readers as its original.
-  _ = file_details.copy_permissions(piece.source, file, mask: piece_permissions)
   file.close()
   @stamp_of_draft(name)
 }
 
-// Gives back the space of a run that failed before its commit.
+// Clears up after a run that failed before its commit, or had nothing to commit.
 pub fn Output.discard_drafts(self) { @folder.remove_tree(drafts_folder) }
 
 // The files that have to leave the trees.
@@ -154,7 +172,10 @@ pub fn Output.commit(self, outdated: Outdated, kept: [Text]) -> List<Text> {
 
   // An interrupted run may have left empty folders, and nothing else to do.
   unused = @folders_without(kept + @drafts.map(draft => draft.path))
-  if @drafts.is_empty() and outdated == Outdated {} and unused.is_empty() { return [] }
+  if @drafts.is_empty() and outdated == Outdated {} and unused.is_empty() {
+    if not @trials.is_empty() { @discard_drafts() }
+    return []
+  }
 
   @folder.make_folders(drafts_folder)
   @folder.sync_tree(drafts_folder)

@@ -1,29 +1,14 @@
 // Compares who can read a piece, after any changes to its original's permissions, with a fresh
-// start.
-import unix { FileInfo }
+// start. The simulated disk has no ACLs, so those are in test/acl.py.
 import server/scenarios { main_host, run_command, write_file }
 import ./helpers
 import ./main
 
 const original: Path = "collars/C1/a.csv"
-const acl_attribute = "system.posix_acl_access"
 
 type Id = Int where 0 <= it <= 2
-type Change = user(Id) | group(Id) | mode(group_reads: Bool, others_read: Bool) | guest(Id)
+type Change = user(Id) | group(Id) | mode(group_reads: Bool, others_read: Bool)
 type Changes = List<Change> where it.size <= 4
-
-// Returns an ACL, in Linux's format, that lets the owner and one other user read.
-fn acl_with_guest(guest: Id) -> List<u8> {
-  var acl = List<u8>()
-  acl.put_le32(2)
-  for (tag, rights) in [(0x01, 6), (0x02, 4), (0x04, 0), (0x10, 4), (0x20, 0)] {
-    acl.put_le16(u16(tag))
-    acl.put_le16(u16(rights))
-    acl.put_le32(if tag == 0x02 { u32(guest) } else { 0xffff_ffff })
-  }
-
-  acl
-}
 
 fn apply(change: Change) {
   main_host().run_function(() => match change {
@@ -31,22 +16,14 @@ fn apply(change: Change) {
     :group(id) => file_details.chown(original, none, id)
     :mode(group_reads, others_read) =>
       file_details.chmod(original, 0o600 + 0o040 * Int(group_reads) + 0o004 * Int(others_read))
-    :guest(id) => {
-      file = io.open_to_write(original)
-      expect FileControl.set_attribute(file.handle, acl_attribute, acl_with_guest(id)) is :done
-    }
   })
 }
 
-data Seen { user: Int, group: Int, mode: Int, acl: List<u8> }
+data Seen { user: Int, group: Int, mode: Int }
 
 fn piece_in(out: Path) -> Seen {
-  main_host().run_function(() => {
-    file = io.open("{out}/unworn/C1/a.csv")
-    piece = file_details.metadata_of(file)
-    acl = if FileInfo.get_attribute(file.handle, acl_attribute) is :ok(found) { found } else { [] }
-    Seen { user: piece.user, group: piece.group, mode: piece.mode, acl }
-  })
+  piece = main_host().run_function(() => file_details.metadata_of(io.open("{out}/unworn/C1/a.csv")))
+  Seen { user: piece.user, group: piece.group, mode: piece.mode }
 }
 
 fn run_as(user: Id) { main_host().edit_disk(disk => disk.user = user) }
