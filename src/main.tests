@@ -336,6 +336,37 @@ test "a piece that someone edited, or copied elsewhere, is set aside" with scena
   })
 }
 
+test "a file that's saved over a piece is kept, even after the run has examined that piece"
+    with scenarios {
+  set_time_limit(120s)
+  with_built_study(() => {
+    set_handover("2026-03-06")
+
+    // The run sets this aside once it has examined everything, as its first change to the trees.
+    write_file("out/animals/notes.txt", "mine")
+
+    last_operation = 600
+    operation = each(1..=last_operation)
+    (_, was_saved) = sim.pause_at_file_operation(
+      operation,
+      1m,
+      () => helpers.refile(),
+      _ => {
+        if read_file("out/animals/notes.txt") is none { return false }
+        helpers.remove("out/animals/Luna/C1/period-1/c.csv")
+        write_file("out/animals/Luna/C1/period-1/c.csv", "checked by Ann")
+        true
+      },
+    )
+    if operation == last_operation { expect was_saved is none }  // So no operation was left out.
+
+    if was_saved == true {
+      _ = helpers.refile()
+      expect files_in("out/set-aside").values().sorted() == ["checked by Ann", "mine"]
+    }
+  })
+}
+
 test "people's own links are set aside, even where they look like ours" with scenarios {
   with_built_study(() => {
     write_file("collars/C1/photos/.hidden", "")
