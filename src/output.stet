@@ -170,6 +170,15 @@ pub fn Output.commit(self, outdated: Outdated, kept: [Text]) -> List<Text> {
   claim before Output.take_out(_, _) { io.Folder.sync_tree returned _ }
   claim before Output.install_drafts(_) { Output.take_out returned _ }
 
+  // Just before a file is deleted, it's seen to be the one that was there when the run began.
+  claim before io.Folder.remove(_, path, _) {
+    last io.Folder.stat(_, seen) returned found
+      and seen == path
+      and if found is some(now) {
+        @files.get(path) is some(first) and Stamp.of(now) == Stamp.of(first)
+      }
+  }
+
   // An interrupted run may have left empty folders, and nothing else to do.
   unused = @folders_without(kept + @drafts.map(draft => draft.path))
   if @drafts.is_empty() and outdated == Outdated {} and unused.is_empty() {
