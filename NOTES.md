@@ -47,8 +47,8 @@ The spec is a short brief, so these were decided without the owner.
   rebuilt if a new one would have other permissions. Folders follow the umask, so restrict OUT itself
   if COLLARS is restricted.
 - An outdated piece is deleted only if its original still has all of its lines, in the same order, and
-  is otherwise set aside. A last line with no newline only has to be the start of one of them. A
-  folder in the trees that has no files is removed, whoever made it.
+  is otherwise set aside. A last line with no newline only has to be the start of one of them. A piece
+  that's changed during the run is set aside too. A folder in the trees that has no files is removed, whoever made it.
 - An outdated link is just removed if it's the one that refile makes for that original, from this
   COLLARS or an earlier one, even if the original is lost. Any other link is set aside, with its
   target unchanged, so a relative one has to be moved back before it works.

@@ -96,8 +96,8 @@ none is in two places.
 - **Deleting.** Apart from its drafts and its index, the program only deletes a file that has a path
   that it would make, and that it found to be either a link to that path's original, or a file whose
   lines are all in that original, in order. The index is the only file that it writes over. Keeping
-  the list of where COLLARS has been is only tested. The look comes before the deletion, so don't edit
-  the trees during a run.
+  the list of where COLLARS has been is only tested. Just before it deletes a file, it sees that its
+  inode, size and time are still those that it had when the run began.
 - **The order of an update.** The drafts are synced before any old file leaves the trees, and the old
   files leave before any new one appears. That this survives a crash is only tested.
 

@@ -347,7 +347,7 @@ test "a file that's saved over a piece is kept, even after the run has examined 
 
     last_operation = 600
     operation = each(1..=last_operation)
-    (_, was_saved) = sim.pause_at_file_operation(
+    (result, was_saved) = sim.pause_at_file_operation(
       operation,
       1m,
       () => helpers.refile(),
@@ -361,6 +361,7 @@ test "a file that's saved over a piece is kept, even after the run has examined 
     if operation == last_operation { expect was_saved is none }  // So no operation was left out.
 
     if was_saved == true {
+      expect not result.stdout.contains("removed animals/Luna/C1/period-1/c.csv")
       _ = helpers.refile()
       expect files_in("out/set-aside").values().sorted() == ["checked by Ann", "mine"]
     }

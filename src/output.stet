@@ -162,13 +162,17 @@ pub fn Output.discard_drafts(self) { @folder.remove_tree(drafts_folder) }
 // The files that have to leave the trees.
 pub data Outdated { to_remove: List<Text> = [], to_set_aside: List<Text> = [] }
 
-// Changes the trees so that they hold just the drafts and `kept`. Returns the new paths of the
-// files that were set aside.
-pub fn Output.commit(self, outdated: Outdated, kept: [Text]) -> List<Text> {
+pub data Move { from: Text, to: Text }
+
+// Changes the trees so that they hold just the drafts and `kept`. Returns the files that were set
+// aside.
+pub fn Output.commit(self, outdated: Outdated, kept: [Text]) -> List<Move> {
   // Nothing old goes until all that's new is on the disk. And a reading is never in two places,
   // because nothing new appears until all that's old has gone.
   claim before Output.take_out(_, _) { io.Folder.sync_tree returned _ }
   claim before Output.install_drafts(_) { Output.take_out returned _ }
+
+  claim before io.Folder.remove(_, path, _) { outdated.to_remove.has(path) }
 
   // Just before a file is deleted, it's seen to be the one that was there when the run began.
   claim before io.Folder.remove(_, path, _) {
@@ -195,20 +199,39 @@ pub fn Output.commit(self, outdated: Outdated, kept: [Text]) -> List<Text> {
   set_aside
 }
 
-fn Output.take_out(self, outdated: Outdated) -> List<Text> {
+fn Output.take_out(self, outdated: Outdated) -> List<Move> {
   claim if succeeds {
-    (every path in outdated.to_remove { io.Folder.remove(_, path, _) returned _ })
-      and every path in outdated.to_set_aside { io.Folder.rename_new(_, path, _) returned _ }
+    (every path in outdated.to_remove {
+      io.Folder.remove(_, path, _) returned _ or io.Folder.rename_new(_, path, _) returned _
+    }) and every path in outdated.to_set_aside { io.Folder.rename_new(_, path, _) returned _ }
   }
 
   set_aside = @set_aside(outdated.to_set_aside)
-  for path in outdated.to_remove { @folder.remove(path, durable: false) }
+  var changed = List<Text>()
+  for done, path in outdated.to_remove {
+    invariant every earlier in outdated.to_remove[..done] {
+      changed.has(earlier) or io.Folder.remove(_, earlier, _) returned _
+    }
+
+    if @has_changed(path) { changed.push(path) } else { @folder.remove(path, durable: false) }
+  }
+
   @folder.sync_all(Set.of(outdated.to_remove.map(layout.parent_of)).keys())
-  set_aside
+  set_aside + @set_aside(changed)
 }
 
-// Moves files out of the trees, into a new numbered folder. Returns where each one now is.
-fn Output.set_aside(self, paths: [Text]) -> List<Text> {
+// Someone may have saved over a file since it was examined.
+fn Output.has_changed(self, path: Str) -> Bool {
+  now = @folder.stat(path) else return false
+  Stamp.of(now) != Stamp.of(@files.get(path) else panic("an outdated file was in the trees"))
+}
+
+// Moves files out of the trees, into a new numbered folder.
+fn Output.set_aside(self, paths: [Text]) -> List<Move> {
+  claim if succeeds {
+    every path in paths { io.Folder.rename_new(_, path, _) returned _ }
+  }
+
   if paths.is_empty() { return [] }
 
   var number = 1
@@ -218,7 +241,7 @@ fn Output.set_aside(self, paths: [Text]) -> List<Text> {
     new_path = "{aside_folder}/{number}/{path}"
     @folder.make_folders(layout.parent_of(new_path))
     @folder.rename_new(path, new_path)
-    new_path
+    Move { from: path, to: new_path }
   })
 }
 

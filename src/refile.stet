@@ -17,7 +17,7 @@ pub data Report {
   originals: Int,
   originals_read: Int,
   added: List<Draft>,
-  removed: List<Text>,  // This leaves out the files that were replaced.
+  removed: List<Text>,  // This leaves out the files that were replaced or set aside.
   set_aside: List<Text>,
   unchanged: Int,
   undated: List<Text>,  // the paths of the files in undated/
@@ -43,14 +43,15 @@ pub fn run(table: Fittings, take archive: Archive, take output: Output, time_nam
 
   set_aside = job.output.commit(outdated, job.kept.keys())
 
+  moved = Set.of(set_aside.map(move => move.from))
   added = Set.of(job.output.drafts.map(draft => draft.path))
   collars = Set.of(listing.originals.map(original => original.collar))
   Report {
     originals: listing.originals.size,
     originals_read: job.originals_read,
     added: job.output.drafts,
-    removed: outdated.to_remove.filter(path => not added.has(path)),
-    set_aside,
+    removed: outdated.to_remove.filter(path => not added.has(path) and not moved.has(path)),
+    set_aside: set_aside.map(move => move.to),
     unchanged: job.kept.size,
     undated: (job.kept.keys() + added.keys()).filter(path => path.starts_with("undated/")),
     strays: listing.strays,
@@ -60,6 +61,10 @@ pub fn run(table: Fittings, take archive: Archive, take output: Output, time_nam
 
 // Drafts the files that are missing or wrong, and finds those that must go. The trees don't change.
 fn Job.prepare(edit self, originals: [Original], table: Fittings) -> Outdated {
+  claim if succeeds {
+    every path in result.to_remove { Job.is_expendable(_, path, _, _) returned true }
+  }
+
   previous = @output.load_index(@archive.root, @time_name)
   var next = previous.next()
   never_fitted = Schedule.new()
@@ -164,6 +169,10 @@ fn Job.sort_outdated(self, originals: Set<Original>, roots: [Text]) -> Outdated 
       (result.to_remove.has(path) or result.to_set_aside.has(path))
         == (@output.files.has(path) and not @kept.has(path))
     }
+  }
+
+  claim if succeeds {
+    every path in result.to_remove { Job.is_expendable(_, path, _, _) returned true }
   }
 
   var outdated = Outdated {}
