@@ -27,6 +27,15 @@ test "a spreadsheet's table is read" {
   expect wearer(table, "007", "2026-01-01 08:15") == "Åsa 1"
 }
 
+test "other columns may share a name" {
+  table = "collar,animal,fitted,vet,removed,{each("vet", "Vet")}\nC1,Luna,2026-01-01,Ann,,Bo"
+  expect refusal(table) == "accepted"
+}
+
+test "a blank line needn't have a cell for each column" {
+  expect refusal(header + "C1,Luna,2026-01-01,\n{each(" ", ",,")}\n") == "accepted"
+}
+
 expect refusal(header) == "accepted"
 expect refusal(header + "C1,Luna,2026-01-01,\nC2,Luna,2026-01-01,") == "accepted"
 
