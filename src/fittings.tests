@@ -36,6 +36,26 @@ test "a blank line needn't have a cell for each column" {
   expect refusal(header + "C1,Luna,2026-01-01,\n{each(" ", ",,")}\n") == "accepted"
 }
 
+type OtherName = Text where ["", "vet", " Vet", "collar size"].has(it)
+type OtherColumns = List<(u8, OtherName)> where it.size <= 4
+type BlankLines = List<(u8, u8)> where it.size <= 3
+
+test "other columns and blank lines make no difference" (others: OtherColumns, blanks: BlankLines) {
+  plain = header + "C1,Luna,2026-01-01,2026-02-01\nC1,Rex,2026-02-01,"
+  var rows = plain.lines().map(line => line.split(',').map(cell => copy cell))
+  for (position, name) in others {
+    for number, edit row in rows {
+      row.insert(position % (row.size + 1), if number == 0 { name } else { "2026-01-15" })
+    }
+  }
+
+  for (position, width) in blanks {
+    rows.insert(1 + position % rows.size, List.filled(width % 8, copy " "))
+  }
+
+  expect parse(rows.map(row => row.join(",")).join("\n")) == parse(plain)
+}
+
 expect refusal(header) == "accepted"
 expect refusal(header + "C1,Luna,2026-01-01,\nC2,Luna,2026-01-01,") == "accepted"
 
