@@ -201,35 +201,40 @@ spec fn Row.has_cells(self, cells: Cells, names: [Text]) -> Bool {
 spec fn cells_in(reader: csv.Reader) -> Cells { reader.row.map(cell => cell.bytes) }
 
 fn read_rows(text: Str) -> List<Row> {
-  var reader = csv.named_reader(text, csv.guess_separator(text))
-  reader.rename_columns(name => name.trim().lower_ascii())
+  // A `named_reader` would refuse a table for the columns and the blank lines that are ignored.
+  var reader = csv.reader(text, csv.guess_separator(text))
+  names: List<Text> = if reader.next() {
+    reader.row.map(name => name.trim().lower_ascii())
+  } else {
+    []
+  }
+
   for column in columns {
-    if not reader.names.has(column) {
-      fail Refusal { line: 1, reason: "there's no column called {column}" }
+    match names.count(name => name == column) {
+      0 => fail Refusal { line: 1, reason: "there's no column called {column}" }
+      1 => {}
+      else => fail Refusal { line: 1, reason: "there's more than one column called {column}" }
     }
   }
 
-  rows_below_header(reader)
+  rows_below_header(reader, names)
 }
 
-fn rows_below_header(take reader: csv.Reader) -> List<Row> {
+fn rows_below_header(take reader: csv.Reader, names: [Text]) -> List<Row> {
   proved require not reader.is_exact()
   spec lines = filled_lines((old reader).remaining(), (old reader).separator_byte())
 
   // No line is skipped or read twice, and no cell is taken from the wrong column.
   claim if succeeds {
-    result.size == lines.size
-      and every i, row in result { row.has_cells(lines[i], (old reader).names) }
+    result.size == lines.size and every i, row in result { row.has_cells(lines[i], names) }
   }
 
   var rows = List<Row>()
   while reader.next() {
-    invariant reader.separator_byte() == (old reader).separator_byte()
-      and not reader.is_exact()
-      and reader.names == (old reader).names
+    invariant reader.separator_byte() == (old reader).separator_byte() and not reader.is_exact()
     invariant rows.size <= lines.size
       and lines[rows.size..] == filled_lines(reader.remaining(), reader.separator_byte())
-    invariant every i, row in rows { i < lines.size and row.has_cells(lines[i], reader.names) }
+    invariant every i, row in rows { i < lines.size and row.has_cells(lines[i], names) }
 
     prove is_blank_line(cells_in(reader)) == reader.row.all(cell => cell.is_blank())
     prove if not is_blank_line(cells_in(reader)) {
@@ -237,22 +242,29 @@ fn rows_below_header(take reader: csv.Reader) -> List<Row> {
     }
 
     // A spreadsheet saves an empty row as a line of separators.
-    if not reader.row.all(cell => cell.is_blank()) { rows.push(read_row(reader)) }
+    if not reader.row.all(cell => cell.is_blank()) { rows.push(read_row(reader, names)) }
   }
 
   rows
 }
 
-fn read_row(reader: csv.Reader) -> Row {
-  claim if succeeds { result.has_cells(cells_in(reader), reader.names) }
+fn read_row(reader: csv.Reader, names: [Text]) -> Row {
+  claim if succeeds { result.has_cells(cells_in(reader), names) }
 
-  collar = read_name(reader, "collar")
-  animal = read_name(reader, "animal")
-  fitted = read_time(reader, "fitted")
-  removed = if cell(reader, "removed").is_empty() {
+  if reader.row.size != names.size {
+    fail Refusal {
+      line: reader.line,
+      reason: "a row has a different number of cells than the header",
+    }
+  }
+
+  collar = read_name(reader, names, "collar")
+  animal = read_name(reader, names, "animal")
+  fitted = read_time(reader, names, "fitted")
+  removed = if cell(reader, names, "removed").is_empty() {
     none
   } else {
-    some(read_time(reader, "removed"))
+    some(read_time(reader, names, "removed"))
   }
 
   if removed is some(end) and end <= fitted {
@@ -262,14 +274,15 @@ fn read_row(reader: csv.Reader) -> Row {
   Row { line: reader.line, collar, animal, fitted, removed }
 }
 
-fn cell(reader: csv.Reader, column: Str) -> Text {
-  claim result == cell_in(cells_in(reader), reader.names, column)
+fn cell(reader: csv.Reader, names: [Text], column: Str) -> Text {
+  claim result == cell_in(cells_in(reader), names, column)
 
-  (reader.get(column) else panic("the header was checked")).trim()
+  at = names.find_where(name => name == column) else panic("the header was checked")
+  reader.row[at].trim()
 }
 
-fn read_name(reader: csv.Reader, column: Str) -> Text {
-  name = cell(reader, column)
+fn read_name(reader: csv.Reader, names: [Text], column: Str) -> Text {
+  name = cell(reader, names, column)
   if not is_folder_name(name) {
     fail Refusal { line: reader.line, reason: "{column} '{name}' can't be a folder's name" }
   }
@@ -283,8 +296,8 @@ fn is_folder_name(name: Str) -> Bool {
     and name.bytes.all(byte => byte >= ' ' and byte != '/')
 }
 
-fn read_time(reader: csv.Reader, column: Str) -> Moment {
-  text = cell(reader, column)
+fn read_time(reader: csv.Reader, names: [Text], column: Str) -> Moment {
+  text = cell(reader, names, column)
   times.of_fitting(text) else fail Refusal {
     line: reader.line,
     reason: "{column} is '{text}', and not a time like 2026-03-01 or 2026-03-01 12:30",

@@ -102,6 +102,7 @@ test "a malformed table is refused" {
   expect refusal("collar,animal,fitted\n") == "1: there's no column called removed"
   expect refusal("collar,animal,fitted,removed,Removed\n").starts_with("1: ")
   expect refusal(header + "C1,Luna,2026-01-01\n").starts_with("2: ")
+  expect refusal(header + "C1,Luna,2026-01-01,,2026-02-01\n").starts_with("2: ")
   expect refusal(header + "C1,Luna,2026-01-01,lost\n")
     == "2: removed is 'lost', and not a time like 2026-03-01 or 2026-03-01 12:30"
 }
