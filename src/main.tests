@@ -97,6 +97,19 @@ test "a damaged line is undated, and not filed by another time that's in it" wit
   })
 }
 
+test "a memory dump with no lines takes no more reading for being larger" with scenarios {
+  with_built_study(() => {
+    operations = [2, 4, 8].map(megabytes => {
+      write_file("collars/C1/dump.bin", List.filled(megabytes << 20, u8(0xff)))
+      before = sim.file_operations()
+      expect helpers.refile().stderr.contains("undated/C1/dump.bin")
+      sim.file_operations() - before
+    })
+
+    expect operations[1] == operations[2]  // The first run also made the link.
+  })
+}
+
 test "a table that puts a collar on two animals is refused" with scenarios {
   with_study(() => {
     set_table(["C1,Luna,2026-03-02,", "C1,Rex,2026-03-05,"])
