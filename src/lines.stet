@@ -8,6 +8,10 @@ pub type Line = reading(Moment?) | filler
 // What a file's first line says about the others.
 pub type Header { text: List<u8>, separator: csv.Separator, columns: Size, time_column: Size }
 
+// Parsing a line can take 45 times its size in memory, and some files are all one line. This is
+// room for tens of thousands of columns.
+pub const max_header_size = 1 << 20
+
 const separators: [csv.Separator; 3] = [',', ';', '\t']
 
 // Returns none unless `line` has exactly one column called `time_name`. A line with a time in it

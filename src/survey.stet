@@ -22,6 +22,9 @@ spec fn Survey.has_line(self, line: Line, start: Int, end: Int, schedule: Schedu
 pub fn of_file(file: io.File, time_name: Str, schedule: Schedule) -> Survey {
   claim never uses files except [files.read]
 
+  // Whatever a file holds, only its start is tried as a header.
+  claim before Header.parse(line, _) { line.size <= lines.max_header_size + 1 }
+
   // The division reaches the end of the file.
   claim every contents: List<u8> {
     if succeeds and io.holds(file.name, contents) { result.division.size == contents.size }
