@@ -31,7 +31,7 @@ The spec is a short brief, so these were decided without the owner.
 - Times count to the microsecond, and finer digits are dropped.
 - A reading's time needs its seconds, and a quoted cell can't span lines. Otherwise the line is undated.
 - A line with more cells than its header is undated if it has more than one time in it. A first line
-  with a time in it isn't a header, so that whole file is undated.
+  with a time in it, or of more than 1 MiB, isn't a header, so that whole file is undated.
 - A collar that isn't in the table is unworn throughout. A collar in the table that has no files gets
   a note, which doesn't change the exit code.
 - A file whose readings are all unworn, or all undated, is linked too. An empty file, or one with only

@@ -17,6 +17,10 @@ const separators: [csv.Separator; 3] = [',', ';', '\t']
 // Returns none unless `line` has exactly one column called `time_name`. A line with a time in it
 // isn't a header, since a reading may have run into it.
 pub fn Header.parse(line: [u8], time_name: Str) -> Header? {
+  claim if line.size > max_header_size { result is none }
+
+  if line.size > max_header_size { return none }
+
   text = content_of(line)
   if times.count_in(text) > 0 { return none }
 

@@ -52,7 +52,7 @@ pub fn of_file(file: io.File, time_name: Str, schedule: Schedule) -> Survey {
 
   size = file.size()
   var reader = file.reader(max_bytes: size)
-  header_size = buffer_line(edit reader)
+  header_size = buffer_line(edit reader, limit: lines.max_header_size + 1)
   header =
     Header.parse(reader.buffered()[..header_size], time_name) else return wholly_undated(size)
   reader.skip(header_size)

@@ -34,6 +34,12 @@ test "a file with no readings goes nowhere" {
   expect pieces(each("", "timestamp", "timestamp\n\n")).is_empty()
 }
 
+test "a header may be a mebibyte long, with its newline, but no longer" {
+  (extra, place) = each((0, luna), (1, periods.Place.undated))
+  header = "timestamp,".pad_end((1 << 20) - 1 + extra, 'x')
+  expect pieces("{header}\n2026-03-04 00:00:00,\n").map(piece => piece.0) == [place]
+}
+
 test "a line may be longer than the reader's buffer" {
   long = "2026-03-04 00:00:00,{"x".repeat(each(4060, 4061, 4062, 70_000))}\n"
   expect pieces("timestamp,note\n{long}2026-03-05 00:00:00,\n{long}")
