@@ -169,7 +169,7 @@ pub data Move { from: Text, to: Text }
 pub fn Output.commit(self, outdated: Outdated, kept: [Text]) -> List<Move> {
   // Nothing old goes until all that's new is on the disk. And a reading is never in two places,
   // because nothing new appears until all that's old has gone.
-  claim before Output.take_out(_, _) { io.Folder.sync_tree returned _ }
+  claim before Output.take_out(_, _) { io.Folder.sync_tree(_, drafts_folder) returned _ }
   claim before Output.install_drafts(_) { Output.take_out returned _ }
 
   claim before io.Folder.remove(_, path, _) { outdated.to_remove.has(path) }
