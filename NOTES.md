@@ -11,6 +11,25 @@ The spec is a short brief, so these were decided without the owner.
 - **Hard links or symbolic links?** Symbolic. They work across disks and on originals that are
   read-only or another user's, and making one doesn't touch the original's link count or times.
 - **May one animal wear two collars at once?** Yes. The spec only forbids the reverse.
+- **Should a lost original be a warning?** Its link is just listed as removed, and the exit code is 0.
+  So if COLLARS is an unmounted disk, every link goes without a warning, until it's mounted and refile
+  is run again. A warning and exit code 1 would also come after each deliberate deletion or renaming.
+- **Do originals grow after they're filed?** A link shows new readings at once, so until the next run
+  an animal's folder can show the next animal's. Copies would avoid that, but the spec asks for links.
+- **Can the same reading be in two originals,** as when a collar is downloaded twice? Each copy counts
+  as a reading, and is filed. Nothing looks for repeats.
+- **Can a file's columns change partway through?** A second, different header is undated, with a
+  warning, but the lines below it are still read by the first header. If another time has taken the
+  timestamp's column, they can go to the wrong animal. They could all be left undated instead.
+- **Does any collar write more cells than its header has, as with a trailing comma, and also two times
+  on a line?** All such lines are undated, since they look like two readings that ran together. Two
+  that did run together aren't noticed if between them they have no more cells than the header.
+- **Do people edit the trees?** A piece with some lines deleted, such as bad fixes, is rebuilt whole,
+  and the selection isn't kept. A file that's saved in the instant between refile's last look at an
+  outdated piece and its deletion is lost. And if a run is interrupted after it has set a file aside,
+  no later run mentions it.
+- **Is COLLARS ever the top of a disk?** A `lost+found` there counts as a collar's folder, so it stops
+  every run by a user who can't read it. It could be ignored, as it is in OUT.
 
 ## Rules that must always hold
 1. Every reading lands in exactly one place: none is lost, and none is filed twice.
@@ -26,7 +45,8 @@ The spec is a short brief, so these were decided without the owner.
 - The table is also refused if one animal has two overlapping rows for a collar, if a removal isn't
   later than its fitting, or if a name is empty, starts with a dot, has a slash or a control character
   below space, or is over 255 bytes. Only the first mistake is reported.
-- The table is UTF-8. Its columns may be in any order, and others are ignored.
+- The table is UTF-8. Its columns may be in any order, and others are ignored. So are blank lines
+  below the header. Every other row needs a cell for each column.
 - Column names ignore case. Animals' names and serial numbers don't.
 - Times count to the microsecond, and finer digits are dropped.
 - A reading's time needs its seconds, and a quoted cell can't span lines. Otherwise the line is undated.
@@ -48,7 +68,8 @@ The spec is a short brief, so these were decided without the owner.
   if COLLARS is restricted.
 - An outdated piece is deleted only if its original still has all of its lines, in the same order, and
   is otherwise set aside. A last line with no newline only has to be the start of one of them. A piece
-  that's changed during the run is set aside too. A folder in the trees that has no files is removed, whoever made it.
+  that's changed during the run is set aside too. A folder in the trees that has no files is removed,
+  whoever made it.
 - An outdated link is just removed if it's the one that refile makes for that original, from this
   COLLARS or an earlier one, even if the original is lost. Any other link is set aside, with its
   target unchanged, so a relative one has to be moved back before it works.

@@ -55,7 +55,7 @@ OUT has to be new, empty or from an earlier run, on a disk that has symbolic lin
 |-|-|
 | `animals/ANIMAL/COLLAR/period-N/FILE` | Readings from the Nth time that this animal wore this collar |
 | `unworn/COLLAR/FILE` | Workshop tests, and readings after a collar came off |
-| `undated/COLLAR/FILE` | Lines with no readable time, and whole files with no column of times |
+| `undated/COLLAR/FILE` | Lines with no readable time, damaged lines with two times, and whole files with no column of times |
 | `set-aside/N/…` | Files that were found in those trees, but that no original accounts for, such as your own notes and links, or the pieces of a lost original. They're yours to keep or delete |
 | `.refile/index` | A cache. Without it, the next run reads every original, and sets aside any links to where COLLARS used to be |
 
@@ -95,9 +95,10 @@ none is in two places.
   Filling in and saving the index, and noticing that a file has changed, are only tested.
 - **Deleting.** Apart from its drafts and its index, the program only deletes a file that has a path
   that it would make, and that it found to be either a link to that path's original, or a file whose
-  lines are all in that original, in order. The index is the only file that it writes over. Keeping
-  the list of where COLLARS has been is only tested. Just before it deletes a file, it sees that its
-  inode, size and time are still those that it had when the run began.
+  lines are all in that original, in order. Just before the deletion, it checks that the file's inode,
+  size and time haven't changed during the run. A save in the instant after that check is still lost.
+  The index is the only file that it writes over. Keeping the list of where COLLARS has been is only
+  tested.
 - **The order of an update.** The drafts are synced before any old file leaves the trees, and the old
   files leave before any new one appears. That this survives a crash is only tested.
 
@@ -112,6 +113,10 @@ none is in two places.
 - A kill, a power cut or a failing disk at any step never files a reading twice, or loses a file
   that's being set aside, and the next run finishes.
 - Two runs at once, and an original that's rewritten at any step of a run.
+- A line that's cut off and joined to the next, or has a stray separator, isn't filed by the wrong
+  time, provided that the file's rows have a cell for each column.
+- A piece follows changes to its original's owner, group, mode and ACL.
 
 On 100,000 small originals, the first run took 8 s and a correction 0.8 s, in about 120 MB. Dividing
-one file of 940 MB took 4 s, in 13 MB.
+one file of 940 MB took 4 s, in 13 MB. Memory does grow with a file's longest line below the header,
+and by about 90 bytes each time that a line has a different place from the one before.
