@@ -577,3 +577,59 @@ test "a file that was written just before a run is read again by the next" with 
     for _ in 0..2 { expect helpers.refile().stdout.starts_with("read 1 of 4") }
   })
 }
+
+// C1 passes from Luna to Rex on the 10th, and has no files yet.
+fn with_one_collar(scene: fn()) {
+  scenarios.run(main, autostart: false, () => {
+    set_table(["C1,Luna,2026-03-02,2026-03-10", "C1,Rex,2026-03-10,"])
+    scene()
+  })
+}
+
+const undated_warning = "refile: some lines have no readable time: see undated/C1/a.csv\n"
+
+test "a reading below a changed header isn't filed by the time it was received" with scenarios {
+  with_one_collar(() => {
+    header = "timestamp,received\n"
+    above = "2026-03-05 08:00:00,2026-03-05 09:00:00\n"
+    changed = "received,timestamp\n2026-03-11 09:00:00,2026-03-09 08:00:00\n"
+    write_file("collars/C1/a.csv", header + above + changed)
+
+    expect helpers.refile() == CommandResult {
+      exit_code: 1,
+      stdout: "wrote animals/Luna/C1/period-1/a.csv\nwrote undated/C1/a.csv\n"
+        + "read 1 of 1 originals: 2 made, 0 removed, 0 unchanged\n",
+      stderr: undated_warning,
+    }
+
+    expect files_in("out") == Map.of_pairs([
+      ("animals/Luna/C1/period-1/a.csv", header + above),
+      ("undated/C1/a.csv", header + changed),
+    ])
+  })
+}
+
+test "readings are dated again once the first header returns" with scenarios {
+  with_one_collar(() => {
+    header = "timestamp,received\n"
+    above = "2026-03-01 08:00:00,2026-03-01 09:00:00\n"
+    changed = "received,timestamp\n2026-03-05 09:00:00,2026-03-01 10:00:00\n\n"
+      + "2026-03-06 09:00:00,2026-03-01 11:00:00\n"
+    below = "2026-03-10 00:00:00,2026-03-12 09:00:00\n"
+    write_file("collars/C1/a.csv", header + above + changed + header + below)
+
+    expect helpers.refile() == CommandResult {
+      exit_code: 1,
+      stdout: "wrote unworn/C1/a.csv\nwrote undated/C1/a.csv\n"
+        + "wrote animals/Rex/C1/period-1/a.csv\n"
+        + "read 1 of 1 originals: 3 made, 0 removed, 0 unchanged\n",
+      stderr: undated_warning,
+    }
+
+    expect files_in("out") == Map.of_pairs([
+      ("animals/Rex/C1/period-1/a.csv", header + below),
+      ("undated/C1/a.csv", header + changed + header),
+      ("unworn/C1/a.csv", header + above),
+    ])
+  })
+}
