@@ -36,6 +36,10 @@ pub fn Header.parse(line: [u8], time_name: Str) -> Header? {
 
 fn is_named(cell: Str, name: Str) -> Bool { cell.trim().equals_no_case_ascii(name) }
 
+pub fn is_blank(line: [u8]) -> Bool { content_of(line).trim().is_empty() }
+
+pub fn Header.is_repeated_by(self, line: [u8]) -> Bool { content_of(line) == @text }
+
 pub fn Header.read(self, line: [u8]) -> Line {
   text = content_of(line)
   if text.trim().is_empty() or text == @text { :filler } else { :reading(@time_in(text)) }

@@ -1,5 +1,6 @@
 // Compares the whole program with a slow model of the spec, through a history of changes.
 import server/scenarios { write_file }
+import ./fittings
 import ./helpers { files_in, identities_in, trees_in }
 import ./main
 import ./samples { Format, Lines, Reading, Sample, Tick, Zone, table_time }
@@ -74,10 +75,10 @@ fn World.pieces(self, collar: Collar, sample: Sample) -> Map<Text, Text> {
 
   var pieces = Map<Text, Text>(), header = sample.header_text(), folder: Text? = none
   for at, line in sample.lines {
-    match line {
-      :reading(reading) => folder = @folder_at(collar, reading.instant())
-      :date_only | :cut_off => folder = undated
-      :blank | :header_again => {}
+    if sample.dated_reading(at) is some(reading) {
+      folder = @folder_at(collar, reading.instant())
+    } else if line is not (:blank | :header_again) {
+      folder = undated
     }
 
     text = sample.line_text(at)
@@ -109,12 +110,8 @@ fn World.tree(self) -> Map<Text, Text> {
 
 // Returns the folder for each instant from an original's earliest reading to its latest.
 fn World.folders_over(self, collar: Collar, sample: Sample) -> List<Text> {
-  instants = sample.lines.filter_map(line => if line is :reading(reading) {
-    some(reading.instant())
-  } else {
-    none
-  })
-
+  readings = List.filled_by(sample.lines.size, at => sample.dated_reading(at))
+  instants = readings.filter_map(reading => reading?.instant())
   (some(first), some(last)) = (instants.min(), instants.max()) else return []
   if sample.format is :no_times { return [] }
   List.filled_by(last - first + 1, at => @folder_at(collar, first + at))
@@ -224,9 +221,13 @@ fn Row.line(self) -> Text {
   "{@collar.name},{@animal.name},{table_time(@fitted, @zone)},{removed}"
 }
 
+fn World.table_text(self) -> Text {
+  "collar,animal,fitted,removed\n" + @rows.map(Row.line).join("\n")
+}
+
 // Runs the program, and compares all that it did with the model.
 fn World.check_run(edit self) {
-  write_file("fittings.csv", "collar,animal,fitted,removed\n" + @rows.map(Row.line).join("\n"))
+  write_file("fittings.csv", @table_text())
   scenarios.wait(3s)
 
   before = files_in("out")
@@ -295,4 +296,29 @@ test "after any history, the trees match a simple model" (first_rows: (Row?, Row
       world.check_run()
     }
   })
+}
+
+// A history only has room for a few files, so this tries many more orders of lines.
+test "any one original is divided as in the model" (format: Format, lines: Lines)
+    with Fs, Disk, FileInfo, FileControl = system.FakeDisk.new() {
+  world = World {
+    rows: [
+      Row { collar: :c1, animal: :luna, fitted: 2, ticks: 2, zone: :utc },
+      Row { collar: :c1, animal: :rex, fitted: 4, ticks: 3, zone: :utc },
+    ],
+  }
+
+  schedules = fittings.parse(world.table_text())
+  sample = Sample { format, lines }
+  text = sample.text()
+  io.save("a", text)
+  division = survey.of_file(io.open("a"), "timestamp", schedules["c1"]).division
+
+  pieces = Map.of(division.places(), place => {
+    path = layout.path_of(Original { collar: "c1", name: "a" }, place)
+    runs = division.runs_for(place).map(run => copy text[run.start..run.end])
+    (layout.parent_of(path), text[..division.header_size] + runs.join(""))
+  })
+
+  expect pieces == world.pieces(:c1, sample)
 }

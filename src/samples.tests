@@ -48,7 +48,15 @@ fn Reading.time(self) -> Text {
   local + @zone.suffix
 }
 
-pub type Line = reading(Reading) | date_only | cut_off | blank | header_again
+// Each of these would pass on a file's first line, and none is a format's own header.
+pub table Change | header: Str {
+  columns        | "received,timestamp"
+  separator      | "timestamp;lat"
+  capitals       | "TIMESTAMP,LAT"
+  quotes         | "\u{feff}\"timestamp\",\"lat\""
+}
+
+pub type Line = reading(Reading) | date_only | cut_off | blank | header_again | other_header(Change)
 pub type Lines = List<Line> where it.size <= 8
 
 pub table Format | header: Str           | newline: Str {
@@ -62,6 +70,13 @@ pub data Sample {
   format: Format = :plain,
   lines: List<Line> = [],
   lacks_last_newline: Bool = false,
+}
+
+// Returns the reading on a line, unless the nearest header above it is a changed one.
+pub fn Sample.dated_reading(self, at: Int) -> Reading? {
+  :reading(reading) = @lines[at] else return none
+  nearest = @lines[..at].last_where(line => line is :header_again | :other_header(_))
+  if nearest is some(:other_header(_)) { none } else { reading }
 }
 
 fn Format.row(self, time: Str) -> Text {
@@ -84,6 +99,7 @@ pub fn Sample.line_text(self, at: Int) -> Text {
     :cut_off => copy @format.row("2026-03-03T12:00:00Z")[..12]
     :blank => " "
     :header_again => copy @format.header
+    :other_header(change) => copy change.header
   }
 
   if @lacks_last_newline and at == @lines.size - 1 { text } else { text + @format.newline }

@@ -19,6 +19,23 @@ spec fn Survey.has_line(self, line: Line, start: Int, end: Int, schedule: Schedu
   }
 }
 
+spec fn starts_line(contents: [u8], at: Int) -> Bool {
+  0 < at < contents.size and contents[at - 1] == '\n'
+}
+
+// Whether a line that begins before `end` would pass as a header, and `header` isn't repeated from
+// that line up to `end`.
+spec fn has_changed_header(contents: [u8], end: Int, header: Header, time_name: Str) -> Bool {
+  any changed in 1..end {
+    starts_line(contents, changed)
+      and not lines.is_blank(line_at(contents, changed))
+      and Header.parse(line_at(contents, changed), time_name) is not none
+      and every later in changed..end {
+        if starts_line(contents, later) { not header.is_repeated_by(line_at(contents, later)) }
+      }
+  }
+}
+
 pub fn of_file(file: io.File, time_name: Str, schedule: Schedule) -> Survey {
   claim never uses files except [files.read]
 
@@ -46,6 +63,23 @@ pub fn of_file(file: io.File, time_name: Str, schedule: Schedule) -> Survey {
         }
       } else {
         every offset in 0..contents.size { result.division.sends(offset, :undated) }
+      }
+    }
+  }
+
+  // No animal gets a changed header, or any reading below it, until the first header returns.
+  claim every contents: List<u8> {
+    if succeeds
+        and io.holds(file.name, contents)
+        and Header.parse(line_at(contents, 0), time_name) is some(header) {
+      every start in 1..contents.size {
+        if starts_line(contents, start)
+            and not lines.is_blank(line_at(contents, start))
+            and has_changed_header(contents, start + 1, header, time_name) {
+          every offset in start..line_end(contents, start) {
+            result.division.sends(offset, :undated)
+          }
+        }
       }
     }
   }
