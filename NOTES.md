@@ -18,9 +18,6 @@ The spec is a short brief, so these were decided without the owner.
   an animal's folder can show the next animal's. Copies would avoid that, but the spec asks for links.
 - **Can the same reading be in two originals,** as when a collar is downloaded twice? Each copy counts
   as a reading, and is filed. Nothing looks for repeats.
-- **Can a file's columns change partway through?** A second, different header is undated, with a
-  warning, but the lines below it are still read by the first header. If another time has taken the
-  timestamp's column, they can go to the wrong animal. They could all be left undated instead.
 - **Does any collar write more cells than its header has, as with a trailing comma, and also two times
   on a line?** All such lines are undated, since they look like two readings that ran together. Two
   that did run together aren't noticed if between them they have no more cells than the header.
@@ -40,6 +37,7 @@ The spec is a short brief, so these were decided without the owner.
 5. Corrected dates rebuild only what they affect, and give the same trees as a fresh start would.
 6. A run that's interrupted never leaves a reading in two places, and the next run finishes its work.
 7. No data is deleted that can't be made again from an original.
+8. A reading below a changed header goes to no animal until the first header returns.
 
 ## Other rules
 - The table is also refused if one animal has two overlapping rows for a collar, if a removal isn't
@@ -56,7 +54,8 @@ The spec is a short brief, so these were decided without the owner.
   a note, which doesn't change the exit code.
 - A file whose readings are all unworn, or all undated, is linked too. An empty file, or one with only
   a header, appears nowhere.
-- A blank line or a repeated header stays with the line before it.
+- A blank line or a repeated header stays with the line before it. A repeat has the first header's very
+  bytes, apart from a byte-order mark and the line's ending, so other capitals or quotes are a change.
 - Names in COLLARS that start with a dot are ignored. Links, pipes and files outside a collar's folder
   are skipped with a warning.
 - If an original can't be read, or changes while it's read, the run stops before the trees change.

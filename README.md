@@ -48,6 +48,10 @@ read 1 of 1 originals: 1 made, 1 removed, 1 unchanged
 
 A time with no offset is in UTC. A reading at the instant of a handover belongs to the later period.
 
+A later line that would pass as a header, and isn't a repeat of the first, is undated. So is every
+reading below it, until the first header is repeated. But a later header with no column of times can't
+be told from a damaged line: it's undated, and the lines below it are still read by the first header.
+
 ## What comes out
 OUT has to be new, empty or from an earlier run, on a disk that has symbolic links.
 
@@ -55,7 +59,7 @@ OUT has to be new, empty or from an earlier run, on a disk that has symbolic lin
 |-|-|
 | `animals/ANIMAL/COLLAR/period-N/FILE` | Readings from the Nth time that this animal wore this collar |
 | `unworn/COLLAR/FILE` | Workshop tests, and readings after a collar came off |
-| `undated/COLLAR/FILE` | Lines with no readable time, damaged lines with two times, and whole files with no column of times |
+| `undated/COLLAR/FILE` | Lines with no readable time, damaged lines with two times, changed headers and the readings below them, and whole files with no column of times |
 | `set-aside/N/…` | Files that were found in those trees, but that no original accounts for, such as your own notes and links, or the pieces of a lost original. They're yours to keep or delete |
 | `.refile/index` | A cache. Without it, the next run reads every original, and sets aside any links to where COLLARS used to be |
 
@@ -85,9 +89,10 @@ none is in two places.
   to the later period at a handover, and to `unworn` if no row covers it.
 - **Dividing a file.** If the file doesn't change while it's read, the plan for it reaches its last
   byte. Every reading goes whole to the place for its time, or to `undated`, and every byte after the
-  header goes to exactly one place, once and in order. A file is only linked if all of it has one
-  place. Recognizing a header or a blank line, finding a line's time, listing the originals, picking
-  their collar's periods, and writing the planned files are only tested.
+  header goes to exactly one place, once and in order. A changed header, and every reading below it
+  until the first header returns, goes to `undated`. A file is only linked if all of it has one
+  place. Recognizing a header, its repeat or a blank line, finding a line's time, listing the
+  originals, picking their collar's periods, and writing the planned files are only tested.
 - **Paths.** Different originals or places never get the same path. That's of the path's text, so OUT
   should be on a disk that tells `Rex` from `rex`.
 - **Corrections.** The span of time that's found for a file covers all of its readings. If the index
@@ -108,8 +113,8 @@ none is in two places.
 **Only tested:**
 - After generated histories, the trees, what's set aside, the counts and the exit code match a simple
   model, and the originals and every file that was already right keep their inodes and times. The
-  histories have corrections, offsets, readings a microsecond from a handover, untidy files, originals
-  that grow, change, move or are lost, people's own files and links, and a lost index.
+  histories have corrections, offsets, readings a microsecond from a handover, untidy files, changed
+  headers, originals that grow, change, move or are lost, people's own files and links, and a lost index.
 - A kill, a power cut or a failing disk at any step never files a reading twice, or loses a file
   that's being set aside, and the next run finishes.
 - Two runs at once, and an original that's rewritten at any step of a run.

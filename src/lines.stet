@@ -2,7 +2,7 @@
 import csv
 import ./times
 
-// A reading's time is none if it can't be read. Filler is a blank line or a repeat of the header.
+// A reading's time is none if it can't be told. Filler is a blank line or a repeat of the header.
 pub type Line = reading(Moment?) | filler
 
 // What a file's first line says about the others.
@@ -22,7 +22,7 @@ pub fn Header.parse(line: [u8], time_name: Str) -> Header? {
   if line.size > max_header_size { return none }
 
   text = content_of(line)
-  if times.count_in(text) > 0 { return none }
+  if not may_have_column(text, time_name) or times.count_in(text) > 0 { return none }
 
   for separator in separators {
     names = cells_of(text, separator) else continue
@@ -34,18 +34,60 @@ pub fn Header.parse(line: [u8], time_name: Str) -> Header? {
   none
 }
 
+// Every undated line is tried as a header, and this rules out most of them without parsing them.
+fn may_have_column(text: [u8], name: Str) -> Bool {
+  // Quoting or decoding could change how such a name is spelled in `text`.
+  if name.has('"') or name.contains("\u{fffd}") { return true }
+
+  first = name.get(0) else return true
+  has_from(text, first.lower_ascii(), name) or has_from(text, first.upper_ascii(), name)
+}
+
+// Whether `text` has `name` somewhere, in any case, with `first` as its first byte.
+fn has_from(text: [u8], first: u8, name: Str) -> Bool {
+  var rest = text
+  while rest.find(first) is some(at) {
+    if rest[at..].starts_with_no_case_ascii(name) { return true }
+    rest = rest[at + 1..]
+  }
+
+  false
+}
+
 fn is_named(cell: Str, name: Str) -> Bool { cell.trim().equals_no_case_ascii(name) }
 
 pub fn is_blank(line: [u8]) -> Bool { content_of(line).trim().is_empty() }
 
 pub fn Header.is_repeated_by(self, line: [u8]) -> Bool { content_of(line) == @text }
 
-pub fn Header.read(self, line: [u8]) -> Line {
-  text = content_of(line)
-  if text.trim().is_empty() or text == @text { :filler } else { :reading(@time_in(text)) }
+// Reads the lines below a file's header, in order.
+pub type Body {
+  pub readonly header: Header,
+  pub readonly time_name: Text,
+  // A different header has come since the first was last seen, so the columns may have moved.
+  pub readonly has_changed_header: Bool = false,
 }
 
-fn Header.time_in(self, text: [u8]) -> Moment? {
+pub fn Body.new(take header: Header, time_name: Str) -> Body { Body { header, time_name } }
+
+pub fn Body.read(edit self, line: [u8]) -> Line {
+  if @header.is_repeated_by(line) {
+    @has_changed_header = false
+    return :filler
+  }
+
+  if is_blank(line) { return :filler }
+  if @has_changed_header { return :reading(none) }
+
+  // A header has no time in it, so most lines needn't be tried as one.
+  time = @header.time_in(line)
+  @has_changed_header = time is none and Header.parse(line, @time_name) is not none
+  :reading(time)
+}
+
+pub fn Header.time_in(self, line: [u8]) -> Moment? {
+  text = content_of(line)
+
   // Few lines have quotes, and the others are much quicker to split by hand.
   if text.has('"') or text.has('\r') {
     cells = try cells_of(text, @separator)

@@ -1,7 +1,8 @@
 const noon = "2026-03-01T12:00:00Z"
 
 fn read(header: Str, line: [u8]) -> Line {
-  (Header.parse(header, "timestamp") else panic("that's a header")).read(line)
+  var body = Body.new(Header.parse(header, "timestamp") else panic("that's a header"), "timestamp")
+  body.read(line)
 }
 
 fn is_at_noon(line: Line) -> Bool {
@@ -43,6 +44,17 @@ test "a column with a similar name isn't the column of times" {
 test "a header needs one column of times" {
   line = each("", "time,lat", "timestamp,timestamp", "timestamp,lat\r{noon},1\r")
   expect Header.parse(line, "timestamp") is none
+}
+
+test "the column of times is found in any case and place, however its name is quoted" {
+  (line, name) = each(
+    ("lat,TimeStamp", "timestamp"),
+    ("Tilt,tilt,timestamp", "TIMESTAMP"),
+    (`"time ""GMT""",lat`, `time "GMT"`),
+    ("lat,время", "время"),
+    ("lat,", ""),
+  )
+  expect Header.parse(line, name) is not none
 }
 
 // A file's columns, apart from the one with the readings' times.

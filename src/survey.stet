@@ -2,7 +2,7 @@
 import io
 import ./division { Division }
 import ./line_reader { buffer_line, line_at, line_end }
-import ./lines { Header, Line }
+import ./lines { Body, Header, Line }
 import ./periods { Place, Schedule, Span }
 
 // `span` is none if no reading has a time.
@@ -23,24 +23,51 @@ spec fn starts_line(contents: [u8], at: Int) -> Bool {
   0 < at < contents.size and contents[at - 1] == '\n'
 }
 
-// Whether a line that begins before `end` would pass as a header, and `header` isn't repeated from
-// that line up to `end`.
+// Whether `line` has no time of its own, and would pass as a header on a file's first line.
+spec fn is_header(line: [u8], first: Header, time_name: Str) -> Bool {
+  not lines.is_blank(line)
+    and first.time_in(line) is none
+    and Header.parse(line, time_name) is not none
+}
+
+// Whether a line that begins before `end` is a header, and `header` isn't repeated from that line
+// up to `end`.
 spec fn has_changed_header(contents: [u8], end: Int, header: Header, time_name: Str) -> Bool {
+  opaque
+
   any changed in 1..end {
     starts_line(contents, changed)
-      and not lines.is_blank(line_at(contents, changed))
-      and Header.parse(line_at(contents, changed), time_name) is not none
+      and is_header(line_at(contents, changed), header, time_name)
       and every later in changed..end {
         if starts_line(contents, later) { not header.is_repeated_by(line_at(contents, later)) }
       }
   }
 }
 
+// So it's enough to look at one line at a time. `end` is anywhere in the line, after its start.
+proof fn line_changes_header(contents: [u8], start: Int, end: Int, header: Header, time_name: Str) {
+  require starts_line(contents, start), start < end <= line_end(contents, start)
+  claim has_changed_header(contents, end, header, time_name)
+    == (not header.is_repeated_by(line_at(contents, start))
+      and (has_changed_header(contents, start, header, time_name)
+        or is_header(line_at(contents, start), header, time_name)))
+
+  prove every at in start + 1..end { not starts_line(contents, at) }
+}
+
+// What the line that begins at `start` is, given the lines above it.
+spec fn meaning_at(contents: [u8], start: Int, header: Header, time_name: Str) -> Line {
+  line = line_at(contents, start)
+  if lines.is_blank(line) or header.is_repeated_by(line) { return :filler }
+  if has_changed_header(contents, start + 1, header, time_name) { return :reading(none) }
+  :reading(header.time_in(line))
+}
+
 pub fn of_file(file: io.File, time_name: Str, schedule: Schedule) -> Survey {
   claim never uses files except [files.read]
 
-  // Whatever a file holds, only its start is tried as a header.
-  claim before Header.parse(line, _) { line.size <= lines.max_header_size + 1 }
+  // Whatever a file holds, only its start is tried as its first header.
+  claim before Header.parse(line, _) { line.size <= lines.max_header_size + 1 or Body.new called }
 
   // The division reaches the end of the file.
   claim every contents: List<u8> {
@@ -54,7 +81,7 @@ pub fn of_file(file: io.File, time_name: Str, schedule: Schedule) -> Survey {
         every start in 1..contents.size {
           if contents[start - 1] == '\n' {
             result.has_line(
-              header.read(line_at(contents, start)),
+              meaning_at(contents, start, header, time_name),
               start,
               line_end(contents, start),
               schedule,
@@ -91,18 +118,21 @@ pub fn of_file(file: io.File, time_name: Str, schedule: Schedule) -> Survey {
     Header.parse(reader.buffered()[..header_size], time_name) else return wholly_undated(size)
   reader.skip(header_size)
 
-  var survey = Survey { division: Division.new(header_size) }
+  var survey = Survey { division: Division.new(header_size) }, body = Body.new(header, time_name)
   loop {
     invariant reader.name == file.name
       and reader.end == size
       and survey.division.size == reader.position()
+    invariant body.time_name == time_name
     invariant every contents: List<u8> {
       if io.holds(file.name, contents) {
         size == contents.size
           and reader.position() <= size
           and (reader.position() == size
             or (reader.position() > 0 and contents[reader.position() - 1] == '\n'))
-          and Header.parse(line_at(contents, 0), time_name) == header
+          and Header.parse(line_at(contents, 0), time_name) == body.header
+          and body.has_changed_header
+            == has_changed_header(contents, reader.position(), body.header, time_name)
       }
     }
 
@@ -111,7 +141,7 @@ pub fn of_file(file: io.File, time_name: Str, schedule: Schedule) -> Survey {
         every start in 1..contents.size {
           if start < reader.position() and contents[start - 1] == '\n' {
             survey.has_line(
-              header.read(line_at(contents, start)),
+              meaning_at(contents, start, body.header, time_name),
               start,
               line_end(contents, start),
               schedule,
@@ -123,7 +153,28 @@ pub fn of_file(file: io.File, time_name: Str, schedule: Schedule) -> Survey {
 
     line_size = buffer_line(edit reader)
     if line_size == 0 { return survey }
-    survey.add(header.read(reader.buffered()[..line_size]), reader.position() + line_size, schedule)
+    spec from = reader.position()
+    prove every contents: List<u8> {
+      if io.holds(file.name, contents) {
+        starts_line(contents, from)
+          and from + line_size == line_end(contents, from)
+          and reader.buffered()[..line_size] == line_at(contents, from)
+      }
+    }
+
+    line = body.read(reader.buffered()[..line_size])
+    prove every contents: List<u8> {
+      if io.holds(file.name, contents) {
+        line == meaning_at(contents, from, body.header, time_name)
+          and body.has_changed_header
+            == has_changed_header(contents, from + line_size, body.header, time_name)
+      }
+    } by {
+      line_changes_header(contents, from, from + 1, body.header, time_name)
+      line_changes_header(contents, from, from + line_size, body.header, time_name)
+    }
+
+    survey.add(line, reader.position() + line_size, schedule)
     reader.skip(line_size)
   }
 }

@@ -30,6 +30,11 @@ test "a file with no column of times is undated as a whole" {
   expect pieces("firmware 2.1\nok\n") == [(:undated, "firmware 2.1\nok\n")]
 }
 
+test "a later header with no column of times is just a damaged line" {
+  expect pieces("timestamp,lat\ntime,lat\n2026-03-04 00:00:00,61.2\n")
+    == [(:undated, "time,lat\n"), (luna, "2026-03-04 00:00:00,61.2\n")]
+}
+
 test "a file with no readings goes nowhere" {
   expect pieces(each("", "timestamp", "timestamp\n\n")).is_empty()
 }
