@@ -633,3 +633,58 @@ test "readings are dated again once the first header returns" with scenarios {
     ])
   })
 }
+
+test "a file whose lines all end in a comma is filed by animal" with scenarios {
+  with_one_collar(() => {
+    header = "timestamp,received,lat\n"
+    luna = "2026-03-05 08:00:00,2026-03-11 09:00:00,61.2,\n"
+    rex = "2026-03-12 08:00:00,2026-03-12 09:00:00,61.3,\n"
+    write_file("collars/C1/a.csv", header + luna + rex)
+
+    expect helpers.refile() == CommandResult {
+      stdout: "wrote animals/Luna/C1/period-1/a.csv\nwrote animals/Rex/C1/period-1/a.csv\n"
+        + "read 1 of 1 originals: 2 made, 0 removed, 0 unchanged\n",
+    }
+
+    expect files_in("out") == Map.of_pairs([
+      ("animals/Luna/C1/period-1/a.csv", header + luna),
+      ("animals/Rex/C1/period-1/a.csv", header + rex),
+    ])
+  })
+}
+
+test "a comma in a note isn't taken for one that ends every line" with scenarios {
+  with_one_collar(() => {
+    write_file(
+      "collars/C1/a.csv",
+      """
+        note,received,timestamp
+        ok,2026-03-11 09:00:00,2026-03-05 08:00:00,
+        wet, cold,2026-03-11 09:00:00,2026-03-09 08:00:00,
+
+        """,
+    )
+    write_file(
+      "collars/C1/b.csv",
+      """
+        note,received,timestamp,heat
+        ok,2026-03-11 09:00:00,2026-03-06 08:00:00,4
+        wet, cold,2026-03-11 09:00:00,2026-03-09 10:00:00,
+
+        """,
+    )
+
+    expect helpers.refile() == CommandResult {
+      exit_code: 1,
+      stdout: """
+        wrote animals/Luna/C1/period-1/a.csv
+        wrote undated/C1/a.csv
+        wrote animals/Luna/C1/period-1/b.csv
+        wrote undated/C1/b.csv
+        read 2 of 2 originals: 4 made, 0 removed, 0 unchanged
+
+        """,
+      stderr: undated_warning + undated_warning.replace("a.csv", "b.csv"),
+    }
+  })
+}
