@@ -1,7 +1,11 @@
 const noon = "2026-03-01T12:00:00Z"
 
+fn body_below(header: Str) -> Body {
+  Body.new(Header.parse(header, "timestamp") else panic("that's a header"), "timestamp")
+}
+
 fn read(header: Str, line: [u8]) -> Line {
-  var body = Body.new(Header.parse(header, "timestamp") else panic("that's a header"), "timestamp")
+  var body = body_below(header)
   body.read(line)
 }
 
@@ -67,7 +71,13 @@ table Column | title: Str | cell: Str {
 type Columns = List<Column> where it.size <= 3
 type Separator = u8 where it is ',' | ';' | '\t'
 
-data Layout { before: Columns, after: Columns, separator: Separator, is_quoted: Bool }
+data Layout {
+  before: Columns,
+  after: Columns,
+  separator: Separator,
+  is_quoted: Bool,
+  rows_end_in_separator: Bool,
+}
 
 fn Layout.line(self, time: Str, cell: fn(Column) -> Text) -> Text {
   cells = @before.map(cell) + [copy time] + @after.map(cell)
@@ -75,7 +85,25 @@ fn Layout.line(self, time: Str, cell: fn(Column) -> Text) -> Text {
 }
 
 fn Layout.header(self) -> Text { @line("timestamp", column => column.title) }
-fn Layout.row(self, time: Str) -> Text { @line(time, column => column.cell) }
+
+fn Layout.row(self, time: Str) -> Text {
+  @line(time, column => column.cell)
+    + if @rows_end_in_separator { "{Char(@separator)}" } else { "" }
+}
+
+// Reads a damaged line below a sound row. Unless it ends in an empty cell, which a file's first
+// line is trusted about, it has to be read in the same way when it comes first.
+fn Layout.read_damaged(self, line: Str) -> Line {
+  var body = body_below(@header())
+  expect is_at_noon(body.read(@row(noon)))
+  result = body.read(line)
+
+  if not line.trim_suffix(`""`).ends_with("{Char(@separator)}") {
+    expect read(@header(), line) == result
+  }
+
+  result
+}
 
 test "a whole row is read at its own time, whatever its other columns hold" (layout: Layout) {
   expect is_at_noon(read(layout.header(), layout.row(noon)))
@@ -86,7 +114,7 @@ test "wherever a line is cut off, the next reading is never lost or given anothe
 ) {
   earlier = layout.row("2026-02-01 08:00:00")
   for size in 1..=earlier.size {
-    line = read(layout.header(), earlier[..size] + layout.row(noon))
+    line = layout.read_damaged(earlier[..size] + layout.row(noon))
     expect line == :reading(none) or (is_at_noon(line) and not earlier[..size].contains("08:00:00"))
   }
 
@@ -99,7 +127,7 @@ test "wherever a line is cut off, the next reading is never lost or given anothe
 test "wherever a stray separator is, a reading isn't given another column's time" (layout: Layout) {
   row = layout.row(noon)
   for at in 0..=row.size {
-    line = read(layout.header(), "{row[..at]}{Char(layout.separator)}{row[at..]}")
+    line = layout.read_damaged("{row[..at]}{Char(layout.separator)}{row[at..]}")
     expect line == :reading(none) or is_at_noon(line)
   }
 }

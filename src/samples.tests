@@ -27,7 +27,17 @@ pub fn table_time(tick: Int, zone: Zone) -> Text {
   (clock_text(tick * 720, zone) + zone.suffix).trim_suffix(" 00:00")
 }
 
-pub data Reading { tick: Tick, nudge: Nudge = :at, zone: Zone = :utc }
+// What a row has after the header's last column, with commas standing for its separator.
+pub table Extra | text: Str {
+  nothing       | ""
+  empty_cell    | ","
+  quoted_empty  | ",\"\""
+  two_empty     | ",,"
+  space         | ", "
+  number        | ",7"
+}
+
+pub data Reading { tick: Tick, nudge: Nudge = :at, zone: Zone = :utc, extra: Extra = :nothing }
 
 // A number that's in the same order as the readings' times. A tick's is three times the tick.
 pub fn Reading.instant(self) -> Int {
@@ -59,11 +69,12 @@ pub table Change | header: Str {
 pub type Line = reading(Reading) | date_only | cut_off | blank | header_again | other_header(Change)
 pub type Lines = List<Line> where it.size <= 8
 
-pub table Format | header: Str           | newline: Str {
-  plain          | "timestamp,lat"       | "\n"
-  spreadsheet    | "note;Timestamp"      | "\r\n"
-  tabs           | "lat\ttimestamp\tlon" | "\n"
-  no_times       | "time,lat"            | "\n"
+pub table Format | header: Str           | separator: Str | newline: Str {
+  plain          | "timestamp,lat"       | ","            | "\n"
+  spreadsheet    | "note;Timestamp"      | ";"            | "\r\n"
+  tabs           | "lat\ttimestamp\tlon" | "\t"           | "\n"
+  two_times      | "sent,timestamp"      | ","            | "\r\n"
+  no_times       | "time,lat"            | ","            | "\n"
 }
 
 pub data Sample {
@@ -72,9 +83,22 @@ pub data Sample {
   lacks_last_newline: Bool = false,
 }
 
-// Returns the reading on a line, unless the nearest header above it is a changed one.
+fn has_one_empty_extra(line: Line?) -> Bool {
+  line is some(:reading(reading)) and reading.extra is :empty_cell | :quoted_empty
+}
+
+fn Sample.is_too_long(self, reading: Reading) -> Bool {
+  first = @lines.first_where(line => line is not (:blank | :header_again))
+  reading.extra is not :nothing
+    and not (has_one_empty_extra(first) and has_one_empty_extra(some(:reading(reading))))
+}
+
+// Returns the reading on a line, unless it's too long and has two times, or the nearest header
+// above it is a changed one.
 pub fn Sample.dated_reading(self, at: Int) -> Reading? {
   :reading(reading) = @lines[at] else return none
+  if @format is :two_times and @is_too_long(reading) { return none }
+
   nearest = @lines[..at].last_where(line => line is :header_again | :other_header(_))
   if nearest is some(:other_header(_)) { none } else { reading }
 }
@@ -83,6 +107,7 @@ fn Format.row(self, time: Str) -> Text {
   match self {
     :plain | :no_times => "{time},61.2"
     :spreadsheet => "\"a;b\";\"{time}\""
+    :two_times => "2026-04-01 00:00:00,{time}"
     :tabs => "61,2\t{time}\t11,4"
   }
 }
@@ -94,7 +119,8 @@ pub fn Sample.header_text(self) -> Text {
 
 pub fn Sample.line_text(self, at: Int) -> Text {
   text = match @lines[at] {
-    :reading(reading) => @format.row(reading.time())
+    :reading(reading) =>
+      @format.row(reading.time()) + reading.extra.text.replace(",", @format.separator)
     :date_only => @format.row("2026-03-03")
     :cut_off => copy @format.row("2026-03-03T12:00:00Z")[..12]
     :blank => " "
