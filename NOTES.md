@@ -18,9 +18,6 @@ The spec is a short brief, so these were decided without the owner.
   an animal's folder can show the next animal's. Copies would avoid that, but the spec asks for links.
 - **Can the same reading be in two originals,** as when a collar is downloaded twice? Each copy counts
   as a reading, and is filed. Nothing looks for repeats.
-- **Does any collar write more cells than its header has, as with a trailing comma, and also two times
-  on a line?** All such lines are undated, since they look like two readings that ran together. Two
-  that did run together aren't noticed if between them they have no more cells than the header.
 - **Do people edit the trees?** A piece with some lines deleted, such as bad fixes, is rebuilt whole,
   and the selection isn't kept. A file that's saved in the instant between refile's last look at an
   outdated piece and its deletion is lost. And if a run is interrupted after it has set a file aside,
@@ -48,8 +45,11 @@ The spec is a short brief, so these were decided without the owner.
 - Column names ignore case. Animals' names and serial numbers don't.
 - Times count to the microsecond, and finer digits are dropped.
 - A reading's time needs its seconds, and a quoted cell can't span lines. Otherwise the line is undated.
-- A line with more cells than its header is undated if it has more than one time in it. A first line
-  with a time in it, or of more than 1 MiB, isn't a header, so that whole file is undated.
+- A file whose header has only one column is taken to have commas between its cells.
+- A trailing separator's empty cell may be `""`, but one with a space in it isn't empty.
+- Two readings that ran together may go unnoticed if between them they have no more cells than are
+  allowed.
+- A first line with a time in it, or of more than 1 MiB, isn't a header, so that whole file is undated.
 - A collar that isn't in the table is unworn throughout. A collar in the table that has no files gets
   a note, which doesn't change the exit code.
 - A file whose readings are all unworn, or all undated, is linked too. An empty file, or one with only

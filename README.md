@@ -52,6 +52,12 @@ A later line that would pass as a header, and isn't a repeat of the first, is un
 reading below it, until the first header is repeated. But a later header with no column of times can't
 be told from a damaged line: it's undated, and the lines below it are still read by the first header.
 
+A line with more cells than the header, and more than one time, is undated too. But some collars end
+every line with a separator, and the first line below the header that's neither blank nor a repeat of
+it settles that for its file. If it has exactly one more cell than the header, and that cell is empty,
+then any line of the file may have one such cell. Damage to that first line can fool this rule, either
+way: sound readings may be undated, or a damaged line may be filed by the wrong time.
+
 ## What comes out
 OUT has to be new, empty or from an earlier run, on a disk that has symbolic links.
 
@@ -90,9 +96,10 @@ none is in two places.
 - **Dividing a file.** If the file doesn't change while it's read, the plan for it reaches its last
   byte. Every reading goes whole to the place for its time, or to `undated`, and every byte after the
   header goes to exactly one place, once and in order. A changed header, and every reading below it
-  until the first header returns, goes to `undated`. A file is only linked if all of it has one
-  place. Recognizing a header, its repeat or a blank line, finding a line's time, listing the
-  originals, picking their collar's periods, and writing the planned files are only tested.
+  until the first header returns, goes to `undated`. Whether trailing separators are allowed depends
+  only on the first line that's neither blank nor a repeat. A file is only linked if all of it has one
+  place. Recognizing a header, its repeat, a blank line or a trailing separator, finding a line's time,
+  listing the originals, picking their collar's periods, and writing the planned files are only tested.
 - **Paths.** Different originals or places never get the same path. That's of the path's text, so OUT
   should be on a disk that tells `Rex` from `rex`.
 - **Corrections.** The span of time that's found for a file covers all of its readings. If the index
@@ -119,7 +126,8 @@ none is in two places.
   that's being set aside, and the next run finishes.
 - Two runs at once, and an original that's rewritten at any step of a run.
 - A line that's cut off and joined to the next, or has a stray separator, isn't filed by the wrong
-  time, provided that the file's rows have a cell for each column.
+  time, provided that the file's first row is sound, and that its rows have a cell for each column and
+  either all or none of them end in an extra separator.
 - A piece follows changes to its original's owner, group, mode and ACL.
 
 On 100,000 small originals, the first run took 8 s and a correction 0.8 s, in about 120 MB. Dividing

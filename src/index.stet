@@ -77,7 +77,7 @@ pub proof fn current_entry_has_same_places(
 }
 
 // Raise this whenever a new release would file an unchanged original differently.
-const current_rules = 4
+const current_rules = 5
 
 // Entries are by the original's path. They only hold for the same `root`, time column and `rules`.
 // `linked_roots` are all the folders of originals that runs have used, which tells our own links

@@ -60,49 +60,47 @@ pub fn is_blank(line: [u8]) -> Bool { content_of(line).trim().is_empty() }
 
 pub fn Header.is_repeated_by(self, line: [u8]) -> Bool { content_of(line) == @text }
 
-// Reads the lines below a file's header, in order.
-pub type Body {
-  pub readonly header: Header,
-  pub readonly time_name: Text,
-  // A different header has come since the first was last seen, so the columns may have moved.
-  pub readonly has_changed_header: Bool = false,
-}
-
-pub fn Body.new(take header: Header, time_name: Str) -> Body { Body { header, time_name } }
-
-pub fn Body.read(edit self, line: [u8]) -> Line {
-  if @header.is_repeated_by(line) {
-    @has_changed_header = false
-    return :filler
+// Whether `line` has exactly one more cell than the header, and that last cell is empty.
+pub fn Header.has_trailing_separator(self, line: [u8]) -> Bool {
+  text = content_of(line)
+  count = if needs_parsing(text) {
+    (cells_of(text, @separator) else return false).size
+  } else {
+    @count_plain_cells(text)
   }
 
-  if is_blank(line) { return :filler }
-  if @has_changed_header { return :reading(none) }
-
-  // A header has no time in it, so most lines needn't be tried as one.
-  time = @header.time_in(line)
-  @has_changed_header = time is none and Header.parse(line, @time_name) is not none
-  :reading(time)
+  @is_trailing(text, count)
 }
 
-pub fn Header.time_in(self, line: [u8]) -> Moment? {
+// If `may_trail`, a trailing separator doesn't make the line too long.
+pub fn Header.time_in(self, line: [u8], may_trail: Bool) -> Moment? {
   text = content_of(line)
-
-  // Few lines have quotes, and the others are much quicker to split by hand.
-  if text.has('"') or text.has('\r') {
+  if needs_parsing(text) {
     cells = try cells_of(text, @separator)
-    if @is_ambiguous(text, cells.size) { return none }
+    if @is_ambiguous(text, cells.size, may_trail) { return none }
     return times.of_reading((try cells.get(@time_column)).trim())
   }
 
-  if @is_ambiguous(text, text.count(byte => byte == @separator) + 1) { return none }
+  if @is_ambiguous(text, @count_plain_cells(text), may_trail) { return none }
   times.of_reading((try text.split(@separator).get(@time_column)).trim())
+}
+
+// Few lines have quotes, and the others are much quicker to split by hand.
+fn needs_parsing(text: [u8]) -> Bool { text.has('"') or text.has('\r') }
+
+fn Header.count_plain_cells(self, text: [u8]) -> Int { text.count(byte => byte == @separator) + 1 }
+
+// An empty cell may be in quotes.
+fn Header.is_trailing(self, text: [u8], cell_count: Int) -> Bool {
+  cell_count == @columns + 1 and (text.strip_suffix(`""`) else text).ends_with([@separator])
 }
 
 // A line with too many cells may be two readings that ran together, or have a stray separator that
 // moved another time into the column of times. If it has only one time, neither does any harm.
-fn Header.is_ambiguous(self, text: [u8], cell_count: Int) -> Bool {
-  cell_count > @columns and times.count_in(text) > 1
+fn Header.is_ambiguous(self, text: [u8], cell_count: Int, may_trail: Bool) -> Bool {
+  cell_count > @columns
+    and not (may_trail and @is_trailing(text, cell_count))
+    and times.count_in(text) > 1
 }
 
 // Returns none unless `text` is one whole row of CSV.

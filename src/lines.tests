@@ -1,3 +1,5 @@
+import ./body { Body }
+
 const noon = "2026-03-01T12:00:00Z"
 
 fn body_below(header: Str) -> Body {
@@ -87,8 +89,9 @@ fn Layout.line(self, time: Str, cell: fn(Column) -> Text) -> Text {
 fn Layout.header(self) -> Text { @line("timestamp", column => column.title) }
 
 fn Layout.row(self, time: Str) -> Text {
-  @line(time, column => column.cell)
-    + if @rows_end_in_separator { "{Char(@separator)}" } else { "" }
+  // A header with one column shows no separator, so its file is taken to have commas.
+  separator = if @before.is_empty() and @after.is_empty() { u8(',') } else { @separator }
+  @line(time, column => column.cell) + if @rows_end_in_separator { "{Char(separator)}" } else { "" }
 }
 
 // Reads a damaged line below a sound row. Unless it ends in an empty cell, which a file's first
@@ -129,5 +132,33 @@ test "wherever a stray separator is, a reading isn't given another column's time
   for at in 0..=row.size {
     line = layout.read_damaged("{row[..at]}{Char(layout.separator)}{row[at..]}")
     expect line == :reading(none) or is_at_noon(line)
+  }
+}
+
+test "a file's first line that isn't filler settles whether any may have one more, empty cell" {
+  (header, row) = ("received,timestamp", "2026-04-01 00:00:00,{noon}")
+  (first, allows) = each(
+    ("{row},", true),
+    ("{row},\r\n", true),
+    (`"a,b",,""`, true),
+    (row, false),
+    ("{row},,", false),
+    ("{row}, ", false),
+    ("{row},7", false),
+    (`"a,b",`, false),
+    (`"a,b,`, false),
+    ("timestamp,received", false),
+    ("timestamp,received,", true),
+  )
+  var body = body_below(header)
+  for line in [" ", header, first, header] { _ = body.read(line) }
+
+  for extra in ["", ",", ",,", ",7", ", ", `,""`, `,""""`, `,","`, ""] {
+    line = body.read("{row}{extra}")
+    if extra == "" or (allows and extra is "," | `,""`) {
+      expect is_at_noon(line)
+    } else {
+      expect line == :reading(none)
+    }
   }
 }

@@ -1,8 +1,9 @@
 // Works out where each line of an original belongs.
 import io
+import ./body { Body, has_changed_header, meaning_at, starts_line }
 import ./division { Division }
 import ./line_reader { buffer_line, line_at, line_end }
-import ./lines { Body, Header, Line }
+import ./lines { Header, Line }
 import ./periods { Place, Schedule, Span }
 
 // `span` is none if no reading has a time.
@@ -17,50 +18,6 @@ spec fn Survey.has_line(self, line: Line, start: Int, end: Int, schedule: Schedu
     :reading(none) => every offset in start..end { @division.sends(offset, :undated) }
     :filler => true
   }
-}
-
-spec fn starts_line(contents: [u8], at: Int) -> Bool {
-  0 < at < contents.size and contents[at - 1] == '\n'
-}
-
-// Whether `line` has no time of its own, and would pass as a header on a file's first line.
-spec fn is_header(line: [u8], first: Header, time_name: Str) -> Bool {
-  not lines.is_blank(line)
-    and first.time_in(line) is none
-    and Header.parse(line, time_name) is not none
-}
-
-// Whether a line that begins before `end` is a header, and `header` isn't repeated from that line
-// up to `end`.
-spec fn has_changed_header(contents: [u8], end: Int, header: Header, time_name: Str) -> Bool {
-  opaque
-
-  any changed in 1..end {
-    starts_line(contents, changed)
-      and is_header(line_at(contents, changed), header, time_name)
-      and every later in changed..end {
-        if starts_line(contents, later) { not header.is_repeated_by(line_at(contents, later)) }
-      }
-  }
-}
-
-// So it's enough to look at one line at a time. `end` is anywhere in the line, after its start.
-proof fn line_changes_header(contents: [u8], start: Int, end: Int, header: Header, time_name: Str) {
-  require starts_line(contents, start), start < end <= line_end(contents, start)
-  claim has_changed_header(contents, end, header, time_name)
-    == (not header.is_repeated_by(line_at(contents, start))
-      and (has_changed_header(contents, start, header, time_name)
-        or is_header(line_at(contents, start), header, time_name)))
-
-  prove every at in start + 1..end { not starts_line(contents, at) }
-}
-
-// What the line that begins at `start` is, given the lines above it.
-spec fn meaning_at(contents: [u8], start: Int, header: Header, time_name: Str) -> Line {
-  line = line_at(contents, start)
-  if lines.is_blank(line) or header.is_repeated_by(line) { return :filler }
-  if has_changed_header(contents, start + 1, header, time_name) { return :reading(none) }
-  :reading(header.time_in(line))
 }
 
 pub fn of_file(file: io.File, time_name: Str, schedule: Schedule) -> Survey {
@@ -130,9 +87,8 @@ pub fn of_file(file: io.File, time_name: Str, schedule: Schedule) -> Survey {
           and reader.position() <= size
           and (reader.position() == size
             or (reader.position() > 0 and contents[reader.position() - 1] == '\n'))
-          and Header.parse(line_at(contents, 0), time_name) == body.header
-          and body.has_changed_header
-            == has_changed_header(contents, reader.position(), body.header, time_name)
+          and identical(Header.parse(line_at(contents, 0), time_name), some(body.header))
+          and body.is_up_to(contents, reader.position())
       }
     }
 
@@ -162,19 +118,7 @@ pub fn of_file(file: io.File, time_name: Str, schedule: Schedule) -> Survey {
       }
     }
 
-    line = body.read(reader.buffered()[..line_size])
-    prove every contents: List<u8> {
-      if io.holds(file.name, contents) {
-        line == meaning_at(contents, from, body.header, time_name)
-          and body.has_changed_header
-            == has_changed_header(contents, from + line_size, body.header, time_name)
-      }
-    } by {
-      line_changes_header(contents, from, from + 1, body.header, time_name)
-      line_changes_header(contents, from, from + line_size, body.header, time_name)
-    }
-
-    survey.add(line, reader.position() + line_size, schedule)
+    survey.add(body.read(reader.buffered()[..line_size]), reader.position() + line_size, schedule)
     reader.skip(line_size)
   }
 }
