@@ -401,7 +401,9 @@ test "people's own links are set aside, even where they look like ours" with sce
   })
 }
 
-test "our link to a lost original is just removed" with scenarios {
+const missing_warning = "refile: missing original C2/2026/a.csv"
+
+test "our link to a lost original is removed, with a warning" with scenarios {
   with_built_study(() => {
     helpers.remove("collars/C2/2026/a.csv")
     if each(false, true) {
@@ -409,9 +411,28 @@ test "our link to a lost original is just removed" with scenarios {
       write_file("collars/C2/2026", "")
     }
 
-    expect helpers.refile().exit_code == 0
+    result = helpers.refile()
+    expect result.exit_code == 1 and result.stderr.lines().has(missing_warning)
     expect files_in("out").keys().sorted()
       == study_tree().keys().filter(path => not path.contains("C2"))
+  })
+}
+
+test "if COLLARS isn't mounted, each link that goes is warned of, just once" with scenarios {
+  with_built_study(() => {
+    helpers.rename("collars", "unmounted")
+    write_file("collars/.mount-point", "")
+
+    result = helpers.refile()
+    expect result.exit_code == 1
+    expect result.stderr.lines().filter(line => line.contains("missing")).sorted() == [
+      "refile: missing original C1/a.csv",
+      "refile: missing original C1/b.csv",
+      "refile: missing original C2/2026/a.csv",
+    ]
+
+    again = helpers.refile()
+    expect again.exit_code == 0 and not again.stderr.contains("missing")
   })
 }
 
@@ -685,6 +706,25 @@ test "a comma in a note isn't taken for one that ends every line" with scenarios
 
         """,
       stderr: undated_warning + undated_warning.replace("a.csv", "b.csv"),
+    }
+  })
+}
+
+test "after a move of COLLARS, only the original that was left behind is missing" with scenarios {
+  with_one_collar(() => {
+    write_file("collars/C1/a.csv", "timestamp,lat\n2026-03-05 08:00:00,61.2\n")
+    write_file("collars/C1/b.csv", "timestamp,lat\n2026-03-15 08:00:00,61.3\n")
+    write_file("moved/C1/b.csv", "timestamp,lat\n2026-03-15 08:00:00,61.3\n")
+    expect helpers.refile() == CommandResult {
+      stdout: "linked animals/Luna/C1/period-1/a.csv\nlinked animals/Rex/C1/period-1/b.csv\n"
+        + "read 2 of 2 originals: 2 made, 0 removed, 0 unchanged\n",
+    }
+
+    expect run_command("fittings.csv moved out") == CommandResult {
+      exit_code: 1,
+      stdout: "removed animals/Luna/C1/period-1/a.csv\nlinked animals/Rex/C1/period-1/b.csv\n"
+        + "read 1 of 1 originals: 1 made, 1 removed, 0 unchanged\n",
+      stderr: "refile: missing original C1/a.csv\n",
     }
   })
 }
