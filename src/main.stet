@@ -6,6 +6,7 @@ import printf
 import unix { FileControl }
 import ./archive { Archive }
 import ./fittings
+import ./layout
 import ./output { Output }
 import ./refile { Report }
 
@@ -18,6 +19,13 @@ claim before Output.open(_) { fittings.parse returned _ }
 claim before io.Folder.remove(_, path, _) { refile.Job.is_expendable(_, path, _, _) returned true }
 claim before io.Folder.remove_tree(_, path) { path == ".refile/drafts" }
 claim before io.Folder.save(_, path, _) { path == ".refile/index" }
+
+// A file is only deleted if its original was found in COLLARS, or has been reported missing.
+claim before io.Folder.remove(_, path, _) {
+  layout.parse(path) is some((original, _))
+    and ((any Archive.list(_) returned listing { listing.originals.has(original) })
+      or any warn(message) returned _ { message == "missing original {original.path()}" })
+}
 
 claim never uses files except [
   files.read,
@@ -107,6 +115,11 @@ fn run(options: Options) -> u8 {
 }
 
 fn main() -> u8 {
+  // With the claim at the top, a run that removes a missing original's link never exits with 0.
+  claim if result == 0 {
+    every warn(message) returned _ { message.starts_with("note: ") }
+  }
+
   options = cli.read<Options>("refile") catch e { return cli.report(e) }
   run(options) catch failure {
     match failure {

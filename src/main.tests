@@ -538,9 +538,24 @@ test "whatever fails, the next run removes the folders that were left empty" wit
   with_built_study(() => {
     helpers.remove("collars/C2/2026/a.csv")
     _ = simulate(() => helpers.refile())
-    expect helpers.refile().exit_code == 0
+    exit_code = Int(has_lost_link())
+    expect helpers.refile().exit_code == exit_code
     scenarios.power_loss()
     expect not helpers.has_empty_folder("out")
+  })
+}
+
+fn has_lost_link() -> Bool { files_in("out").has("animals/Luna/C2/period-1/2026/a.csv") }
+
+test "whatever fails, the run that removes a missing original's link warns of it" with scenarios {
+  set_time_limit(120s)
+  with_built_study(() => {
+    helpers.remove("collars/C2/2026/a.csv")
+    first = simulate(() => helpers.refile())
+    is_left = has_lost_link()
+    expect first.exit_code != 0
+    expect is_left or first.stderr.lines().has(missing_warning)
+    expect helpers.refile().stderr.lines().has(missing_warning) == is_left
   })
 }
 

@@ -247,7 +247,7 @@ fn World.check_run(edit self) {
   // What was set aside before stays, and is joined by each outdated file that can't be made again.
   @known_roots.push(@root())
   tree = @tree()
-  var expected = copy tree, number = 1, set_aside = 0, removed = 0
+  var expected = copy tree, number = 1, set_aside = 0, removed = 0, missing = List<Text>()
   while before.any((path, _) => path.starts_with("set-aside/{number}/")) { number += 1 }
   for path, held in before {
     if path.starts_with("set-aside/") {
@@ -257,13 +257,18 @@ fn World.check_run(edit self) {
       set_aside += 1
     } else if not tree.has(path) {
       removed += 1
+      if original_at(path) is some((collar, file)) and not @files.has((collar, file)) {
+        missing.push_unique("refile: missing original {collar.name}/{file.name}")
+      }
     }
   }
 
   expect files_in("out") == expected
   expect not helpers.has_empty_folder("out")
   expect result.exit_code
-    == Int(set_aside > 0 or tree.any((path, _) => path.starts_with("undated/")))
+    == Int(set_aside + missing.size > 0 or tree.any((path, _) => path.starts_with("undated/")))
+  expect result.stderr.lines().filter(line => line.contains("missing")).join("\n")
+    == missing.join("\n")
 
   // A file that was already right is still the very same file.
   for path, identity in identities_in("out") {
