@@ -11,9 +11,6 @@ The spec is a short brief, so these were decided without the owner.
 - **Hard links or symbolic links?** Symbolic. They work across disks and on originals that are
   read-only or another user's, and making one doesn't touch the original's link count or times.
 - **May one animal wear two collars at once?** Yes. The spec only forbids the reverse.
-- **Should a lost original be a warning?** Its link is just listed as removed, and the exit code is 0.
-  So if COLLARS is an unmounted disk, every link goes without a warning, until it's mounted and refile
-  is run again. A warning and exit code 1 would also come after each deliberate deletion or renaming.
 - **Do originals grow after they're filed?** A link shows new readings at once, so until the next run
   an animal's folder can show the next animal's. Copies would avoid that, but the spec asks for links.
 - **Can the same reading be in two originals,** as when a collar is downloaded twice? Each copy counts
@@ -35,6 +32,7 @@ The spec is a short brief, so these were decided without the owner.
 6. A run that's interrupted never leaves a reading in two places, and the next run finishes its work.
 7. No data is deleted that can't be made again from an original.
 8. A reading below a changed header goes to no animal until the first header returns.
+9. A run that removes a missing original's link never exits with 0.
 
 ## Other rules
 - The table is also refused if one animal has two overlapping rows for a collar, if a removal isn't
@@ -69,6 +67,10 @@ The spec is a short brief, so these were decided without the owner.
   is otherwise set aside. A last line with no newline only has to be the start of one of them. A piece
   that's changed during the run is set aside too. A folder in the trees that has no files is removed,
   whoever made it.
-- An outdated link is just removed if it's the one that refile makes for that original, from this
+- An outdated link is removed if it's the one that refile makes for that original, from this
   COLLARS or an earlier one, even if the original is lost. Any other link is set aside, with its
   target unchanged, so a relative one has to be moved back before it works.
+- If a folder, a link or a pipe has taken an original's name, the link to it is set aside, with that
+  warning and not `missing original`.
+- `missing original` is printed before the trees change. So if the run is interrupted before the link
+  has gone, the run that does remove it warns again.

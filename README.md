@@ -77,9 +77,13 @@ they've been placed.
 | Exit code | Meaning |
 |-|-|
 | 0 | Everything is filed |
-| 1 | The trees are up to date, but something is undated, was set aside or was skipped |
+| 1 | The trees are up to date, but something is undated, was set aside or was skipped, or an original is missing |
 | 2 | The table or the command was refused, or another run is using OUT. Nothing changed |
 | 3 | A file couldn't be read or written. Mend that, and run it again |
+
+A run that removes a link whose original is no longer in COLLARS prints `refile: missing original
+COLLAR/FILE` on standard error, and exits with 1. Later runs don't repeat the warning. If the disk just
+wasn't mounted, mount it and run refile again.
 
 After a crash or a failing disk, some readings may be missing from the trees until the next run, but
 none is in two places.
@@ -111,6 +115,9 @@ none is in two places.
   size and time haven't changed during the run. A save in the instant after that check is still lost.
   The index is the only file that it writes over. Keeping the list of where COLLARS has been is only
   tested.
+- **Missing originals.** Before a file is deleted, its original was either listed in COLLARS or
+  reported missing, and a run that has reported one doesn't exit with 0. Listing the originals, and
+  that there are no false or repeated warnings, are only tested.
 - **The order of an update.** The drafts are synced before any old file leaves the trees, and the old
   files leave before any new one appears. That this survives a crash is only tested.
 
@@ -118,8 +125,8 @@ none is in two places.
 (package.stet). No name with a slash is used for an animal's or a collar's folder.
 
 **Only tested:**
-- After generated histories, the trees, what's set aside, the counts and the exit code match a simple
-  model, and the originals and every file that was already right keep their inodes and times. The
+- After generated histories, the trees, what's set aside, the counts, the missing originals and the
+  exit code match a simple model, and the originals and every file that was already right keep their inodes and times. The
   histories have corrections, offsets, readings a microsecond from a handover, untidy files, changed
   headers, originals that grow, change, move or are lost, people's own files and links, and a lost index.
 - A kill, a power cut or a failing disk at any step never files a reading twice, or loses a file

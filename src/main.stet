@@ -9,6 +9,7 @@ import ./fittings
 import ./layout
 import ./output { Output }
 import ./refile { Report }
+import ./warnings { warn }
 
 // A refused table changes nothing, because nothing touches OUT until the table is accepted.
 claim before Output.open(_) { fittings.parse returned _ }
@@ -63,10 +64,6 @@ const exit_needs_attention: u8 = 1
 const exit_refused: u8 = 2
 const exit_failed: u8 = 3
 
-fn warn(message: Str) {
-  io.print_error("refile: {printf.replace_control_chars(message)}")
-}
-
 fn stop(exit_code: u8, message: Str) -> u8 {
   warn(message)
   exit_code
@@ -89,6 +86,10 @@ fn print_changes(report: Report) {
 }
 
 fn print_warnings(report: Report) {
+  claim if report.undated.is_empty() and report.set_aside.is_empty() and report.strays.is_empty() {
+    every warn(message) returned _ { message.starts_with("note: ") }
+  }
+
   for collar in report.collars_without_files { warn("note: collar {collar} has no files yet") }
   for path in report.undated { warn("some lines have no readable time: see {path}") }
   for path in report.set_aside { warn("kept {path}, which no original accounts for") }
@@ -110,7 +111,7 @@ fn run(options: Options) -> u8 {
   report = refile.run(table, originals, Output.open(out), options.time_column)
   print_changes(report)
   print_warnings(report)
-  problems = report.undated.size + report.set_aside.size + report.strays.size
+  problems = report.undated.size + report.set_aside.size + report.strays.size + report.missing.size
   if problems == 0 { 0 } else { exit_needs_attention }
 }
 

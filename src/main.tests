@@ -554,7 +554,10 @@ test "whatever fails, the run that removes a missing original's link warns of it
     first = simulate(() => helpers.refile())
     is_left = has_lost_link()
     expect first.exit_code != 0
-    expect is_left or first.stderr.lines().has(missing_warning)
+
+    // If standard error itself fails, the exit code is all that's left.
+    is_unwritable = Stderr.write.calls.any(call => call.result is some(:failed(_)))
+    expect is_left or is_unwritable or first.stderr.lines().has(missing_warning)
     expect helpers.refile().stderr.lines().has(missing_warning) == is_left
   })
 }

@@ -12,12 +12,14 @@ import ./output { Draft, Outdated, Output }
 import ./periods { Place, Schedule }
 import ./piece { Piece }
 import ./survey
+import ./warnings { warn }
 
 pub data Report {
   originals: Int,
   originals_read: Int,
   added: List<Draft>,
-  removed: List<Text>,  // This leaves out the files that were replaced or set aside.
+  removed: List<Text>,      // This leaves out the files that were replaced or set aside.
+  missing: List<Original>,  // These have been warned of already.
   set_aside: List<Text>,
   unchanged: Int,
   undated: List<Text>,  // the paths of the files in undated/
@@ -34,12 +36,18 @@ type Job {
 }
 
 pub fn run(table: Fittings, take archive: Archive, take output: Output, time_name: Str) -> Report {
+  claim if succeeds and result.missing.is_empty() { warn never called }
+
   listing = archive.list()
   var job = Job { archive, output, time_name }
   outdated = job.prepare(listing.originals, table) catch e {
     job.output.discard_drafts() catch _ {}  // If this fails too, the next run will do it.
     fail e
   }
+
+  // Once a link has gone, no later run can tell. So this comes first, in case the run is cut short.
+  missing = missing_originals(outdated.to_remove, listing.originals)
+  warn_of_missing(missing)
 
   set_aside = job.output.commit(outdated, job.kept.keys())
 
@@ -51,12 +59,42 @@ pub fn run(table: Fittings, take archive: Archive, take output: Output, time_nam
     originals_read: job.originals_read,
     added: job.output.drafts,
     removed: outdated.to_remove.filter(path => not added.has(path) and not moved.has(path)),
+    missing,
     set_aside: set_aside.map(move => move.to),
     unchanged: job.kept.size,
     undated: (job.kept.keys() + added.keys()).filter(path => path.starts_with("undated/")),
     strays: listing.strays,
     collars_without_files: table.keys().filter(collar => not collars.has(collar)),
   }
+}
+
+// Returns the originals of `paths` that aren't among those `listed`, each once.
+fn missing_originals(paths: [Text], listed: [Original]) -> List<Original> {
+  claim every path in paths {
+    layout.parse(path) is some((original, _)) and (listed.has(original) or result.has(original))
+  }
+
+  present = Set.of(listed)
+  var missing = Set<Original>()
+  for done, path in paths {
+    invariant every earlier in paths[..done] {
+      layout.parse(earlier) is some((original, _))
+        and (present.has(original) or missing.has(original))
+    }
+
+    (original, _) = layout.parse(path) else panic("only a file with one of our paths is expendable")
+    if not present.has(original) { _ = missing.add(original) }
+  }
+
+  missing.keys()
+}
+
+fn warn_of_missing(originals: [Original]) {
+  claim every original in originals {
+    any warn(message) returned _ { message == "missing original {original.path()}" }
+  }
+
+  for original in originals { warn("missing original {original.path()}") }
 }
 
 // Drafts the files that are missing or wrong, and finds those that must go. The trees don't change.
