@@ -746,3 +746,18 @@ test "after a move of COLLARS, only the original that was left behind is missing
     }
   })
 }
+
+test "a lost+found at the top of COLLARS is ignored, whether or not it can be read" with scenarios {
+  with_one_collar(() => {
+    write_file("collars/C1/a.csv", "timestamp,lat\n2026-03-05 08:00:00,61.2\n")
+    write_file("collars/C1/b.csv", "timestamp,lat\n2026-03-15 08:00:00,61.3\n")
+    write_file("collars/lost+found/12", "scraps\n")
+    mode = each(0, 0o700)
+    scenarios.main_host().run_function(() => file_details.chmod("collars/lost+found", mode))
+
+    expect helpers.refile() == CommandResult {
+      stdout: "linked animals/Luna/C1/period-1/a.csv\nlinked animals/Rex/C1/period-1/b.csv\n"
+        + "read 2 of 2 originals: 2 made, 0 removed, 0 unchanged\n",
+    }
+  })
+}
