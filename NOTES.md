@@ -19,8 +19,6 @@ The spec is a short brief, so these were decided without the owner.
   and the selection isn't kept. A file that's saved in the instant between refile's last look at an
   outdated piece and its deletion is lost. And if a run is interrupted after it has set a file aside,
   no later run mentions it.
-- **Is COLLARS ever the top of a disk?** A `lost+found` there counts as a collar's folder, so it stops
-  every run by a user who can't read it. It could be ignored, as it is in OUT.
 
 ## Rules that must always hold
 1. Every reading lands in exactly one place: none is lost, and none is filed twice.
@@ -54,8 +52,9 @@ The spec is a short brief, so these were decided without the owner.
   a header, appears nowhere.
 - A blank line or a repeated header stays with the line before it. A repeat has the first header's very
   bytes, apart from a byte-order mark and the line's ending, so other capitals or quotes are a change.
-- Names in COLLARS that start with a dot are ignored. Links, pipes and files outside a collar's folder
-  are skipped with a warning.
+- Names in COLLARS that start with a dot are ignored, and so is `lost+found` at its top, whether or not
+  they can be read. A link in the trees to something under such a name is set aside, unless that's seen
+  to be gone. Links, pipes and files outside a collar's folder are skipped with a warning.
 - If an original can't be read, or changes while it's read, the run stops before the trees change.
 - An original that changed less than 2 s before a run is read again by the next run.
 - A piece is read-only, and has its original's read permissions and ACL, with the same owner and

@@ -14,11 +14,10 @@ pub fn Archive.open(path: Path) -> Archive {
 // `strays` are the paths of whatever isn't a regular file in a collar's folder.
 pub data Listing { originals: List<Original> = [], strays: List<Text> = [] }
 
-// Hidden names are left out, since rsync and others use them for transfers that are under way.
 pub fn Archive.list(self) -> Listing {
   var listing = Listing {}
-  for entry in @folder.walk("", below => not is_hidden(below)) {
-    if is_hidden(entry.name) or entry.stat.kind is :folder { continue }
+  for entry in @folder.walk("", below => not is_ignored(below)) {
+    if is_ignored(entry.name) or entry.stat.kind is :folder { continue }
 
     if entry.stat.kind is :file and entry.name.cut('/') is (collar, some(name)) {
       listing.originals.push(Original { collar, name })
@@ -30,13 +29,25 @@ pub fn Archive.list(self) -> Listing {
   listing
 }
 
-fn is_hidden(path: Str) -> Bool { path.starts_with(".") or path.contains("/.") }
+// rsync and others use hidden names for transfers that are under way, and the folder may be the top
+// of a disk.
+fn is_ignored(path: Str) -> Bool {
+  path.starts_with(".") or path.contains("/.") or path == "lost+found"
+}
 
 pub fn Archive.open_file(self, original: Original) -> io.File { @folder.open(original.path()) }
 
-// Returns true if nothing at all has this name, not even a folder or a hidden file.
+// Returns true if it's sure that nothing at all has this name, not even a folder or a hidden file.
 pub fn Archive.lacks(self, original: Original) -> Bool {
-  not (@folder.exists(original.path()) catch io.Error { reason: :not_folder | :link, .. } { false })
+  is_there = @folder.exists(original.path()) catch e {
+    match e.reason {
+      :not_folder | :link => false
+      :denied => return false  // An ignored folder needn't be readable.
+      else => fail e
+    }
+  }
+
+  not is_there
 }
 
 pub fn Archive.version_of(self, original: Original) -> Version {
