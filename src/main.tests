@@ -816,3 +816,15 @@ test "only that very name is ignored, and only at the top of COLLARS" with scena
     expect files_in("out").get("unworn/{path}") == link(path)
   })
 }
+
+test "a line that's too long is undated even if its second time ends it" with scenarios {
+  with_one_collar(() => {
+    line = "wet, cold,2026-03-11 09:00:00,2026-03-09 08:00:00"
+    write_file("collars/C1/a.csv", "note,received,timestamp\n{line}\n")
+    expect helpers.refile() == CommandResult {
+      exit_code: 1,
+      stdout: "linked undated/C1/a.csv\nread 1 of 1 originals: 1 made, 0 removed, 0 unchanged\n",
+      stderr: undated_warning,
+    }
+  })
+}

@@ -30,3 +30,16 @@ test "a fraction of a minute isn't taken for a fraction of a second" {
 test "a reading a nanosecond before a handover stays before it" {
   expect of_reading("2026-03-01T12:29:59.999999999Z") == half_past_noon - 1us
 }
+
+type Padding = Int where 0 <= it <= 3
+
+test "every time is counted, even at the very start or end of the text" (
+  before: Padding,
+  between: Padding,
+  after: Padding,
+) {
+  for count in 0..=3 {
+    times = List.filled(count, "2026-03-01 12:30:00").join(",".repeat(between))
+    expect count_in("x".repeat(before) + times + "x".repeat(after)) == count
+  }
+}
