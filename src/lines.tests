@@ -112,6 +112,12 @@ test "a whole row is read at its own time, whatever its other columns hold" (lay
   expect is_at_noon(read(layout.header(), layout.row(noon)))
 }
 
+test "spaces around a time are ignored, with or without quotes on its line" (layout: Layout) {
+  for padded in [" {noon}", "{noon} ", "  {noon}  "] {
+    expect is_at_noon(read(layout.header(), layout.row(padded)))
+  }
+}
+
 test "wherever a line is cut off, the next reading is never lost or given another's time" (
   layout: Layout,
 ) {

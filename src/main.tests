@@ -828,3 +828,13 @@ test "a line that's too long is undated even if its second time ends it" with sc
     }
   })
 }
+
+test "a space before a time is ignored on a line that has quotes" with scenarios {
+  with_one_collar(() => {
+    write_file("collars/C1/a.csv", "note, timestamp\n\"wet, cold\", 2026-03-05 08:00:00\n")
+    expect helpers.refile() == CommandResult {
+      stdout: "linked animals/Luna/C1/period-1/a.csv\n"
+        + "read 1 of 1 originals: 1 made, 0 removed, 0 unchanged\n",
+    }
+  })
+}
