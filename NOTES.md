@@ -1,27 +1,12 @@
 # Notes
 
 ## Open questions
-The spec is a short brief, so these were decided without the owner.
-
-- **What do the collars' files look like?** They're taken to be CSV with a header, one reading on
-  each line, and a column of timestamps. Any other file is kept whole in a third tree, `undated/`.
-- **Which time zone is meant where none is written?** UTC, in the table and in the readings. A date
-  with no time in the table means the midnight that starts it, so a collar that's "removed
-  2026-03-10" gives the animal none of that day's readings.
-- **Hard links or symbolic links?** Symbolic. They work across disks and on originals that are
-  read-only or another user's, and making one doesn't touch the original's link count or times.
-- **May one animal wear two collars at once?** Yes. The spec only forbids the reverse.
-- **Do originals grow after they're filed?** A link shows new readings at once, so until the next run
-  an animal's folder can show the next animal's. Copies would avoid that, but the spec asks for links.
-- **Can the same reading be in two originals,** as when a collar is downloaded twice? Each copy counts
-  as a reading, and is filed. Nothing looks for repeats.
-- **Do people edit the trees?** A piece with some lines deleted, such as bad fixes, is rebuilt whole,
-  and the selection isn't kept. A file that's saved in the instant between refile's last look at an
-  outdated piece and its deletion is lost. And if a run is interrupted after it has set a file aside,
-  no later run mentions it.
+- **What should become of links that an earlier release made into `lost+found`?** They're set aside,
+  with one warning and exit code 1, as a link into a hidden folder is. They could just be removed, but
+  if the folder can't be read, it can't be told whether their originals are missing.
 
 ## Rules that must always hold
-1. Every reading lands in exactly one place: none is lost, and none is filed twice.
+1. Every reading lands in exactly one place, byte for byte: none is lost, and none is filed twice.
 2. A reading goes to the animal that wore the collar at that time, and to no animal if none did. A
    reading at the instant of a handover belongs to the later period.
 3. The originals stay unchanged.
@@ -33,6 +18,14 @@ The spec is a short brief, so these were decided without the owner.
 9. A run that removes a missing original's link never exits with 0.
 
 ## Other rules
+- The collars' files are CSV with a column of times. Any other file is kept whole in `undated/`.
+- A time with no offset is in UTC. A bare date in the table is the midnight that starts it, so a collar
+  that's "removed 2026-03-10" gives the animal none of that day's readings.
+- Links are symbolic, and show an original's growth until the next run.
+- An animal may wear two collars at once.
+- A reading that's in two originals is filed from each.
+- The trees aren't for editing: a piece with lines deleted is rebuilt. A file that an interrupted run
+  set aside isn't mentioned again.
 - The table is also refused if one animal has two overlapping rows for a collar, if a removal isn't
   later than its fitting, or if a name is empty, starts with a dot, has a slash or a control character
   below space, or is over 255 bytes. Only the first mistake is reported.
@@ -69,7 +62,7 @@ The spec is a short brief, so these were decided without the owner.
 - An outdated link is removed if it's the one that refile makes for that original, from this
   COLLARS or an earlier one, even if the original is lost. Any other link is set aside, with its
   target unchanged, so a relative one has to be moved back before it works.
-- If a folder, a link or a pipe has taken an original's name, the link to it is set aside, with that
-  warning and not `missing original`.
+- If a folder, a link or a pipe has taken an original's name, the link to it is set aside, and is
+  reported as kept and not as missing.
 - `missing original` is printed before the trees change. So if the run is interrupted before the link
   has gone, the run that does remove it warns again.

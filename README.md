@@ -45,6 +45,7 @@ read 1 of 1 originals: 1 made, 1 removed, 1 unchanged
 - **COLLARS** has a folder for each serial number, which may have subfolders. Each file has a header
   and then one reading on each line, with commas, semicolons or tabs between the cells. The column
   `timestamp` (or `--time-column`) has a time such as `2026-03-10T12:00:00Z` or `2026-03-10 12:00:00`.
+  Hidden names are ignored, and so is `lost+found` at the top.
 
 A time with no offset is in UTC. A reading at the instant of a handover belongs to the later period.
 
@@ -126,11 +127,12 @@ none is in two places.
 
 **Only tested:**
 - After generated histories, the trees, what's set aside, the counts, the missing originals and the
-  exit code match a simple model, and the originals and every file that was already right keep their inodes and times. The
-  histories have corrections, offsets, readings a microsecond from a handover, untidy files, changed
-  headers, originals that grow, change, move or are lost, people's own files and links, and a lost index.
+  exit code match a simple model, and the originals and every file that was already right keep their
+  inodes and times. The histories have corrections, offsets, readings a microsecond from a handover,
+  untidy files, changed headers, extra cells, originals that grow, change, move or are lost, people's
+  own files and links, and a lost index.
 - A kill, a power cut or a failing disk at any step never files a reading twice, or loses a file
-  that's being set aside, and the next run finishes.
+  that's being set aside or the warning of a missing original, and the next run finishes.
 - Two runs at once, and an original that's rewritten at any step of a run.
 - A line that's cut off and joined to the next, or has a stray separator, isn't filed by the wrong
   time, provided that the file's first row is sound, and that its rows have a cell for each column and
