@@ -86,8 +86,6 @@ proof fn line_changes_header(contents: [u8], start: Int, end: Int, header: Heade
     == (not header.is_repeated_by(line_at(contents, start))
       and (has_changed_header(contents, start, header, time_name)
         or is_header_at(contents, start, header, time_name)))
-
-  prove every at in start + 1..end { not starts_line(contents, at) }
 }
 
 spec fn is_filler(line: [u8], header: Header) -> Bool {
