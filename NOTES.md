@@ -1,9 +1,12 @@
 # Notes
 
 ## Open questions
-- **What should become of links that an earlier release made into `lost+found`?** They're set aside,
-  with one warning and exit code 1, as a link into a hidden folder is. They could just be removed, but
-  if the folder can't be read, it can't be told whether their originals are missing.
+- **Is a track still to be deleted when a value that was half downloaded has since been completed?**
+  It's set aside, with exit code 1, since values compare as text and no original has `61.` any more. A
+  piece would be deleted. But allowing any start of a value would also delete the only copy of `61.2`
+  beside `61.20`.
+- **What's the track of an animal whose name is over 251 bytes?** ANIMAL.csv is too long for a file's
+  name. Its readings are filed as usual, and each run warns that it has no track and exits with 1.
 
 ## Rules that must always hold
 1. Every reading lands in exactly one place, byte for byte: none is lost, and none is filed twice.
@@ -16,6 +19,11 @@
 7. No data is deleted that can't be made again from an original.
 8. A reading below a changed header goes to no animal until the first header returns.
 9. A run that removes a missing original's link never exits with 0.
+10. Every reading filed under an animal is accounted for by exactly one row of its track, and the track
+    has nothing else. A track is a copy, and doesn't count as a reading's second place.
+11. After any corrections, tracks are as a fresh start would make them.
+12. An interrupted run may leave a track missing, but never half written, and never puts a reading in
+    two animals' tracks.
 
 ## Other rules
 - The collars' files are CSV with a column of times. Any other file is kept whole in `undated/`.
@@ -47,7 +55,8 @@
   bytes, apart from a byte-order mark and the line's ending, so other capitals or quotes are a change.
 - Names in COLLARS that start with a dot are ignored, and so is `lost+found` at its top, whether or not
   they can be read. A link in the trees to something under such a name is set aside, unless that's seen
-  to be gone. Links, pipes and files outside a collar's folder are skipped with a warning.
+  to be gone. That includes links that an earlier release made into `lost+found`. Links, pipes and
+  files outside a collar's folder are skipped with a warning.
 - If an original can't be read, or changes while it's read, the run stops before the trees change.
 - An original that changed less than 2 s before a run is read again by the next run.
 - A piece is read-only, and has its original's read permissions and ACL, with the same owner and
@@ -66,3 +75,17 @@
   reported as kept and not as missing.
 - `missing original` is printed before the trees change. So if the run is interrupted before the link
   has gone, the run that does remove it warns again.
+- `--tracks` makes the folder `tracks` even if no animal has readings. A file or a link with that name
+  is set aside by `--tracks`, and is otherwise left alone.
+- A track's names and values lose only outer spaces, and keep tabs. Its columns' names match by
+  Unicode's simple case folding, or by ASCII's if they aren't UTF-8. An empty name is a name too.
+- Originals have the same permissions if they have the same owner, group, mode and ACL. A track whose
+  own permissions were changed is rebuilt.
+- The originals hold a track's value if a line of that collar, at that instant, has it in that column,
+  wherever the line is now filed. The time may be read from any `--time-column` that the index
+  remembers. A line that's undated or has too many cells holds no values. A row with no values needs
+  just a reading at its instant, and a column with no values needs nothing.
+- A file in `tracks` is only taken for a track if it can be read, begins with a track's four columns,
+  and every row has the header's number of cells, the file's own animal and a known flag.
+- If an outdated track has values that aren't in the originals that the run has read, its collars'
+  other originals that span those times are read too, before it's set aside.
