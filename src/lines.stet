@@ -1,5 +1,6 @@
 // Understands the lines of a collar's file.
 import csv
+import ./cells { Cell }
 import ./times
 
 // A reading's time is none if it can't be told. Filler is a blank line or a repeat of the header.
@@ -76,13 +77,47 @@ pub fn Header.has_trailing_separator(self, line: [u8]) -> Bool {
 pub fn Header.time_in(self, line: [u8], may_trail: Bool) -> Moment? {
   text = content_of(line)
   if needs_parsing(text) {
-    cells = try cells_of(text, @separator)
-    if @is_ambiguous(text, cells.size, may_trail) { return none }
-    return times.of_reading((try cells.get(@time_column)).trim())
+    row = try cells_of(text, @separator)
+    if @is_ambiguous(text, row.size, may_trail) { return none }
+    return times.of_reading((try row.get(@time_column)).trim())
   }
 
   if @is_ambiguous(text, @count_plain_cells(text), may_trail) { return none }
   times.of_reading((try text.split(@separator).get(@time_column)).trim())
+}
+
+// Returns the names of the columns, apart from the column of times.
+pub fn Header.names(self) -> List<Cell> {
+  @without_time(cells_as_bytes(@text.strip_prefix("\u{feff}") else @text, @separator))
+}
+
+// Returns a value for each of `names`, from a line that has a time. It's none if the line has too
+// many cells, since they may then be in the wrong columns.
+pub fn Header.values_in(self, line: [u8], may_trail: Bool) -> List<Cell>? {
+  text = content_of(line)
+
+  // The csv library drops a second byte-order mark, so do as it did when the time was found.
+  unmarked = if needs_parsing(text) { text.strip_prefix("\u{feff}") else text } else { text }
+  var found = cells_as_bytes(unmarked, @separator)
+  if found.size > @columns and not (may_trail and @is_trailing(text, found.size)) { return none }
+
+  found.truncate(@columns)
+  found.grow_to(@columns, [])
+  @without_time(found)
+}
+
+fn cells_as_bytes(text: [u8], separator: csv.Separator) -> List<Cell> {
+  cells.split(text, separator) else panic("a header, or a line with a time, is a whole row of CSV")
+}
+
+// This also drops the spaces around each cell.
+fn Header.without_time(self, take row: List<Cell>) -> List<Cell> {
+  _ = row.remove(@time_column)
+  for edit cell in row {
+    if cell.first() == ' ' or cell.last() == ' ' { cell = copy cell.trim_chars(" ") }
+  }
+
+  row
 }
 
 // Few lines have quotes, and the others are much quicker to split by hand.

@@ -168,3 +168,46 @@ test "a file's first line that isn't filler settles whether any may have one mor
     }
   }
 }
+
+fn shown(row: [Cell]) -> Text { row.map(cell => cell.utf8_lossy()).join("|") }
+
+test "a header's names leave out its column of times" {
+  line = each("a;Timestamp; B \r\n", "\u{feff}\u{feff}\"a\",\" B\",timestamp")
+  expect shown(body_below(line).header.names()) == "a|B"
+}
+
+test "a line has a value for each name, unless it has too many cells" {
+  (line, may_trail, values): (Text, Bool, Str?) = each(
+    ("1,{noon},2\r\n", false, "1|2"),
+    ("\u{feff}\u{feff}\" a,\"\"b\"\" \",{noon}, \t2 ", false, "a,\"b\"|\t2"),
+    ("1,{noon}", false, "1|"),
+    ("1,{noon},2,", true, "1|2"),
+    ("1,{noon},2,\"\"", true, "1|2"),
+    ("1,{noon},2,", false, none),
+    ("1,{noon},2, ", true, none),
+    ("1,{noon},2,,", true, none),
+  )
+  expect body_below("a,timestamp,b").header.values_in(line, may_trail).map(shown) == values
+}
+
+test "whatever is around a time, a line that's dated can be split" (before: Noise, after: Noise) {
+  header = body_below("a,timestamp,b").header
+  line = concat([before.flat_map(Odd.bytes), ",{noon},", after.flat_map(Odd.bytes)])
+  if header.time_in(line, false) is not none {
+    expect header.values_in(line, false) is none | some([_, _])
+  }
+}
+
+type Odd = mark | quote | comma | cr | space | not_utf8
+type Noise = List<Odd> where it.size <= 4
+
+fn Odd.bytes(self) -> List<u8> {
+  match self {
+    :mark => [0xef, 0xbb, 0xbf]
+    :quote => ['"']
+    :comma => [',']
+    :cr => ['\r']
+    :space => [' ']
+    :not_utf8 => [0xe2]
+  }
+}
