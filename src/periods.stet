@@ -69,6 +69,14 @@ pub fn Schedule.place_at(self, time: Moment) -> Place {
   :worn(period.wearing)
 }
 
+pub fn Schedule.wearer_at(self, time: Moment) -> Str? {
+  // So a reading goes in the track of the animal that it's filed under, and in no other.
+  claim if @place_at(time) is :worn(wearing) { result == wearing.animal } else { result is none }
+
+  period = try @periods.first_where(period => period.covers(time))
+  period.wearing.animal[..]
+}
+
 // A reading at the instant of a handover belongs to the later period.
 pub proof fn handover_goes_to_later(schedule: Schedule, earlier: Period, later: Period) {
   require schedule.periods.has(earlier), schedule.periods.has(later)
