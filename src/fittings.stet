@@ -1,6 +1,7 @@
 // Reads the table of fittings and removals.
 import csv
 import time
+import ./layout
 import ./periods { Period, Schedule, Wearing }
 import ./times
 
@@ -14,7 +15,6 @@ data Row { line: Int, collar: Text, animal: Text, fitted: Moment, removed: Momen
   where not (removed is some(end) and end <= fitted)
 
 const columns: List<Text> = ["collar", "animal", "fitted", "removed"]
-const max_name_bytes = 255  // This is Linux's limit for the name of a folder.
 
 pub fn parse(text: Str) -> Fittings fails Refusal {
   claim if read_rows(text) returns rows { fails == has_clash(rows) } else { fails }
@@ -291,7 +291,7 @@ fn read_name(reader: csv.Reader, names: [Text], column: Str) -> Text {
 }
 
 fn is_folder_name(name: Str) -> Bool {
-  1 <= name.size <= max_name_bytes
+  1 <= name.size <= layout.max_name_bytes
     and not name.starts_with(".")
     and name.bytes.all(byte => byte >= ' ' and byte != '/')
 }

@@ -10,6 +10,8 @@ pub fn Original.path(self) -> Text { "{@collar}/{@name}" }
 pub fn Original.link_target(self, root: Str) -> Text { "{root}/{@path()}" }
 
 pub const trees: List<Text> = ["animals", "unworn", "undated"]
+pub const tracks_folder = "tracks"
+pub const max_name_bytes = 255  // This is Linux's limit for the name of a file or a folder.
 
 // A slash in a name would let one animal's folder pass for another's.
 fn has_folder(place: Place) -> Bool {
@@ -91,6 +93,18 @@ pub proof fn paths_differ(a: Original, a_place: Place, b: Original, b_place: Pla
   // Each path parses back to what it was made from, and one path can only parse one way.
   path_parses_back(a, a_place)
   path_parses_back(b, b_place)
+}
+
+pub fn track_path(animal: Str) -> Text { "{tracks_folder}/{animal}.csv" }
+
+pub fn can_have_track(animal: Str) -> Bool { animal.size + ".csv".size <= max_name_bytes }
+
+// Undoes `track_path`.
+pub fn animal_of_track(path: Str) -> Str? {
+  claim if result is some(animal) { track_path(animal) == path }
+
+  name = try path.strip_prefix("{tracks_folder}/")
+  if name.has('/') { none } else { name.strip_suffix(".csv") }
 }
 
 pub fn parent_of(path: Str) -> Text { folders_above(path).last() else "" }

@@ -12,7 +12,7 @@ import ./refile { Report }
 import ./warnings { warn }
 
 // A refused table changes nothing, because nothing touches OUT until the table is accepted.
-claim before Output.open(_) { fittings.parse returned _ }
+claim before Output.open(_, _) { fittings.parse returned _ }
 
 // A file is only deleted once it's been found expendable, or if it's a draft or the index. The
 // other calls that are listed here can't delete or replace a file, and only a new one can be opened
@@ -54,6 +54,7 @@ data Options {
   collars: cli.File,  // the originals, in a folder for each serial number
   out: cli.File,  // where to build animals/, unworn/ and undated/
   time_column: Text = "timestamp",  // the column that has each reading's time
+  tracks: Bool,  // also keep tracks/ANIMAL.csv, as every run does once OUT has that folder
 }
 
 Options is cli.Cli {
@@ -79,14 +80,26 @@ fn print_changes(report: Report) {
     print_change(if draft.kind is :link { "linked" } else { "wrote" }, draft.path)
   }
 
+  for change in report.tracks {
+    tally = change.written
+    print_change(
+      "wrote",
+      "{layout.track_path(change.animal)} (readings {tally.readings}, rows {tally.rows}, flagged {tally.flagged})",
+    )
+  }
+
+  made = report.added.size + report.tracks.size
   Console.print(
     "read {report.originals_read} of {report.originals} originals: "
-      + "{report.added.size} made, {report.removed.size} removed, {report.unchanged} unchanged"
+      + "{made} made, {report.removed.size} removed, {report.unchanged} unchanged"
   )
 }
 
 fn print_warnings(report: Report) {
-  claim if report.undated.is_empty() and report.set_aside.is_empty() and report.strays.is_empty() {
+  claim if report.undated.is_empty()
+      and report.set_aside.is_empty()
+      and report.strays.is_empty()
+      and report.untracked.is_empty() {
     every warn(message) returned _ { message.starts_with("note: ") }
   }
 
@@ -96,6 +109,8 @@ fn print_warnings(report: Report) {
   for path in report.strays {
     warn("skipped {path}: it isn't a regular file in a collar's folder")
   }
+
+  for animal in report.untracked { warn("skipped the track of {animal}: that name is too long") }
 }
 
 fn run(options: Options) -> u8 {
@@ -108,10 +123,14 @@ fn run(options: Options) -> u8 {
     return stop(exit_refused, "neither of COLLARS and OUT can be inside the other")
   }
 
-  report = refile.run(table, originals, Output.open(out), options.time_column)
+  report = refile.run(table, originals, Output.open(out, options.tracks), options.time_column)
   print_changes(report)
   print_warnings(report)
-  problems = report.undated.size + report.set_aside.size + report.strays.size + report.missing.size
+  problems = report.undated.size
+    + report.set_aside.size
+    + report.strays.size
+    + report.missing.size
+    + report.untracked.size
   if problems == 0 { 0 } else { exit_needs_attention }
 }
 

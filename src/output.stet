@@ -21,6 +21,7 @@ const aside_folder = "set-aside"
 // Pieces are read-only, because the next run would take an edited one out of the trees.
 const piece_permissions = 0o444
 
+// A track counts as a piece here.
 pub type Kind = link | piece
 
 // A finished file that's waiting under the name `name` to be moved to `path`.
@@ -29,12 +30,15 @@ pub data Draft { kind: Kind, name: Text, path: Text }
 pub type Output {
   folder: io.Folder,
   lock: io.Lock,
+  // If this is true, tracks/ is treated as one of the trees, except that it stays when it's empty.
+  pub readonly keeps_tracks: Bool,
+  lacks_tracks_folder: Bool,
   // What was in the trees when the run began, by path.
   pub readonly files: Map<Text, io.Stat> = Map(),
   subfolders: List<Text> = [],
   pub readonly drafts: List<Draft> = [],
   // The access that a new piece gets, by that of its original.
-  trials: Map<Access, Access> = Map(),
+  trials: Map<Access?, Access> = Map(),
 }
 
 pub table Unavailable | message: Str {
@@ -44,7 +48,7 @@ pub table Unavailable | message: Str {
 
 // Opens the folder and locks it. This doesn't wait for another run, because a run that had read an
 // older table could then have the last word.
-pub fn Output.open(path: Path) -> Output {
+pub fn Output.open(path: Path, wants_tracks: Bool) -> Output {
   folder = io.Folder.open_or_create(path)
   lock = folder.lock(wait: 0s) catch io.Error { reason: :busy, .. } { fail Unavailable.busy }
   if not folder.exists(own_folder) {
@@ -58,20 +62,33 @@ pub fn Output.open(path: Path) -> Output {
     folder.remove_tree(drafts_folder)
   }
 
-  entries = folder.walk("", is_in_trees).filter(entry => is_in_trees(entry.name))
-  var output = Output { folder, lock }
+  has_tracks = folder.stat(layout.tracks_folder)?.kind is some(:folder)
+  keeps_tracks = wants_tracks or has_tracks
+  entries = folder
+    .walk("", below => is_in_trees(below, keeps_tracks))
+    .filter(entry => is_in_trees(entry.name, keeps_tracks))
+  var output = Output {
+    folder,
+    lock,
+    keeps_tracks,
+    lacks_tracks_folder: wants_tracks and not has_tracks,
+  }
+
   for entry in entries {
-    if entry.stat.kind is :folder {
-      output.subfolders.push(entry.name)
-    } else {
+    if entry.stat.kind is not :folder {
       output.files[entry.name] = entry.stat
+    } else if entry.name != layout.tracks_folder {
+      output.subfolders.push(entry.name)
     }
   }
 
   output
 }
 
-fn is_in_trees(path: Str) -> Bool { layout.trees.has(path.cut('/').0) }
+fn is_in_trees(path: Str, keeps_tracks: Bool) -> Bool {
+  top = path.cut('/').0
+  layout.trees.has(top) or (keeps_tracks and top == layout.tracks_folder)
+}
 
 pub fn Output.load_index(self, root: Str, time_name: Str) -> Index {
   saved = @folder.read(index_file) catch io.Error { reason: :missing, .. } { [] }
@@ -102,9 +119,23 @@ pub fn Output.has_piece(edit self, path: Str, piece: Piece) -> Bool {
   piece.has_contents_of(file) and Access.of(file) == @access_of_new_piece(piece.source)
 }
 
+// Returns none unless `path` is a regular file that this user can read.
+pub fn Output.open_track(self, path: Str) -> io.File? {
+  if @kind_at(path) != :piece { return none }
+  some(@open_file(path)) catch io.Error { reason: :denied, .. } { none }
+}
+
+// A track gets the same readers as a piece of `model`, or is private if there's none.
+pub fn Output.has_track(edit self, path: Str, contents: [u8], model: read io.File?) -> Bool {
+  file = @open_track(path) else return false
+  file.size() == contents.size
+    and file.read_all() == contents
+    and Access.of(file) == @access_of_new_piece(model)
+}
+
 // This depends on what the user and the disk allow, so it's found by trying it on an empty file.
-fn Output.access_of_new_piece(edit self, source: io.File) -> Access {
-  wanted = Access.of(source)
+fn Output.access_of_new_piece(edit self, source: read io.File?) -> Access {
+  wanted = source.map(file => Access.of(file))
   if @trials.get(wanted) is some(known) { return known }
 
   @folder.make_folders(drafts_folder)
@@ -115,9 +146,12 @@ fn Output.access_of_new_piece(edit self, source: io.File) -> Access {
 
 // Where animals are can be a secret, so a piece gets the same readers as its original. If this user
 // can't give it the original's group, and that matters, it stays private.
-fn Output.create_piece(self, name: Str, source: io.File) -> io.File {
+fn Output.create_piece(self, name: Str, source: read io.File?) -> io.File {
   file = @folder.create_new(name, replacing: none, mode: 0o400)
-  _ = file_details.copy_permissions(source, file, mask: piece_permissions)
+  if source is some(model) {
+    _ = file_details.copy_permissions(model, file, mask: piece_permissions)
+  }
+
   file
 }
 
@@ -156,6 +190,14 @@ pub fn Output.draft_piece(edit self, path: Str, piece: Piece) -> Stamp {
   @stamp_of_draft(name)
 }
 
+pub fn Output.draft_track(edit self, path: Str, contents: [u8], model: read io.File?) -> Stamp {
+  name = @begin_draft(:piece, path)
+  file = @create_piece(name, model)
+  file_changes.write_from(file, 0, (edit writer) => writer.add(contents))
+  file.close()
+  @stamp_of_draft(name)
+}
+
 // Clears up after a run that failed before its commit, or had nothing to commit.
 pub fn Output.discard_drafts(self) { @folder.remove_tree(drafts_folder) }
 
@@ -185,7 +227,10 @@ pub fn Output.commit(self, outdated: Outdated, kept: [Text]) -> List<Move> {
 
   // An interrupted run may have left empty folders, and nothing else to do.
   unused = @folders_without(kept + @drafts.map(draft => draft.path))
-  if @drafts.is_empty() and outdated == Outdated {} and unused.is_empty() {
+  if @drafts.is_empty()
+      and outdated == Outdated {}
+      and unused.is_empty()
+      and not @lacks_tracks_folder {
     if not @trials.is_empty() { @discard_drafts() }
     return []
   }
@@ -194,6 +239,7 @@ pub fn Output.commit(self, outdated: Outdated, kept: [Text]) -> List<Move> {
   @folder.sync_tree(drafts_folder)
   set_aside = @take_out(outdated)
   @prune_folders(unused)
+  if @lacks_tracks_folder { @folder.make_folders(layout.tracks_folder) }
   @install_drafts()
   @folder.remove_tree(drafts_folder)
   set_aside

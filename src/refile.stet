@@ -12,13 +12,17 @@ import ./output { Draft, Outdated, Output }
 import ./periods { Place, Schedule }
 import ./piece { Piece }
 import ./survey
+import ./track { Tally }
+import ./tracker { Tracker }
 import ./warnings { warn }
 
 pub data Report {
   originals: Int,
   originals_read: Int,
-  added: List<Draft>,
-  removed: List<Text>,      // This leaves out the files that were replaced or set aside.
+  added: List<Draft>,   // This and `removed` leave out the tracks.
+  removed: List<Text>,  // This leaves out the files that were replaced or set aside.
+  tracks: List<TrackChange>,
+  untracked: List<Text>,    // the animals whose names are too long for a track's
   missing: List<Original>,  // These have been warned of already.
   set_aside: List<Text>,
   unchanged: Int,
@@ -27,10 +31,13 @@ pub data Report {
   collars_without_files: List<Text>,
 }
 
+pub data TrackChange { animal: Text, written: Tally }
+
 type Job {
   archive: Archive,
   output: Output,
   time_name: Text,
+  tracker: Tracker,
   originals_read: Int = 0,
   kept: Set<Text> = Set(),  // the files in the trees that are already right
 }
@@ -39,7 +46,7 @@ pub fn run(table: Fittings, take archive: Archive, take output: Output, time_nam
   claim if succeeds and result.missing.is_empty() { warn never called }
 
   listing = archive.list()
-  var job = Job { archive, output, time_name }
+  var job = Job { archive, output, time_name, tracker: Tracker.new(time_name) }
   outdated = job.prepare(listing.originals, table) catch e {
     job.output.discard_drafts() catch _ {}  // If this fails too, the next run will do it.
     fail e
@@ -56,9 +63,11 @@ pub fn run(table: Fittings, take archive: Archive, take output: Output, time_nam
   collars = Set.of(listing.originals.map(original => original.collar))
   Report {
     originals: listing.originals.size,
-    originals_read: job.originals_read,
-    added: job.output.drafts,
+    originals_read: job.originals_read + job.tracker.originals_read,
+    added: job.output.drafts.filter(draft => not is_track(draft.path)),
     removed: outdated.to_remove.filter(path => not added.has(path) and not moved.has(path)),
+    tracks: job.tracker.written.map((animal, written) => TrackChange { animal, written }),
+    untracked: job.tracker.untracked,
     missing,
     set_aside: set_aside.map(move => move.to),
     unchanged: job.kept.size,
@@ -67,6 +76,8 @@ pub fn run(table: Fittings, take archive: Archive, take output: Output, time_nam
     collars_without_files: table.keys().filter(collar => not collars.has(collar)),
   }
 }
+
+fn is_track(path: Str) -> Bool { layout.animal_of_track(path) is not none }
 
 // Returns the originals of `paths` that aren't among those `listed`, each once.
 fn missing_originals(paths: [Text], listed: [Original]) -> List<Original> {
@@ -110,9 +121,17 @@ fn Job.prepare(edit self, originals: [Original], table: Fittings) -> Outdated {
 
   for original in originals {
     schedule = table.get(original.collar) else never_fitted
+    read_before = @originals_read
     entry = @refresh(original, schedule, previous.entries.get(original.path()))
+    if @output.keeps_tracks {
+      @tracker.add(original, entry, was_read: @originals_read > read_before)
+    }
+
     if entry.version.is_settled(started) { next.entries[original.path()] = entry }
   }
+
+  @tracker.refresh(@archive, edit @output, table)
+  for animal in @tracker.kept { _ = @kept.add(layout.track_path(animal)) }
 
   // This comes before the commit, so that every link's root is on record. An entry is ignored until
   // its files are in place.
