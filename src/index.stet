@@ -81,13 +81,15 @@ const current_rules = 5
 
 // Entries are by the original's path. They only hold for the same `root`, time column and `rules`.
 // `linked_roots` are all the folders of originals that runs have used, which tells our own links
-// from other people's after the originals have moved.
+// from other people's after the originals have moved. `earlier_time_names` are the other columns of
+// times that runs have used, which an outdated track may have been made with.
 pub data Index {
   root: Text,
   time_name: Text,
   entries: Map<Text, Entry> = Map(),
   linked_roots: List<Text> = [],
   rules: Int = 0,
+  earlier_time_names: List<Text> = [],
 }
 
 pub Index is Bytes { is_saved = true }
@@ -100,12 +102,24 @@ pub fn Index.decode(saved: [u8], root: Str, time_name: Str) -> Index {
   index = bytes.try_decode<Index>(saved) else return empty
   if (index.root, index.time_name, index.rules) == (root, time_name, current_rules) { return index }
 
-  Index { ..empty, linked_roots: index.next().linked_roots }
+  Index {
+    ..empty,
+    linked_roots: index.next().linked_roots,
+    earlier_time_names: (index.earlier_time_names + [index.time_name]).filter(
+      name => name != time_name
+    ),
+  }
 }
 
 // Returns the index for a run to fill in.
 pub fn Index.next(self) -> Index {
   var linked_roots = copy @linked_roots
   linked_roots.push_unique(@root)
-  Index { root: @root, time_name: @time_name, linked_roots, rules: @rules }
+  Index {
+    root: @root,
+    time_name: @time_name,
+    linked_roots,
+    rules: @rules,
+    earlier_time_names: @earlier_time_names,
+  }
 }

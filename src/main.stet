@@ -21,11 +21,13 @@ claim before io.Folder.remove(_, path, _) { refile.Job.is_expendable(_, path, _,
 claim before io.Folder.remove_tree(_, path) { path == ".refile/drafts" }
 claim before io.Folder.save(_, path, _) { path == ".refile/index" }
 
-// A file is only deleted if its original was found in COLLARS, or has been reported missing.
+// A link or a piece is only deleted if its original was found in COLLARS, or has been reported
+// missing.
 claim before io.Folder.remove(_, path, _) {
-  layout.parse(path) is some((original, _))
-    and ((any Archive.list(_) returned listing { listing.originals.has(original) })
-      or any warn(message) returned _ { message == "missing original {original.path()}" })
+  layout.animal_of_track(path) is not none
+    or (layout.parse(path) is some((original, _))
+      and ((any Archive.list(_) returned listing { listing.originals.has(original) })
+        or any warn(message) returned _ { message == "missing original {original.path()}" }))
 }
 
 claim never uses files except [
@@ -81,17 +83,20 @@ fn print_changes(report: Report) {
   }
 
   for change in report.tracks {
-    tally = change.written
-    print_change(
-      "wrote",
-      "{layout.track_path(change.animal)} (readings {tally.readings}, rows {tally.rows}, flagged {tally.flagged})",
-    )
+    path = layout.track_path(change.animal)
+    if change.written is some(tally) {
+      counts = "readings {tally.readings}, rows {tally.rows}, flagged {tally.flagged}"
+      print_change("wrote", "{path} ({counts})")
+    } else {
+      print_change("removed", path)
+    }
   }
 
-  made = report.added.size + report.tracks.size
+  made = report.added.size + report.tracks.count(change => change.written is not none)
+  removed = report.removed.size + report.tracks.count(change => change.written is none)
   Console.print(
     "read {report.originals_read} of {report.originals} originals: "
-      + "{made} made, {report.removed.size} removed, {report.unchanged} unchanged"
+      + "{made} made, {removed} removed, {report.unchanged} unchanged"
   )
 }
 

@@ -19,11 +19,11 @@ import ./warnings { warn }
 pub data Report {
   originals: Int,
   originals_read: Int,
-  added: List<Draft>,   // This and `removed` leave out the tracks.
-  removed: List<Text>,  // This leaves out the files that were replaced or set aside.
-  tracks: List<TrackChange>,
-  untracked: List<Text>,    // the animals whose names are too long for a track's
-  missing: List<Original>,  // These have been warned of already.
+  added: List<Draft>,         // This and `removed` leave out the tracks.
+  removed: List<Text>,        // This leaves out the files that were replaced or set aside.
+  tracks: List<TrackChange>,  // by animal
+  untracked: List<Text>,      // the animals whose names are too long for a track's
+  missing: List<Original>,    // These have been warned of already.
   set_aside: List<Text>,
   unchanged: Int,
   undated: List<Text>,  // the paths of the files in undated/
@@ -31,7 +31,8 @@ pub data Report {
   collars_without_files: List<Text>,
 }
 
-pub data TrackChange { animal: Text, written: Tally }
+// `written` is none if the track was deleted and not replaced.
+pub data TrackChange { animal: Text, written: Tally? }
 
 type Job {
   archive: Archive,
@@ -61,12 +62,19 @@ pub fn run(table: Fittings, take archive: Archive, take output: Output, time_nam
   moved = Set.of(set_aside.map(move => move.from))
   added = Set.of(job.output.drafts.map(draft => draft.path))
   collars = Set.of(listing.originals.map(original => original.collar))
+  removed = outdated.to_remove.filter(path => not added.has(path) and not moved.has(path))
+  tracks = job.tracker.written.map((animal, tally) => TrackChange { animal, written: tally })
+    + removed.filter_map(path => TrackChange {
+      animal: try layout.animal_of_track(path),
+      written: none,
+    })
+
   Report {
     originals: listing.originals.size,
     originals_read: job.originals_read + job.tracker.originals_read,
     added: job.output.drafts.filter(draft => not is_track(draft.path)),
-    removed: outdated.to_remove.filter(path => not added.has(path) and not moved.has(path)),
-    tracks: job.tracker.written.map((animal, written) => TrackChange { animal, written }),
+    removed: removed.filter(path => not is_track(path)),
+    tracks: tracks.sorted_by(change => change.animal[..]),
     untracked: job.tracker.untracked,
     missing,
     set_aside: set_aside.map(move => move.to),
@@ -79,19 +87,25 @@ pub fn run(table: Fittings, take archive: Archive, take output: Output, time_nam
 
 fn is_track(path: Str) -> Bool { layout.animal_of_track(path) is not none }
 
-// Returns the originals of `paths` that aren't among those `listed`, each once.
+// Returns the originals of `paths` that aren't among those `listed`, each once. A track has no one
+// original, and is only deleted if those that were listed hold its values.
 fn missing_originals(paths: [Text], listed: [Original]) -> List<Original> {
   claim every path in paths {
-    layout.parse(path) is some((original, _)) and (listed.has(original) or result.has(original))
+    is_track(path)
+      or (layout.parse(path) is some((original, _))
+        and (listed.has(original) or result.has(original)))
   }
 
   present = Set.of(listed)
   var missing = Set<Original>()
   for done, path in paths {
     invariant every earlier in paths[..done] {
-      layout.parse(earlier) is some((original, _))
-        and (present.has(original) or missing.has(original))
+      is_track(earlier)
+        or (layout.parse(earlier) is some((original, _))
+          and (present.has(original) or missing.has(original)))
     }
+
+    if is_track(path) { continue }
 
     (original, _) = layout.parse(path) else panic("only a file with one of our paths is expendable")
     if not present.has(original) { _ = missing.add(original) }
@@ -136,7 +150,7 @@ fn Job.prepare(edit self, originals: [Original], table: Fittings) -> Outdated {
   // This comes before the commit, so that every link's root is on record. An entry is ignored until
   // its files are in place.
   if next != previous { @output.save_index(next) }
-  @sort_outdated(Set.of(originals), next.linked_roots)
+  @sort_outdated(Set.of(originals), next)
 }
 
 // Reads the original only if it, its periods or its files in the trees have changed.
@@ -219,7 +233,7 @@ fn Job.keep(edit self, path: Str) -> Stamp {
 }
 
 // Decides what to do with each file in the trees that isn't being kept.
-fn Job.sort_outdated(self, originals: Set<Original>, roots: [Text]) -> Outdated {
+fn Job.sort_outdated(edit self, originals: Set<Original>, index: Index) -> Outdated {
   // No outdated file stays behind with a second copy of a reading, and no file that's kept goes.
   claim if succeeds {
     every path: Text {
@@ -233,10 +247,10 @@ fn Job.sort_outdated(self, originals: Set<Original>, roots: [Text]) -> Outdated 
   }
 
   var outdated = Outdated {}
-  for path, _ in @output.files {
+  for path in @output.files.keys() {
     if @kept.has(path) { continue }
 
-    if @is_expendable(path, originals, roots) {
+    if @is_expendable(path, originals, index) {
       outdated.to_remove.push(path)
     } else {
       outdated.to_set_aside.push(path)
@@ -247,14 +261,28 @@ fn Job.sort_outdated(self, originals: Set<Original>, roots: [Text]) -> Outdated 
 }
 
 // A file in the trees may be someone's own work, or the last copy of an original that's been lost.
-fn Job.is_expendable(self, path: Str, originals: Set<Original>, roots: [Text]) -> Bool {
-  // It has a path that we'd give it, and is either our link to that original or an excerpt of it.
-  claim if succeeds and result {
+fn Job.is_expendable(edit self, path: Str, originals: Set<Original>, index: Index) -> Bool {
+  claim identical(@output, old @output) and identical(@kept, old @kept)
+
+  // A track has to be the one of the animal that it's named for, with its values in the originals.
+  claim if succeeds and result and layout.animal_of_track(path) is some(animal) {
+    any Tracker.is_held(_, file, named, _, _) returned true {
+      named == animal
+        and any Output.open_file(_, given) returned opened {
+          given == path and opened.name == file.name
+        }
+    }
+  }
+
+  // Any other file has a path that we'd give it, and is either our link to that original or an
+  // excerpt of it.
+  claim if succeeds and result and not is_track(path) {
     layout.parse(path) is some((original, _))
       and if @output.kind_at(path) == :link {
         any file_details.link_target_in(_, link) returned target {
-          link == path
-            and any root in roots { target == system.raw_name_bytes(original.link_target(root)) }
+          link == path and any root in index.linked_roots {
+            target == system.raw_name_bytes(original.link_target(root))
+          }
         }
       } else {
         any is_excerpt(file, source) returned true {
@@ -268,10 +296,16 @@ fn Job.is_expendable(self, path: Str, originals: Set<Original>, roots: [Text]) -
       }
   }
 
+  if layout.animal_of_track(path) is some(animal) {
+    file = @output.open_track(path) else return false
+    return @tracker.is_held(file, animal, @archive, index.earlier_time_names)
+  }
+
   (original, _) = layout.parse(path) else return false
   match @output.kind_at(path) {
-    some(:link) => roots.any(root => @output.has_link(path, original.link_target(root)))
-      and (originals.has(original) or @archive.lacks(original))
+    some(:link) => index.linked_roots.any(
+      root => @output.has_link(path, original.link_target(root))
+    ) and (originals.has(original) or @archive.lacks(original))
     some(:piece) =>
       originals.has(original) and is_excerpt(@output.open_file(path), @archive.open_file(original))
     none => false
