@@ -4,7 +4,9 @@ import bytes { Bytes }
 import io
 import system { FileTime }
 import unix { Metadata }
+import ./access { Access }
 import ./periods { Period, Schedule, Span }
+import ./shares { Share }
 
 // Identifies one version of a file.
 pub data Stamp { inode: Int, size: Int, modified: FileTime }
@@ -34,11 +36,28 @@ pub fn Version.is_settled(self, now: Moment) -> Bool { @changed < FileTime.of(no
 // A file in the trees.
 pub data Filed { path: Text, stamp: Stamp }
 
-// `periods` are those that the readings were placed by, cut down to `span`.
-pub data Entry { version: Version, span: Span?, periods: List<Period>, filed: List<Filed> }
+// `periods` are those that the readings were placed by, cut down to `span`. `shares` are only
+// filled in by a run that keeps tracks.
+pub data Entry {
+  version: Version,
+  span: Span?,
+  periods: List<Period>,
+  filed: List<Filed>,
+  shares: List<Share> = [],
+}
 
-pub fn Entry.new(version: Version, span: Span?, schedule: Schedule, filed: [Filed]) -> Entry {
-  Entry { version, span, periods: periods_during(span, schedule), filed }
+pub fn Entry.new(
+  version: Version,
+  span: Span?,
+  schedule: Schedule,
+  filed: [Filed],
+  shares: [Share] = [],
+) -> Entry {
+  Entry { version, span, periods: periods_during(span, schedule), filed, shares }
+}
+
+pub fn Entry.lacks_shares(self) -> Bool {
+  @shares.is_empty() and @filed.any(filed => filed.path.starts_with("animals/"))
 }
 
 fn periods_during(span: Span?, schedule: Schedule) -> List<Period> {
@@ -68,7 +87,7 @@ pub proof fn current_entry_has_same_places(
   time: Moment,
 ) {
   require span.has(time)
-  claim if entry == Entry.new(entry.version, span, before, entry.filed)
+  claim if entry == Entry.new(entry.version, span, before, entry.filed, entry.shares)
       and entry.is_current(version, after, files) {
     before.place_at(time) == after.place_at(time)
   }
@@ -76,10 +95,16 @@ pub proof fn current_entry_has_same_places(
   periods.same_during_means_same_place(before, after, span, time)
 }
 
-// Raise this whenever a new release would file an unchanged original differently.
+// A track's file, and a digest of the shares that it was built from.
+pub data Built { digest: u64, stamp: Stamp, access: Access }
+
+// Raise this whenever a new release would file an unchanged original, or build its track,
+// differently.
 const current_rules = 5
 
-// Entries are by the original's path. They only hold for the same `root`, time column and `rules`.
+// Entries are by the original's path, and tracks by animal. They only hold for the same `root`,
+// time column and `rules`.
+//
 // `linked_roots` are all the folders of originals that runs have used, which tells our own links
 // from other people's after the originals have moved. `earlier_time_names` are the other columns of
 // times that runs have used, which an outdated track may have been made with.
@@ -90,6 +115,7 @@ pub data Index {
   linked_roots: List<Text> = [],
   rules: Int = 0,
   earlier_time_names: List<Text> = [],
+  tracks: Map<Text, Built> = Map(),
 }
 
 pub Index is Bytes { is_saved = true }
@@ -121,5 +147,6 @@ pub fn Index.next(self) -> Index {
     linked_roots,
     rules: @rules,
     earlier_time_names: @earlier_time_names,
+    tracks: Map(),
   }
 }

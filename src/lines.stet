@@ -7,7 +7,12 @@ import ./times
 pub type Line = reading(Moment?) | filler
 
 // What a file's first line says about the others.
-pub type Header { text: List<u8>, separator: csv.Separator, columns: Size, time_column: Size }
+pub type Header {
+  pub readonly text: List<u8>,
+  separator: csv.Separator,
+  columns: Size,
+  time_column: Size,
+}
 
 // Parsing a line can take 45 times its size in memory, and some files are all one line. This is
 // room for tens of thousands of columns.

@@ -134,7 +134,7 @@ pub fn Output.has_track(edit self, path: Str, contents: [u8], model: read io.Fil
 }
 
 // This depends on what the user and the disk allow, so it's found by trying it on an empty file.
-fn Output.access_of_new_piece(edit self, source: read io.File?) -> Access {
+pub fn Output.access_of_new_piece(edit self, source: read io.File?) -> Access {
   wanted = source.map(file => Access.of(file))
   if @trials.get(wanted) is some(known) { return known }
 

@@ -11,6 +11,7 @@ import ./layout { Original }
 import ./output { Draft, Outdated, Output }
 import ./periods { Place, Schedule }
 import ./piece { Piece }
+import ./shares
 import ./survey
 import ./track { Tally }
 import ./tracker { Tracker }
@@ -144,7 +145,7 @@ fn Job.prepare(edit self, originals: [Original], table: Fittings) -> Outdated {
     if entry.version.is_settled(started) { next.entries[original.path()] = entry }
   }
 
-  @tracker.refresh(@archive, edit @output, table)
+  next.tracks = @tracker.refresh(previous.tracks, @archive, edit @output, table)
   for animal in @tracker.kept { _ = @kept.add(layout.track_path(animal)) }
 
   // This comes before the commit, so that every link's root is on record. An entry is ignored until
@@ -153,11 +154,14 @@ fn Job.prepare(edit self, originals: [Original], table: Fittings) -> Outdated {
   @sort_outdated(Set.of(originals), next)
 }
 
-// Reads the original only if it, its periods or its files in the trees have changed.
+// Reads the original only if it, its periods or its files in the trees have changed, or if
+// tracks are new since it was last read.
 fn Job.refresh(edit self, original: Original, schedule: Schedule, known: read Entry?) -> Entry {
   // This comes before the reading, so that a write in between is noticed by the next run.
   version = @archive.version_of(original)
-  if known is some(entry) and entry.is_current(version, schedule, @output.files) {
+  if known is some(entry)
+      and entry.is_current(version, schedule, @output.files)
+      and not (@output.keeps_tracks and entry.lacks_shares()) {
     for filed in entry.filed { _ = @keep(filed.path) }
     return entry
   }
@@ -170,7 +174,13 @@ fn Job.file(edit self, original: Original, version: Version, schedule: Schedule)
   source = @archive.open_file(original)
   source.fail_if_changed(() => {
     found = survey.of_file(source, @time_name, schedule)
-    Entry.new(version, found.span, schedule, @want_files(original, source, found.division))
+    filed = @want_files(original, source, found.division)
+    var entry = Entry.new(version, found.span, schedule, filed)
+    if @output.keeps_tracks and entry.lacks_shares() {
+      entry.shares = shares.of_file(source, @time_name, schedule)
+    }
+
+    entry
   })
 }
 

@@ -2,23 +2,24 @@
 import file_details
 import io
 import system
+import xxh
 import ./access { Access }
 import ./archive { Archive }
 import ./fittings { Fittings }
-import ./index { Entry, Version }
+import ./index { Built, Entry, Stamp, Version }
 import ./layout { Original }
 import ./old_track { OldTrack }
 import ./output { Output }
 import ./periods { Span }
 import ./scan { Scan }
+import ./shares { Share }
 import ./track { Tally, Track }
 
 pub type Tracker {
   time_name: Text,
   originals: List<Known> = [],
-  // The positions in `originals` of each collar's, and of those that give each animal readings.
-  collars: Map<Text, List<Size>> = Map(),
-  sources: Map<Text, List<Size>> = Map(),
+  collars: Map<Text, List<Size>> = Map(),    // the positions in `originals`, by collar
+  sources: Map<Text, List<Source>> = Map(),  // by animal
   // This leaves out the originals that the run had read already.
   pub readonly originals_read: Int = 0,
   // Each animal that has readings is in one of these three.
@@ -29,55 +30,95 @@ pub type Tracker {
 
 data Known { original: Original, version: Version, span: Span?, was_read: Bool }
 
+// What an animal gets from the original at position `at`.
+data Source { at: Size, share: Share }
+
 pub fn Tracker.new(time_name: Str) -> Tracker { Tracker { time_name } }
 
 // Takes note of an original once it has been filed.
 pub fn Tracker.add(edit self, original: Original, entry: Entry, was_read: Bool) {
-  for filed in entry.filed {
-    if layout.parse(filed.path) is some((_, :worn(wearing))) {
-      @sources.get_or_insert(wearing.animal, []).push_unique(@originals.size)
-    }
+  for share in entry.shares {
+    @sources.get_or_insert(share.animal, []).push(Source { at: @originals.size, share })
   }
 
   @collars.get_or_insert(original.collar, []).push(@originals.size)
   @originals.push(Known { original, version: entry.version, span: entry.span, was_read })
 }
 
-// Drafts each track that's missing or wrong. Only one animal's readings are in memory at a time.
-pub fn Tracker.refresh(edit self, archive: Archive, edit output: Output, table: Fittings) {
+// Drafts each track that's missing or wrong, and returns the tracks for the next index. Only one
+// animal's readings are in memory at a time.
+pub fn Tracker.refresh(
+  edit self,
+  previous: Map<Text, Built>,
+  archive: Archive,
+  edit output: Output,
+  table: Fittings,
+) -> Map<Text, Built> {
+  var tracks = Map<Text, Built>()
   for animal in @sources.keys().sorted() {
-    if layout.can_have_track(animal) {
-      @rebuild(animal, archive, edit output, table)
-    } else {
+    if not layout.can_have_track(animal) {
       @untracked.push(animal)
+      continue
+    }
+
+    sources = @sources[animal].sorted_by(source => system.raw_name_bytes(@path_of(source)))
+    if previous.get(animal) is some(built)
+        and built.digest == @digest_of(sources)
+        and is_in_place(built, animal, output) {
+      @kept.push(animal)
+      tracks[animal] = built
+    } else {
+      tracks[animal] = @rebuild(animal, sources, archive, edit output, table)
     }
   }
+
+  tracks
 }
 
-fn Tracker.rebuild(edit self, animal: Str, archive: Archive, edit output: Output, table: Fittings) {
-  sources = @sources[animal].sorted_by(at => system.raw_name_bytes(@originals[at].original.path()))
+fn Tracker.path_of(self, source: Source) -> Text { @originals[source.at].original.path() }
+
+fn Tracker.digest_of(self, sources: [Source]) -> u64 {
+  xxh.xxh64(sources.map(source => "{@path_of(source)}/{source.share.digest}\n").join(""))
+}
+
+fn is_in_place(built: Built, animal: Str, output: Output) -> Bool {
+  file = output.open_track(layout.track_path(animal)) else return false
+  Stamp.of(file.stat()) == built.stamp and Access.of(file) == built.access
+}
+
+fn Tracker.rebuild(
+  edit self,
+  animal: Str,
+  sources: [Source],
+  archive: Archive,
+  edit output: Output,
+  table: Fittings,
+) -> Built {
   var track = Track.new(animal), accesses = Set<Access>()
-  for at in sources {
-    collar = copy @originals[at].original.collar
-    file = @open(at, archive)
+  for source in sources {
+    file = @open(source.at, archive)
+    known = @originals[source.at]
+    var scan = Scan.open(file, @time_name) else fail file.error(:changed)
+    scan.narrow(source.share.start, source.share.end)
+    track.add(known.original.collar, table[known.original.collar], scan)
     _ = accesses.add(Access.of(file))
-    track.add(collar, table[collar], Scan.open(file, @time_name) else fail file.error(:changed))
 
     // The tracks have to agree with the trees, which were planned from this version.
-    if Version.of(file_details.metadata_of(file)) != @originals[at].version {
-      fail file.error(:changed)
-    }
+    if Version.of(file_details.metadata_of(file)) != known.version { fail file.error(:changed) }
   }
 
   path = layout.track_path(animal)
   (contents, tally) = track.finish()
-  model = if accesses.size == 1 { some(@open(sources[0], archive)) } else { none }
-  if output.has_track(path, contents, model) {
+  model = if accesses.size == 1 { some(@open(sources[0].at, archive)) } else { none }
+  stamp = if output.has_track(path, contents, model) {
     @kept.push(animal)
+    Stamp.of(output.files[path])
   } else {
-    _ = output.draft_track(path, contents, model)
     @written[animal] = tally
+    output.draft_track(path, contents, model)
   }
+
+  Built { digest: @digest_of(sources), stamp, access: output.access_of_new_piece(model) }
 }
 
 // Whether `file` is a track of `animal`, and the originals hold all of its values. It may have been

@@ -399,3 +399,118 @@ test "tracks that were made with another column of times are deleted" with scena
     expect helpers.refile().exit_code == 0 and files_in("out") == before
   })
 }
+
+// C1 goes from Luna to Rex to Ulv, with one file for all three. Each has another file of its own.
+fn with_three_animals(scene: fn()) {
+  with_one_collar(() => {
+    set_handovers("2026-03-10", "2026-03-20")
+    write_file("collars/C1/full.csv", readings([5, 9, 15, 25]))
+    for day in [4, 14, 24] { write_file("collars/C1/{day}.csv", readings([day])) }
+    scenarios.wait(1m)
+    scene()
+  })
+}
+
+fn set_handovers(first: Str, second: Str) {
+  set_table(["C1,Luna,2026-03-02,{first}", "C1,Rex,{first},{second}", "C1,Ulv,{second},"])
+}
+
+test "a correction reads only what it affects, and the originals of animals whose readings change"
+    with scenarios {
+  with_three_animals(() => {
+    expect refile_with_tracks().exit_code == 0
+    expect lines_of(helpers.refile()) == ["read 0 of 4 originals: 0 made, 0 removed, 9 unchanged"]
+
+    set_handovers("2026-03-11", "2026-03-21")
+    expect lines_of(helpers.refile()) == ["read 1 of 4 originals: 0 made, 0 removed, 9 unchanged"]
+
+    set_handovers("2026-03-08", "2026-03-21")
+    expect lines_of(helpers.refile())[2..] == [
+      "wrote tracks/Luna.csv (readings 2, rows 2, flagged 0)",
+      "wrote tracks/Rex.csv (readings 3, rows 3, flagged 0)",
+      "read 3 of 4 originals: 4 made, 0 removed, 5 unchanged",
+    ]
+  })
+}
+
+test "a period's new number doesn't change its animal's readings" with scenarios {
+  with_one_collar(() => {
+    rows = ["C1,Luna,2026-03-02,", "C2,Luna,2026-03-02,"]
+    set_table(rows)
+    for collar in ["C1", "C2"] { write_file("collars/{collar}/a.csv", readings([5])) }
+    scenarios.wait(1m)
+    expect refile_with_tracks().exit_code == 0
+
+    set_table(rows + ["C1,Luna,2026-02-01,2026-02-02"])
+    expect lines_of(helpers.refile()).last()
+      == "read 1 of 2 originals: 1 made, 1 removed, 2 unchanged"
+  })
+}
+
+test "tracks can be added to trees that were built without them" with scenarios {
+  with_three_animals(() => {
+    write_file("collars/C1/workshop.csv", readings([1]))
+    scenarios.wait(1m)
+    expect helpers.refile().exit_code == 0
+    expect lines_of(refile_with_tracks()).last()
+      == "read 4 of 5 originals: 3 made, 0 removed, 7 unchanged"
+
+    helpers.remove("out/tracks/Rex.csv")
+    expect lines_of(helpers.refile()) == [
+      "wrote tracks/Rex.csv (readings 2, rows 2, flagged 0)",
+      "read 2 of 5 originals: 1 made, 0 removed, 9 unchanged",
+    ]
+  })
+}
+
+test "a change to an original's header or first line reaches the animals further down"
+    with scenarios {
+  with_one_collar(() => {
+    first = "timestamp,lat\n2026-03-01 08:00:00,59.9\n"
+    rest = "2026-03-01 09:00:00,59.9\n2026-03-05 08:00:00,61.2,\n"
+    write_file("collars/C1/a.csv", first + rest)
+    expect refile_with_tracks().exit_code == 0
+
+    (changed, column, row) = each(
+      (first.replace("lat", "Lat"), "Lat", "damaged,"),
+      (first.replace("59.9", "59.9,"), "lat", ",61.2"),
+    )
+    write_file("collars/C1/a.csv", changed + rest)
+    _ = helpers.refile()
+    expect track_lines("Luna")
+      == ["animal,collar,time_utc,flag,{column}", "Luna,C1,2026-03-05T08:00:00Z,{row}"]
+  })
+}
+
+// Returns the user, the group and the mode.
+fn permissions_of(animal: Str) -> (Int, Int, Int) {
+  track =
+    main_host().run_function(() => file_details.metadata_of(io.open("out/tracks/{animal}.csv")))
+  (track.user, track.group, track.mode)
+}
+
+test "a track has its originals' permissions if they agree, and is otherwise private"
+    with scenarios {
+  with_three_animals(() => {
+    expect refile_with_tracks().exit_code == 0
+    expect permissions_of("Luna") == (0, 0, 0o444)
+
+    (group, mode) = each((0, 0o640), (50, 0o644))
+    for name, expected in Map.of_pairs([("full", (0, 0, 0o400)), ("4", (0, group, mode & 0o444))]) {
+      main_host().run_function(() => {
+        file_details.chown("collars/C1/{name}.csv", none, group)
+        file_details.chmod("collars/C1/{name}.csv", mode)
+      })
+
+      expect helpers.refile().exit_code == 0
+      expect permissions_of("Luna") == expected and permissions_of("Rex") == (0, 0, 0o400)
+    }
+
+    main_host().run_function(() => file_details.chmod("out/tracks/Rex.csv", 0o666))
+    expect helpers.refile().exit_code == 0
+    expect permissions_of("Rex") == (0, 0, 0o400)
+
+    helpers.remove("out/.refile/index")
+    expect lines_of(helpers.refile()) == ["read 4 of 4 originals: 0 made, 0 removed, 9 unchanged"]
+  })
+}
