@@ -67,13 +67,14 @@ pub fn identities_in(folder: Path) -> Map<Text, Text> {
   })
 }
 
-// This leaves out refile's own folder, where an empty drafts/ is harmless.
+// This leaves out refile's own folder, where an empty drafts/ is harmless, and tracks/, which
+// is never removed.
 pub fn has_empty_folder(folder: Path) -> Bool {
   main_host().run_function(() => {
     top = io.Folder.open_to_read(folder)
     top.walk("", below => below != ".refile").any(entry => {
       entry.stat.kind is :folder
-        and entry.name != ".refile"
+        and entry.name is not (".refile" | "tracks")
         and top.list_names(entry.name).is_empty()
     })
   })

@@ -4,6 +4,7 @@ import ./fittings
 import ./helpers { files_in, identities_in, trees_in }
 import ./main
 import ./samples { Format, Lines, Reading, Sample, Tick, Zone, table_time }
+import ./track_model { Fix }
 
 type Length = Int where 1 <= it <= 3
 type Collar = c1 | c2
@@ -43,7 +44,15 @@ data World {
   remembered: Map<(Collar, FileName), List<Text>> = Map(),
   // The folders of originals that the program has seen since its index was last lost.
   known_roots: List<Text> = [],
+  has_tracks: Bool = false,
+  // What each track was made from, by its path.
+  made_from: Map<Text, List<Fix>> = Map(),
+  // Each animal's `shares` at the last run, unless its track has been disturbed since.
+  remembered_shares: Map<Animal, Shares> = Map(),
 }
+
+// The header and the lines that each original gives an animal, and whether they may trail.
+type Shares = Map<(Collar, FileName), (Text, Bool)>
 
 fn World.root(self) -> Text { "collars-{@moves}" }
 
@@ -92,8 +101,41 @@ fn World.pieces(self, collar: Collar, sample: Sample) -> Map<Text, Text> {
   pieces
 }
 
+// Returns the lines that have a time, and that `animal` gets if there is one.
+fn World.fixes(self, animal: Animal?) -> List<((Collar, FileName), Int, Fix)> {
+  @files.keys().sorted_by(((collar, file)) => (collar.name, file.name)).flat_map(original => {
+    sample = @files[original]
+    List.filled_by(sample.lines.size, at => at).filter_map(at => {
+      fix = try track_model.fix_at(original.0.name, sample, at)
+      wearer = @wearers(original.0, fix.instant).first()?.animal
+      if animal is none or animal == wearer { (original, at, fix) } else { none }
+    })
+  })
+}
+
+fn World.shares(self, animal: Animal) -> Shares {
+  var shares = Shares()
+  for (original, at, _) in @fixes(animal) {
+    sample = @files[original]
+    shares.get_or_insert(original, (sample.header_text(), sample.may_trail())).0
+      .add(sample.line_text(at))
+  }
+
+  shares
+}
+
+fn track_path(animal: Animal) -> Text { "tracks/{animal.name}.csv" }
+
+fn World.track_fixes(self, animal: Animal) -> List<Fix> { @fixes(animal).map(found => found.2) }
+
 fn World.tree(self) -> Map<Text, Text> {
   var tree = Map<Text, Text>()
+  for animal in Animal.all {
+    if @has_tracks and not @fixes(animal).is_empty() {
+      tree[track_path(animal)] = track_model.track_text(animal.name, @track_fixes(animal))
+    }
+  }
+
   for (collar, file), sample in @files {
     pieces = @pieces(collar, sample)
     for folder, text in pieces {
@@ -124,6 +166,10 @@ fn original_at(path: Str) -> (Collar, FileName)? {
 
 // Whether an outdated file in the trees could be made again.
 fn World.accounts_for(self, path: Str, held: Str) -> Bool {
+  if @made_from.get(path) is some(fixes) {
+    return track_model.are_held(fixes, @fixes(none).map(found => found.2))
+  }
+
   (collar, file) = original_at(path) else return false
   if held.starts_with("-> ") {
     return @known_roots.any(root => held == "-> /here/{root}/{collar.name}/{file.name}")
@@ -156,6 +202,8 @@ fn World.take_from_trees(edit self, position: u8) -> Text? {
   path = try pick(trees_in(files_in("out")).keys(), position)
   helpers.remove(here("out/{path}"))
   if original_at(path) is some(original) { _ = @remembered.swap_remove(original) }
+  _ = @made_from.swap_remove(path)
+  @remembered_shares.retain((animal, _) => track_path(animal) != path)
   path
 }
 
@@ -197,6 +245,7 @@ fn World.apply(edit self, step: Step) {
       from = @root()
       @moves += 1
       helpers.rename(here(from), here(@root()))
+      @remembered_shares.clear()
       @remembered.clear()
     }
     :delete_from_trees(position) => _ = @take_from_trees(position)
@@ -212,6 +261,7 @@ fn World.apply(edit self, step: Step) {
       helpers.remove("out/.refile/index")
       @remembered.clear()
       @known_roots.clear()
+      @remembered_shares.clear()
     }
   }
 }
@@ -233,7 +283,8 @@ fn World.check_run(edit self) {
   before = files_in("out")
   identities = identities_in("out")
   originals = identities_in(here(@root()))
-  result = scenarios.run_command("fittings.csv {@root()} out")
+  option = if @has_tracks and @made_from.is_empty() { " --tracks" } else { "" }
+  result = scenarios.run_command("fittings.csv {@root()} out{option}")
   expect identities_in(here(@root())) == originals
 
   if @has_clash() {
@@ -278,28 +329,89 @@ fn World.check_run(edit self) {
   remembered = Map.of_pairs(
     @files.map(((collar, file), sample) => ((collar, file), @folders_over(collar, sample)))
   )
-  read = remembered.count((original, folders) => @remembered.get(original) != folders)
+  var read = Set.of(remembered.keys().filter(key => @remembered.get(key) != remembered[key]))
+  if @has_tracks { @note_tracks(edit read) }
+
+  // Before a track is set aside, its values are looked for in more originals.
+  summary = result.stdout.lines().last() else ""
+  if result.stderr.contains("/tracks/") {
+    for original in @files.keys() {
+      if not summary.starts_with("read {read.size} ") { _ = read.add(original) }
+    }
+  }
+
   made = tree.count((path, held) => before.get(path) != held)
-  expect result.stdout.lines().last()
-    == "read {read} of {@files.size} originals: {made} made, {removed} removed, {tree.size - made} unchanged"
+  expect summary
+    == "read {read.size} of {@files.size} originals: {made} made, {removed} removed, {tree.size - made} unchanged"
   @remembered = remembered
+}
+
+// Remembers this run's tracks, and adds the originals that had to be read for them.
+fn World.note_tracks(edit self, edit read: Set<(Collar, FileName)>) {
+  @made_from.clear()
+  for animal in Animal.all {
+    shares = @shares(animal)
+    if @remembered_shares.get(animal) != shares { read.extend(shares.keys()) }
+    if not shares.is_empty() { @made_from[track_path(animal)] = @track_fixes(animal) }
+    @remembered_shares[animal] = shares
+  }
 }
 
 test "after any history, the trees match a simple model" (first_rows: (Row?, Row?), rounds: Rounds)
     with scenarios {
   set_time_limit(120s)
+  check_history(first_rows, rounds, tracks_from: none)
+}
+
+// The first row makes sure that there's a track to begin with.
+test "after any history, the tracks match it too" (row: Row?, rounds: Rounds, start: Length)
+    with scenarios {
+  set_time_limit(120s)
+  worn = Row { collar: :c1, animal: :luna, fitted: 2, ticks: 3, zone: :utc }
+  check_history((worn, row), rounds, tracks_from: start - 1)
+}
+
+// Tracks are kept from the run with the number `tracks_from` on.
+fn check_history(first_rows: (Row?, Row?), rounds: Rounds, tracks_from: Int?) {
   scenarios.run(main.main, autostart: false, () => {
     var world = World { rows: [first_rows.0, first_rows.1].filter_map(row => row) }
     world.write(:c1, :a, Sample {
       lines: List.filled_by(7, at => :reading(Reading { tick: at + 1 })),
     })
 
+    world.has_tracks = tracks_from == 0
     world.check_run()
-    for (first, second) in rounds {
+    for done, (first, second) in rounds {
+      if tracks_from == done + 1 { world.has_tracks = true }
       world.apply(first)
       if second is some(step) { world.apply(step) }
       world.check_run()
     }
+  })
+}
+
+test "any originals make the model's track" (files: (Sample, Sample, Sample)) with scenarios {
+  set_time_limit(120s)
+  scenarios.run(main.main, autostart: false, () => {
+    var world = World {
+      has_tracks: true,
+      rows: [
+        Row { collar: :c1, animal: :luna, fitted: 2, ticks: 2, zone: :utc },
+        Row { collar: :c1, animal: :rex, fitted: 4, ticks: 1, zone: :utc },
+        Row { collar: :c1, animal: :luna, fitted: 5, ticks: 2, zone: :utc },
+        Row { collar: :c2, animal: :luna, fitted: 1, ticks: none, zone: :utc },
+      ],
+    }
+
+    // Repeats of the first file's lines make sure that there's something to join.
+    world.write(:c1, :a, files.0)
+    world.write(:c1, :b, Sample {
+      ..files.1,
+      lines: files.1.lines.first_items(4) + files.0.lines.first_items(4),
+    })
+
+    world.write(:c2, :a, files.2)
+    world.check_run()
   })
 }
 

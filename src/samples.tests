@@ -48,7 +48,7 @@ pub fn Reading.instant(self) -> Int {
   }
 }
 
-fn Reading.time(self) -> Text {
+pub fn Reading.time(self) -> Text {
   local = match @nudge {
     :before => clock_text(@tick * 720 - 1, @zone) + ":59.999999"
     :at => clock_text(@tick * 720, @zone).replace(" ", "T") + ":00"
@@ -87,10 +87,13 @@ fn has_one_empty_extra(line: Line?) -> Bool {
   line is some(:reading(reading)) and reading.extra is :empty_cell | :quoted_empty
 }
 
-fn Sample.is_too_long(self, reading: Reading) -> Bool {
-  first = @lines.first_where(line => line is not (:blank | :header_again))
+pub fn Sample.may_trail(self) -> Bool {
+  has_one_empty_extra(@lines.first_where(line => line is not (:blank | :header_again)))
+}
+
+pub fn Sample.is_too_long(self, reading: Reading) -> Bool {
   reading.extra is not :nothing
-    and not (has_one_empty_extra(first) and has_one_empty_extra(some(:reading(reading))))
+    and not (@may_trail() and has_one_empty_extra(some(:reading(reading))))
 }
 
 // Returns the reading on a line, unless it's too long and has two times, or the nearest header
@@ -109,6 +112,16 @@ fn Format.row(self, time: Str) -> Text {
     :spreadsheet => "\"a;b\";\"{time}\""
     :two_times => "2026-04-01 00:00:00,{time}"
     :tabs => "61,2\t{time}\t11,4"
+  }
+}
+
+// The name and the value of each of a row's cells, apart from its time.
+pub fn Format.other_cells(self) -> List<(Text, Text)> {
+  match self {
+    :plain | :no_times => [("lat", "61.2")]
+    :spreadsheet => [("note", "a;b")]
+    :two_times => [("sent", "2026-04-01 00:00:00")]
+    :tabs => [("lat", "61,2"), ("lon", "11,4")]
   }
 }
 
