@@ -1,4 +1,5 @@
 // These tests run the real main with tracks, on a simulated machine.
+import sim
 import server/scenarios { CommandResult, main_host, read_file, run_command, write_file }
 import ./helpers { files_in, readings, set_table }
 import ./main
@@ -512,5 +513,89 @@ test "a track has its originals' permissions if they agree, and is otherwise pri
 
     helpers.remove("out/.refile/index")
     expect lines_of(helpers.refile()) == ["read 4 of 4 originals: 0 made, 0 removed, 9 unchanged"]
+  })
+}
+
+// Returns the tracks that a fresh start makes.
+fn fresh_tracks(out: Str) -> Map<Text, Text> {
+  expect run_command("fittings.csv collars {out} --tracks").exit_code == 0
+  files_in("./{out}/tracks")
+}
+
+test "whatever fails, tracks are whole and share no reading, and the next run finishes"
+    with scenarios {
+  set_time_limit(120s)
+  with_three_animals(() => {
+    before = fresh_tracks("before")
+    if each(true, false) { expect refile_with_tracks().exit_code == 0 }
+
+    // A reading moves back to Luna, and all of Ulv's go to Rex.
+    set_handovers("2026-03-15", "2026-03-30")
+    after = fresh_tracks("after")
+    exit_code = simulate(() => refile_with_tracks()).exit_code
+
+    left = files_in("out/tracks")
+    expect left.all((name, text) => before.get(name) == text or after.get(name) == text)
+    times = left.values()
+      .flat_map(text => text.lines()[1..].map(row => row.cut(',').1.map(rest => copy rest)))
+    expect Set.of(times).size == times.size
+
+    is_withdrawn = each(false, true)
+    if is_withdrawn { set_handovers("2026-03-10", "2026-03-20") }
+    if exit_code != 0 or is_withdrawn { expect refile_with_tracks().exit_code == 0 }
+    scenarios.power_loss()
+    expect files_in("out") == files_in(if is_withdrawn { "before" } else { "after" })
+  })
+}
+
+test "whatever fails, a track with the last copy of a reading is kept" with scenarios {
+  set_time_limit(120s)
+  with_three_animals(() => {
+    expect refile_with_tracks().exit_code == 0
+    track = files_in("out")["tracks/Luna.csv"]
+    helpers.remove("collars/C1/4.csv")
+    _ = simulate(() => helpers.refile())
+    _ = helpers.refile()
+    scenarios.power_loss()
+    expect files_in("out/set-aside").values().has(track)
+  })
+}
+
+test "an original that's rewritten during a run never leaves tracks at odds with the trees"
+    with scenarios {
+  set_time_limit(120s)
+  with_one_collar(() => {
+    write_file("collars/C1/a.csv", readings([5, 15]))
+    scenarios.wait(1m)
+    _ = fresh_tracks("before")
+
+    last_operation = 300
+    operation = each(1..=last_operation)
+    (result, rewrite) = sim.pause_at_file_operation(
+      operation,
+      1m,
+      () => refile_with_tracks(),
+      _ => { write_file("collars/C1/a.csv", readings([16, 15, 6, 5])) },
+    )
+    if operation == last_operation { expect rewrite is none }  // So no operation was left out.
+
+    _ = fresh_tracks("after")
+    if result.exit_code == 3 {
+      expect files_in("out").is_empty()
+    } else {
+      expect result.exit_code == 0 and [files_in("before"), files_in("after")].has(files_in("out"))
+    }
+
+    expect refile_with_tracks().exit_code == 0 and files_in("out") == files_in("after")
+  })
+}
+
+test "two runs at once leave the tracks as if one came after the other" with scenarios {
+  set_time_limit(120s)
+  with_three_animals(() => {
+    write_file("other.csv", "collar,animal,fitted,removed\nC1,Rex,2026-03-02,2026-03-11")
+    scenarios.check_concurrent("{helpers.command} --tracks", "other.csv collars out", busy: [
+      "another run is using OUT",
+    ])
   })
 }
