@@ -78,8 +78,14 @@ pub fn OldTrack.sought(self, collar: Str) -> Sought {
 }
 
 pub fn Sought.meets(self, span: Span) -> Bool {
-  @times.get(@times.partition_point(time => time < span.first)) is some(time) and time <= span.last
+  // Most of a long original's lines are other animals', and needn't be searched for.
+  [first, ..] = @times else return false
+  if span.last < first or @times[@times.size - 1] < span.first { return false }
+
+  @times[@times.partition_point(time => time < span.first)] <= span.last
 }
+
+type AllFound {}
 
 // Crosses off what one of this collar's originals holds.
 pub fn OldTrack.look_in(edit self, collar: Str, sought: Sought, take scan: Scan) {
@@ -87,6 +93,8 @@ pub fn OldTrack.look_in(edit self, collar: Str, sought: Sought, take scan: Scan)
   positions = columns_of(header.names()).map(column => @columns.position(column))
   edit items = @unfound[collar]
   scan.each_dated(dated => {
+    if items.is_empty() { fail AllFound {} }
+
     time = dated.time
     if not sought.meets(Span { first: time, last: time }) { return }
 
@@ -97,5 +105,5 @@ pub fn OldTrack.look_in(edit self, collar: Str, sought: Sought, take scan: Scan)
         _ = items.swap_remove(Item { time, value: (column, value) })
       }
     }
-  })
+  }) catch AllFound(_) {}
 }

@@ -28,7 +28,7 @@ pub fn Scan.narrow(edit self, start: Size, end: Size) {
   @end = end
 }
 
-pub fn Scan.each_dated(edit self, handle: fn(Dated)) {
+pub fn Scan.each_dated<E>(edit self, handle: fn(Dated) fails E) {
   while @reader.position() < @end {
     size = buffer_line(edit @reader)
     if size == 0 { return }
