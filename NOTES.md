@@ -86,6 +86,7 @@
   remembers. A line that's undated or has too many cells holds no values. A row with no values needs
   just a reading at its instant, and a column with no values needs nothing.
 - A file in `tracks` is only taken for a track if it can be read, begins with a track's four columns,
-  and every row has the header's number of cells, the file's own animal and a known flag.
+  and every line that isn't empty has the header's number of cells, the file's own animal and a known
+  flag.
 - If an outdated track has values that aren't in the originals that the run has read, its collars'
   other originals that span those times are read too, before it's set aside.

@@ -34,6 +34,7 @@ pub fn OldTrack.read(file: io.File, animal: Str) -> OldTrack? {
   var old_track = OldTrack { columns: Set.of(columns_of(header[first_columns.size..])) }
   while reader.fill(1) > 0 {
     row = try next_row(edit reader)
+    if row is [[]] { continue }  // An editor may have added a blank line.
     if row.size != header.size or not old_track.add_row(row, animal) { return none }
   }
 

@@ -306,6 +306,7 @@ test "an edited track is rebuilt, and set aside unless the originals hold its va
   with_built_tracks(() => {
     (from, to, is_held) = each(
       ("\n", "\r\n", true),
+      ("11.3\n", "11.3\n\n", true),
       ("Lat", "LAT", true),
       (",61.1,3,", `,"61.1",,`, true),
       ("Luna,C1,2026-03-04T08:00:00Z,,61.1,3,\n", "", true),
