@@ -4,7 +4,7 @@ Refiles wildlife tracking data from folders per collar into folders per animal. 
 wearing period is linked, and any other is divided. Run it again whenever data arrives or a date is
 corrected: it reads and rebuilds only what's affected. The originals are never changed.
 
-    refile FITTINGS COLLARS OUT [--time-column NAME]
+    refile FITTINGS COLLARS OUT [--time-column NAME] [--tracks]
 
 Build it with `stet release -o out/refile`.
 
@@ -67,8 +67,9 @@ OUT has to be new, empty or from an earlier run, on a disk that has symbolic lin
 | `animals/ANIMAL/COLLAR/period-N/FILE` | Readings from the Nth time that this animal wore this collar |
 | `unworn/COLLAR/FILE` | Workshop tests, and readings after a collar came off |
 | `undated/COLLAR/FILE` | Lines with no readable time, damaged lines with two times, changed headers and the readings below them, and whole files with no column of times |
-| `set-aside/N/…` | Files that were found in those trees, but that no original accounts for, such as your own notes and links, or the pieces of a lost original. They're yours to keep or delete |
-| `.refile/index` | A cache. Without it, the next run reads every original, and sets aside any links to where COLLARS used to be |
+| `tracks/ANIMAL.csv` | With `--tracks`, a copy of all the animal's readings, joined and in order of time |
+| `set-aside/N/…` | Files that were found in those folders, but that no original accounts for, such as your own notes and links, or the pieces of a lost original. They're yours to keep or delete |
+| `.refile/index` | A cache. Without it, the next run reads every original, and sets aside any links to where COLLARS used to be, and tracks that were made with another column of times |
 
 A piece has its original's header and its own lines, byte for byte and in order. A link is symbolic
 and absolute, so use `cp -rL` to send an animal's folder to someone. **A link is the original:** don't
@@ -89,6 +90,42 @@ wasn't mounted, mount it and run refile again.
 After a crash or a failing disk, some readings may be missing from the trees until the next run, but
 none is in two places.
 
+## Tracks
+`--tracks` also keeps one file for each animal that has readings. While OUT has the folder `tracks`,
+every run keeps it up, with or without the option. To stop, remove the folder.
+
+```text
+animal,collar,time_utc,flag,Lat,DOP,lon
+Luna,C1,2026-03-04T08:00:00Z,,61.1,3,
+Luna,C1,2026-03-05T08:00:00Z,,61.2,2,11.2
+```
+
+A track is CSV with commas and LF, and only cells with a comma, a quote or a CR are quoted. After its
+first four columns come those of the originals that gave it readings, except their column of times, as
+first met in byte order of COLLAR/FILE. Names match whatever their case, and keep their first spelling.
+A name that's twice in one header is two columns, and the first four never match an original's. Names
+and values lose their quotes and outer spaces, and otherwise keep their bytes. A time has six decimals
+if it has a fraction. Rows go by time, and then by collar in byte order.
+
+One collar's readings at one instant are joined, from whatever files. Values compare as text.
+
+| Flag | Meaning |
+|-|-|
+| None | No column has two different values, apart from empty ones, so this one row has them all |
+| `conflict` | Some column has. Nothing is filled in, and each distinct row appears once, as first met |
+| `damaged` | Some lines had too many cells. They take no part in the join, and add this last row with no values |
+
+After the other files' lines, a run prints `wrote tracks/Luna.csv (readings 6, rows 3, flagged 0)` or
+`removed tracks/Rex.csv`, by animal. Flags don't change the exit code.
+
+A track that's already right isn't rewritten, and a correction reads only the originals that it affects
+and those of the animals whose readings change. An outdated track is deleted if the originals still hold
+all its values. Otherwise it's set aside, and so is any other file in `tracks`. A track is read-only,
+and has its originals' permissions if they all have the same. Otherwise only the user can read it.
+
+After a crash, a track may be missing until the next run, but none is half written, and no reading is in
+two animals' tracks.
+
 ## How sure it is
 **Proved,** with where each proof stops:
 - **The table.** In an accepted table, each line below the header that isn't blank becomes one period
@@ -105,6 +142,11 @@ none is in two places.
   only on the first line that's neither blank nor a repeat. A file is only linked if all of it has one
   place. Recognizing a header, its repeat, a blank line or a trailing separator, finding a line's time,
   listing the originals, picking their collar's periods, and writing the planned files are only tested.
+- **Joining.** Of one collar's readings at one instant, each sound one is accounted for by exactly one
+  row, and any damaged ones by one more, which has no values. There's no other row, and no value that a
+  reading doesn't have in that column. Rows are flagged `conflict` just when two readings have different
+  values in a column. Gathering an animal's readings by instant, telling which are damaged, matching
+  their columns, the order of rows, and writing them are only tested.
 - **Paths.** Different originals or places never get the same path. That's of the path's text, so OUT
   should be on a disk that tells `Rex` from `rex`.
 - **Corrections.** The span of time that's found for a file covers all of its readings. If the index
@@ -112,15 +154,16 @@ none is in two places.
   Filling in and saving the index, and noticing that a file has changed, are only tested.
 - **Deleting.** Apart from its drafts and its index, the program only deletes a file that has a path
   that it would make, and that it found to be either a link to that path's original, or a file whose
-  lines are all in that original, in order. Just before the deletion, it checks that the file's inode,
-  size and time haven't changed during the run. A save in the instant after that check is still lost.
-  The index is the only file that it writes over. Keeping the list of where COLLARS has been is only
-  tested.
-- **Missing originals.** Before a file is deleted, its original was either listed in COLLARS or
-  reported missing, and a run that has reported one doesn't exit with 0. Listing the originals, and
+  lines are all in that original, in order, or a track that has passed the search for its values in the
+  originals. Just before the deletion, it checks that the file's inode, size and time haven't changed
+  during the run. A save in the instant after that check is still lost. The index is the only file that
+  it writes over. That search, and keeping the list of where COLLARS has been, are only tested.
+- **Missing originals.** Before a link or a piece is deleted, its original was either listed in COLLARS
+  or reported missing, and a run that has reported one doesn't exit with 0. Listing the originals, and
   that there are no false or repeated warnings, are only tested.
 - **The order of an update.** The drafts are synced before any old file leaves the trees, and the old
-  files leave before any new one appears. That this survives a crash is only tested.
+  files leave before any new one appears. Tracks are among those files. That this
+  survives a crash is only tested.
 
 **Checked at run time:** the program can only read FITTINGS and COLLARS, and only write in OUT
 (package.stet). No name with a slash is used for an animal's or a collar's folder.
@@ -131,14 +174,22 @@ none is in two places.
   inodes and times. The histories have corrections, offsets, readings a microsecond from a handover,
   untidy files, changed headers, extra cells, originals that grow, change, move or are lost, people's
   own files and links, and a lost index.
+- Through the same kind of histories, tracks match a model too, as does the count of originals that were
+  read, unless a track is set aside. A 64-bit hash tells whether an animal's readings have changed.
 - A kill, a power cut or a failing disk at any step never files a reading twice, or loses a file
-  that's being set aside or the warning of a missing original, and the next run finishes.
+  that's being set aside or the warning of a missing original, and the next run finishes. Nor does it
+  leave a track half written, or a reading in two animals' tracks.
 - Two runs at once, and an original that's rewritten at any step of a run.
 - A line that's cut off and joined to the next, or has a stray separator, isn't filed by the wrong
   time, provided that the file's first row is sound, and that its rows have a cell for each column and
   either all or none of them end in an extra separator.
-- A piece follows changes to its original's owner, group, mode and ACL.
+- A piece follows changes to its original's owner, group, mode and ACL. A track follows its originals'
+  group, mode and ACL.
 
 On 100,000 small originals, the first run took 8 s and a correction 0.8 s, in about 120 MB. Dividing
 one file of 940 MB took 4 s, in 13 MB. Memory does grow with a file's longest line below the header,
 and by about 90 bytes each time that a line has a different place from the one before.
+
+Adding tracks for those 100,000 originals took 3 s, and a correction 0.7 s, in about 185 MB. Memory also
+grows with one animal's readings: a track of five million took 2 s and 700 MB to build, and 9 s and
+1.2 GB to replace. The same readings, shared between 50 animals, took under 30 MB.
