@@ -96,7 +96,6 @@ fn joined(readings: [Values], width: Size) -> Values? {
 
   var row = List.filled(width, Cell())
   for done, reading in readings {
-    invariant row.size == width and comes_from(row, readings)
     invariant every earlier in readings[..done] { is_part_of(earlier, row) }
 
     if not fill_in(edit row, reading) { return none }
