@@ -162,8 +162,8 @@ two animals' tracks.
   or reported missing, and a run that has reported one doesn't exit with 0. Listing the originals, and
   that there are no false or repeated warnings, are only tested.
 - **The order of an update.** The drafts are synced before any old file leaves the trees, and the old
-  files leave before any new one appears. Tracks are among those files. That this
-  survives a crash is only tested.
+  files leave before any new one appears. Tracks are among those files. That this survives a crash is
+  only tested.
 
 **Checked at run time:** the program can only read FITTINGS and COLLARS, and only write in OUT
 (package.stet). No name with a slash is used for an animal's or a collar's folder.
