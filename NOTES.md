@@ -1,12 +1,9 @@
 # Notes
 
 ## Open questions
-- **Is a track still to be deleted when a value that was half downloaded has since been completed?**
-  It's set aside, with exit code 1, since values compare as text and no original has `61.` any more. A
-  piece would be deleted. But allowing any start of a value would also delete the only copy of `61.2`
-  beside `61.20`.
-- **What's the track of an animal whose name is over 251 bytes?** ANIMAL.csv is too long for a file's
-  name. Its readings are filed as usual, and each run warns that it has no track and exits with 1.
+- **Should a track be kept if someone has typed `capture` into it by hand?** It's deleted and rebuilt,
+  as it is for a typed `conflict`, since that looks just like a track from before the hours were
+  corrected. Before `capture` was a flag, such a file was set aside. Any other word there still is.
 
 ## Rules that must always hold
 1. Every reading lands in exactly one place, byte for byte: none is lost, and none is filed twice.
@@ -24,6 +21,10 @@
 11. After any corrections, tracks are as a fresh start would make them.
 12. An interrupted run may leave a track missing, but never half written, and never puts a reading in
     two animals' tracks.
+13. A row is flagged `capture` just when it's inside its period's recovery and would otherwise have no
+    flag. A recovery starts at its fitting and lasts `recovery_hours`, or until its removal if that's
+    sooner. Its first instant is inside it, and the instant at which it ends isn't.
+14. Apart from that flag, the hours change nothing in a track or in the trees.
 
 ## Other rules
 - The collars' files are CSV with a column of times. Any other file is kept whole in `undated/`.
@@ -39,6 +40,14 @@
   below space, or is over 255 bytes. Only the first mistake is reported.
 - The table is UTF-8. Its columns may be in any order, and others are ignored. So are blank lines
   below the header. Every other row needs a cell for each column.
+- The column `recovery_hours` is optional, and may appear only once. A cell is one to four ASCII digits,
+  or empty for 0, and anything else refuses the table, with or without tracks. Only spaces may be around
+  the digits, and not tabs.
+- A recovery covers only its own period's readings, and not those of the animal's other collars.
+  `capture` rows count among the flagged, and don't change the exit code.
+- Without tracks, correcting the hours reads no original. With them, it reads those that give an animal
+  readings and span a time that enters or leaves a recovery. If a reading does, its animal's other
+  originals are read too.
 - Column names ignore case. Animals' names and serial numbers don't.
 - Times count to the microsecond, and finer digits are dropped.
 - A reading's time needs its seconds, and a quoted cell can't span lines. Otherwise the line is undated.
@@ -85,6 +94,10 @@
   wherever the line is now filed. The time may be read from any `--time-column` that the index
   remembers. A line that's undated or has too many cells holds no values. A row with no values needs
   just a reading at its instant, and a column with no values needs nothing.
+- Values compare as text there too, so once a half-downloaded `61.` is completed, the old track is set
+  aside, with exit code 1.
+- An animal whose name is over 251 bytes has no track, since ANIMAL.csv would be too long. Its readings
+  are filed as usual, and each run that keeps tracks warns of it and exits with 1.
 - A file in `tracks` is only taken for a track if it can be read, begins with a track's four columns,
   and every line that isn't empty has the header's number of cells, the file's own animal and a known
   flag.
