@@ -11,10 +11,17 @@ pub type Fittings = Map<Text, Schedule>
 // Why the table can't be used.
 pub data Refusal { line: Int, reason: Text }
 
-data Row { line: Int, collar: Text, animal: Text, fitted: Moment, removed: Moment? }
-  where not (removed is some(end) and end <= fitted)
+data Row {
+  line: Int,
+  collar: Text,
+  animal: Text,
+  fitted: Moment,
+  removed: Moment?,
+  recovery: Duration,
+} where not (removed is some(end) and end <= fitted)
 
-const columns: List<Text> = ["collar", "animal", "fitted", "removed"]
+const hours_column = "recovery_hours"  // This is the only one that a table may leave out.
+const columns: List<Text> = ["collar", "animal", "fitted", "removed", hours_column]
 
 pub fn parse(text: Str) -> Fittings fails Refusal {
   claim if read_rows(text) returns rows { fails == has_clash(rows) } else { fails }
@@ -154,7 +161,8 @@ fn schedule_of(collar: Text, rows: [Row]) -> Schedule {
     number += 1
 
     wearing = Wearing { animal: row.animal, number }
-    schedule.add(Period { wearing, fitted: row.fitted, removed: row.removed }) catch clash {
+    period = Period { wearing, fitted: row.fitted, removed: row.removed, recovery: row.recovery }
+    schedule.add(period) catch clash {
       other = rows[clash.earlier]
       fail Refusal {
         line: row.line,
@@ -211,6 +219,7 @@ fn read_rows(text: Str) -> List<Row> {
 
   for column in columns {
     match names.count(name => name == column) {
+      0 if column == hours_column => {}
       0 => fail Refusal { line: 1, reason: "there's no column called {column}" }
       1 => {}
       else => fail Refusal { line: 1, reason: "there's more than one column called {column}" }
@@ -271,7 +280,7 @@ fn read_row(reader: csv.Reader, names: [Text]) -> Row {
     fail Refusal { line: reader.line, reason: "the removal isn't later than the fitting" }
   }
 
-  Row { line: reader.line, collar, animal, fitted, removed }
+  Row { line: reader.line, collar, animal, fitted, removed, recovery: read_recovery(reader, names) }
 }
 
 fn cell(reader: csv.Reader, names: [Text], column: Str) -> Text {
@@ -301,5 +310,17 @@ fn read_time(reader: csv.Reader, names: [Text], column: Str) -> Moment {
   times.of_fitting(text) else fail Refusal {
     line: reader.line,
     reason: "{column} is '{text}', and not a time like 2026-03-01 or 2026-03-01 12:30",
+  }
+}
+
+fn read_recovery(reader: csv.Reader, names: [Text]) -> Duration {
+  at = names.find_where(name => name == hours_column) else return 0s
+  text = reader.row[at].trim_chars(" ")
+  if text.is_empty() { return 0s }
+  if text.size <= 4 and text.parse_digits(10) is some(hours) { return 1h * hours }
+
+  fail Refusal {
+    line: reader.line,
+    reason: "{hours_column} is '{text}', and not a whole number of one to four digits",
   }
 }

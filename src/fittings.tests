@@ -106,3 +106,37 @@ test "a malformed table is refused" {
   expect refusal(header + "C1,Luna,2026-01-01,lost\n")
     == "2: removed is 'lost', and not a time like 2026-03-01 or 2026-03-01 12:30"
 }
+
+const header_with_hours = "collar,animal,fitted,removed,recovery_hours\n"
+
+fn recoveries(table: Str) -> List<Duration> {
+  parse(table)["C1"].periods.map(period => period.recovery)
+}
+
+test "the hours are one to four digits, and an empty cell means 0" {
+  (cell, hours) =
+    each(("", 0), ("  ", 0), ("0", 0), ("7", 7), (" 02 ", 2), (`"0024"`, 24), ("9999", 9999))
+  expect recoveries(header_with_hours + "C1,Luna,2026-01-01,,{cell}") == [1h * hours]
+}
+
+test "a table with no column of hours has no recoveries" {
+  expect recoveries(header + "C1,Luna,2026-01-01,") == [0s]
+}
+
+test "the column of hours is matched as the others are, and each row keeps its own" {
+  table = "\u{feff} Recovery_HOURS ;collar;animal;fitted;removed\r\n"
+    + "6;C1;Rex;2026-02-01;\r\n48;C1;Luna;2026-01-01;2026-02-01\r\n"
+  expect recoveries(table) == [48h, 6h]
+}
+
+test "any other hours are refused" {
+  cell =
+    each("1.5", "10000", "00001", "-1", "-0", "+1", "1 2", "1_0", "1e2", "24h", "٢٤", "2\t", "\t")
+  expect refusal(header_with_hours + "C1,Luna,2026-01-01,,24\n\nC2,Rex,2026-01-01,,{cell}")
+    == "4: recovery_hours is '{cell}', and not a whole number of one to four digits"
+}
+
+test "the column of hours may appear only once" {
+  expect refusal("collar,animal,fitted,removed,recovery_hours,RECOVERY_HOURS\n")
+    == "1: there's more than one column called recovery_hours"
+}

@@ -12,6 +12,11 @@ pub fn set_table(rows: [Str]) {
   write_file("fittings.csv", "collar,animal,fitted,removed\n{rows.join("\n")}")
 }
 
+// Each row ends with its hours of recovery.
+pub fn set_table_with_hours(rows: [Str]) {
+  write_file("fittings.csv", "collar,animal,fitted,removed,recovery_hours\n{rows.join("\n")}")
+}
+
 // Returns a file that has a reading at the start of each of these days in March.
 pub fn readings(days: [Int]) -> Text {
   "timestamp,lat\n" + days.map(day => "2026-03-{day.zero_pad(2)}T00:00:00Z,61.{day}\n").join("")

@@ -52,7 +52,7 @@ claim never uses files except [
 
 // Refiles tracking data from folders per collar into folders per animal.
 data Options {
-  fittings: cli.File,  // a CSV table with the columns collar, animal, fitted and removed
+  fittings: cli.File,  // a CSV table of collar, animal, fitted, removed and any recovery_hours
   collars: cli.File,  // the originals, in a folder for each serial number
   out: cli.File,  // where to build animals/, unworn/ and undated/
   time_column: Text = "timestamp",  // the column that has each reading's time

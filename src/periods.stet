@@ -4,8 +4,8 @@
 pub data Wearing { animal: Text, number: Int }
 
 // The collar was worn from `fitted` up to, but not including, `removed`. With no `removed`, it's
-// still being worn.
-pub data Period { wearing: Wearing, fitted: Moment, removed: Moment? }
+// still being worn. `recovery` is how long the animal takes to get over the fitting.
+pub data Period { wearing: Wearing, fitted: Moment, removed: Moment?, recovery: Duration = 0s }
 
 // Where a reading is filed. It's `undated` if its time can't be read.
 pub type Place = worn(Wearing) | unworn | undated
@@ -104,7 +104,7 @@ pub fn widened(span: Span?, time: Moment) -> Span {
 }
 
 // Returns the part of this period that's in `span`. An end that's beyond the span is forgotten, so
-// that correcting it makes no difference here.
+// that correcting it makes no difference here. So is the recovery, which moves no reading.
 fn Period.during(self, span: Span) -> Period? {
   claim every time: Moment {
     if span.has(time) {
@@ -116,10 +116,11 @@ fn Period.during(self, span: Span) -> Period? {
 
   fitted = if @fitted < span.first { span.first } else { @fitted }
   if fitted > span.last or not @covers(fitted) { return none }
-  Period { wearing: @wearing, fitted, removed: if @covers(span.last) { none } else { @removed } }
+  removed = if @covers(span.last) { none } else { @removed }
+  Period { wearing: @wearing, fitted, removed, recovery: 0s }
 }
 
-// Returns all that the schedule says about `span`, and nothing else.
+// Returns all that the schedule says about who wore the collar in `span`, and nothing else.
 pub fn Schedule.during(self, span: Span) -> List<Period> {
   @periods.filter_map(period => period.during(span))
 }
