@@ -6,6 +6,7 @@ pub type Values = List<Cell>
 
 pub table Flag | text: Str {
   joined       | ""
+  capture      | "capture"
   conflict     | "conflict"
   damaged      | "damaged"
 }
@@ -16,7 +17,7 @@ pub data Row { flag: Flag, values: Values }
 spec fn Row.accounts_for(self, reading: Values?) -> Bool {
   values = reading else return @flag == :damaged
   match @flag {
-    :joined => is_part_of(values, @values)
+    :joined | :capture => is_part_of(values, @values)
     :conflict => values == @values
     :damaged => false
   }
@@ -47,7 +48,7 @@ spec fn have_conflict(readings: [Values]) -> Bool {
 }
 
 // `sound` has the readings that aren't damaged, in the order that they were met.
-pub fn rows_of(sound: [Values], has_damaged: Bool, width: Size) -> List<Row> {
+pub fn rows_of(sound: [Values], has_damaged: Bool, is_recovering: Bool, width: Size) -> List<Row> {
   require sound.all(reading => reading.size == width)
 
   // Each reading is accounted for by exactly one row.
@@ -68,7 +69,7 @@ pub fn rows_of(sound: [Values], has_damaged: Bool, width: Size) -> List<Row> {
       and (row.flag == :damaged or (row.flag == :conflict) == have_conflict(sound))
   }
 
-  var rows = sound_rows(sound, width)
+  var rows = sound_rows(sound, is_recovering, width)
   if has_damaged {
     rows.push(Row { flag: :damaged, values: List.filled(width, Cell()) })
   }
@@ -76,11 +77,14 @@ pub fn rows_of(sound: [Values], has_damaged: Bool, width: Size) -> List<Row> {
   rows
 }
 
-fn sound_rows(readings: [Values], width: Size) -> List<Row> {
+fn sound_rows(readings: [Values], is_recovering: Bool, width: Size) -> List<Row> {
   proved require every reading in readings { reading.size == width }
 
   if readings.is_empty() { return [] }
-  if joined(readings, width) is some(values) { return [Row { flag: :joined, values }] }
+  if joined(readings, width) is some(values) {
+    return [Row { flag: if is_recovering { :capture } else { :joined }, values }]
+  }
+
   Set.of(readings).map(values => Row { flag: :conflict, values })
 }
 

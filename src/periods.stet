@@ -17,6 +17,10 @@ pub fn Period.covers(self, time: Moment) -> Bool {
   time >= @fitted and (@removed is none or (@removed is some(end) and time < end))
 }
 
+fn Period.is_recovering_at(self, time: Moment) -> Bool {
+  @covers(time) and time - @fitted < @recovery
+}
+
 // If two periods share an instant, they share the later of their two fittings.
 fn Period.overlaps(self, other: Period) -> Bool {
   claim every time: Moment {
@@ -69,12 +73,18 @@ pub fn Schedule.place_at(self, time: Moment) -> Place {
   :worn(period.wearing)
 }
 
-pub fn Schedule.wearer_at(self, time: Moment) -> Str? {
+pub data Wearer { animal: Str, is_recovering: Bool }
+
+pub fn Schedule.wearer_at(self, time: Moment) -> Wearer? {
   // So a reading goes in the track of the animal that it's filed under, and in no other.
-  claim if @place_at(time) is :worn(wearing) { result == wearing.animal } else { result is none }
+  claim if @place_at(time) is :worn(wearing) {
+    result?.animal == wearing.animal
+  } else {
+    result is none
+  }
 
   period = try @periods.first_where(period => period.covers(time))
-  period.wearing.animal[..]
+  Wearer { animal: period.wearing.animal, is_recovering: period.is_recovering_at(time) }
 }
 
 // A reading at the instant of a handover belongs to the later period.

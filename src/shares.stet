@@ -17,8 +17,8 @@ pub fn of_file(file: io.File, time_name: Str, schedule: Schedule) -> List<Share>
 
   var sums = Map<Text, Sum>()
   scan.each_dated(dated => {
-    animal = schedule.wearer_at(dated.time) else return
-    edit sum = sums.get_or_insert_by(animal, () => {
+    wearer = schedule.wearer_at(dated.time) else return
+    edit sum = sums.get_or_insert_by(wearer.animal, () => {
       var hash = Xxh64.new()
       hash.add(preface)
       hash.add([u8(dated.may_trail)])

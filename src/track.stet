@@ -28,7 +28,7 @@ data Source {
 }
 
 // A line of a source's `text`. It's only split when its rows are written, as cells take more room.
-data Reading { time: Moment, source: Size, start: Size, end: Size }
+data Reading { time: Moment, source: Size, start: Size, end: Size, is_recovering: Bool }
 
 pub data Tally { readings: Int, rows: Int = 0, flagged: Int = 0 }
 
@@ -40,7 +40,7 @@ pub fn Track.add(edit self, collar: Str, schedule: Schedule, take scan: Scan) {
   header = scan.header()
   var source = Source { collar, header, positions: @add_columns(header.names()) }
   scan.each_dated(dated => {
-    if schedule.wearer_at(dated.time) == @animal {
+    if schedule.wearer_at(dated.time) is some(wearer) and wearer.animal == @animal {
       start = source.text.size
       source.text.extend(dated.line)
       source.may_trail = dated.may_trail
@@ -49,6 +49,7 @@ pub fn Track.add(edit self, collar: Str, schedule: Schedule, take scan: Scan) {
         source: @sources.size,
         start,
         end: source.text.size,
+        is_recovering: wearer.is_recovering,
       })
     }
   })
@@ -76,7 +77,8 @@ pub fn Track.finish(take self) -> (List<u8>, Tally) {
   for group in readings.chunks_by(reading => (reading.time, @sources[reading.source].collar[..])) {
     (collar, instant) = (@sources[group[0].source].collar[..], time_text(group[0].time))
     sound = group.filter_map(reading => @sources[reading.source].values_of(reading, @columns.size))
-    for row in take joining.rows_of(sound, sound.size < group.size, @columns.size) {
+    has_damaged = sound.size < group.size
+    for row in take joining.rows_of(sound, has_damaged, group[0].is_recovering, @columns.size) {
       tally.rows += 1
       tally.flagged += Int(row.flag != :joined)
       first: List<Cell> = [@animal.bytes, collar.bytes, instant.bytes, row.flag.text.bytes]

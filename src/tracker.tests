@@ -1,7 +1,7 @@
 // These tests run the real main with tracks, on a simulated machine.
 import sim
 import server/scenarios { CommandResult, main_host, read_file, run_command, write_file }
-import ./helpers { files_in, readings, set_table }
+import ./helpers { files_in, readings, set_table, set_table_with_hours }
 import ./main
 
 // C1 passes from Luna to Rex on the 10th, and has no files yet.
@@ -598,5 +598,98 @@ test "two runs at once leave the tracks as if one came after the other" with sce
     scenarios.check_concurrent("{helpers.command} --tracks", "other.csv collars out", busy: [
       "another run is using OUT",
     ])
+  })
+}
+
+fn flags_of(animal: Str) -> List<Text> {
+  track_lines(animal)[1..].map(row => copy row.split(',').list()[3])
+}
+
+test "a recovery includes its first instant, and not the one at which it ends" with scenarios {
+  with_one_collar(() => {
+    set_table_with_hours(["C1,Luna,2026-03-02 10:30,,24"])
+    write_file(
+      "collars/C1/a.csv",
+      "timestamp,lat\n2026-03-02 10:29:59,59.9\n2026-03-02 10:30:00,61.0\n"
+        + "2026-03-03T10:29:59.999999Z,61.1\n2026-03-03T11:30:00+01:00,61.2\n",
+    )
+    expect lines_of(refile_with_tracks()) == [
+      "wrote unworn/C1/a.csv",
+      "wrote animals/Luna/C1/period-1/a.csv",
+      "wrote tracks/Luna.csv (readings 3, rows 3, flagged 2)",
+      "read 1 of 1 originals: 3 made, 0 removed, 0 unchanged",
+    ]
+    expect track_lines("Luna") == [
+      "animal,collar,time_utc,flag,lat",
+      "Luna,C1,2026-03-02T10:30:00Z,capture,61.0",
+      "Luna,C1,2026-03-03T10:29:59.999999Z,capture,61.1",
+      "Luna,C1,2026-03-03T10:30:00Z,,61.2",
+    ]
+  })
+}
+
+test "each period has its own recovery, which ends at its removal" with scenarios {
+  with_one_collar(() => {
+    write_file(
+      "fittings.csv",
+      "Recovery_Hours,collar,animal,fitted,removed\n9999,C1,Luna,2026-03-02,2026-03-04\n"
+        + ",C1,Rex,2026-03-04,2026-03-06\n0,C1,Ulv,2026-03-06,2026-03-08\n"
+        + " 02 ,C1,Luna,2026-03-08,\n",
+    )
+    write_file(
+      "collars/C1/a.csv",
+      "timestamp,lat\n2026-03-03 23:00:00,61.0\n2026-03-04 00:00:00,61.1\n"
+        + "2026-03-06 00:00:00,61.2\n2026-03-08 01:00:00,61.3\n2026-03-08 02:00:00,61.4\n",
+    )
+    expect lines_of(refile_with_tracks()) == [
+      "wrote animals/Luna/C1/period-1/a.csv",
+      "wrote animals/Rex/C1/period-1/a.csv",
+      "wrote animals/Ulv/C1/period-1/a.csv",
+      "wrote animals/Luna/C1/period-2/a.csv",
+      "wrote tracks/Luna.csv (readings 3, rows 3, flagged 2)",
+      "wrote tracks/Rex.csv (readings 1, rows 1, flagged 0)",
+      "wrote tracks/Ulv.csv (readings 1, rows 1, flagged 0)",
+      "read 1 of 1 originals: 7 made, 0 removed, 0 unchanged",
+    ]
+    expect flags_of("Luna") == ["capture", "capture", ""]
+  })
+}
+
+test "conflicts and damaged lines keep their flags in a recovery" with scenarios {
+  with_one_collar(() => {
+    set_table_with_hours(["C1,Luna,2026-03-02,,6"])
+    write_file(
+      "collars/C1/a.csv",
+      "timestamp,lat\n2026-03-02 01:00:00,61.0\n2026-03-02 02:00:00,61.1\n"
+        + "2026-03-02 06:00:00,61.2\n",
+    )
+    write_file(
+      "collars/C1/b.csv",
+      "timestamp,lat\n2026-03-02 01:00:00,61.05\n2026-03-02 02:00:00,61.1\n"
+        + "2026-03-02 02:00:00,61,1\n",
+    )
+    expect lines_of(refile_with_tracks()) == [
+      "linked animals/Luna/C1/period-1/a.csv",
+      "linked animals/Luna/C1/period-1/b.csv",
+      "wrote tracks/Luna.csv (readings 6, rows 5, flagged 4)",
+      "read 2 of 2 originals: 3 made, 0 removed, 0 unchanged",
+    ]
+    expect flags_of("Luna") == ["conflict", "conflict", "capture", "damaged", ""]
+  })
+}
+
+test "a recovery doesn't cover the animal's other collar" with scenarios {
+  with_one_collar(() => {
+    set_table_with_hours(["C1,Luna,2026-03-02,,12", "C2,Luna,2026-03-05,,48"])
+    first = "timestamp,lat\n2026-03-05 08:00:00,61.0\n"
+    write_file("collars/C1/a.csv", first + "2026-03-06 08:00:00,61.1\n")
+    write_file("collars/C2/a.csv", first + "2026-03-07 00:00:00,61.2\n")
+    expect lines_of(refile_with_tracks()) == [
+      "linked animals/Luna/C1/period-1/a.csv",
+      "linked animals/Luna/C2/period-1/a.csv",
+      "wrote tracks/Luna.csv (readings 4, rows 4, flagged 1)",
+      "read 2 of 2 originals: 3 made, 0 removed, 0 unchanged",
+    ]
+    expect flags_of("Luna") == ["", "capture", "", ""]
   })
 }
