@@ -37,13 +37,14 @@ pub fn Version.is_settled(self, now: Moment) -> Bool { @changed < FileTime.of(no
 pub data Filed { path: Text, stamp: Stamp }
 
 // `periods` are those that the readings were placed by, cut down to `span`. `shares` are only
-// filled in by a run that keeps tracks.
+// filled in by a run that keeps tracks, and only hold for these `recoveries` within `span`.
 pub data Entry {
   version: Version,
   span: Span?,
   periods: List<Period>,
   filed: List<Filed>,
   shares: List<Share> = [],
+  recoveries: List<Span> = [],
 }
 
 pub fn Entry.new(
@@ -53,15 +54,31 @@ pub fn Entry.new(
   filed: [Filed],
   shares: [Share] = [],
 ) -> Entry {
-  Entry { version, span, periods: periods_during(span, schedule), filed, shares }
+  Entry {
+    version,
+    span,
+    periods: periods_during(span, schedule),
+    filed,
+    shares,
+    recoveries: recoveries_during(span, schedule),
+  }
 }
 
-pub fn Entry.lacks_shares(self) -> Bool {
-  @shares.is_empty() and @filed.any(filed => filed.path.starts_with("animals/"))
+// Returns true if the original gives an animal readings, and its shares are missing or outdated.
+pub fn Entry.needs_shares(self, schedule: Schedule) -> Bool {
+  if @shares.is_empty() {
+    return @filed.any(filed => filed.path.starts_with("animals/"))
+  }
+
+  @recoveries != recoveries_during(@span, schedule)
 }
 
 fn periods_during(span: Span?, schedule: Schedule) -> List<Period> {
   if span is some(known) { schedule.during(known) } else { [] }
+}
+
+fn recoveries_during(span: Span?, schedule: Schedule) -> List<Span> {
+  if span is some(known) { schedule.recoveries_during(known) } else { [] }
 }
 
 // Returns true if reading the original again would only make the files that are already there.

@@ -140,3 +140,18 @@ pub proof fn same_during_means_same_place(a: Schedule, b: Schedule, span: Span, 
   require span.has(time)
   claim if a.during(span) == b.during(span) { a.place_at(time) == b.place_at(time) }
 }
+
+// Returns the part of this period's recovery that's in `span`.
+fn Period.recovery_during(self, span: Span) -> Span? {
+  first = if @fitted < span.first { span.first } else { @fitted }
+  if first > span.last or not @is_recovering_at(first) { return none }
+  if @is_recovering_at(span.last) { return Span { first, last: span.last } }
+
+  recovered = @fitted + @recovery
+  end = if @removed is some(removed) and removed < recovered { removed } else { recovered }
+  Span { first, last: end - 1us }
+}
+
+pub fn Schedule.recoveries_during(self, span: Span) -> List<Span> {
+  @periods.filter_map(period => period.recovery_during(span))
+}

@@ -48,3 +48,19 @@ test "a span sees a correction only if one of its instants changes hands" {
   is_same = [2, 3, 4].all(at => before.place_at(hour(at)) == after.place_at(hour(at)))
   expect (before.during(span) == after.during(span)) == is_same
 }
+
+test "a span sees a change to a recovery only if one of its instants enters or leaves it" {
+  span = Span { first: hour(2), last: hour(4) }
+  var before = Schedule.new(), after = Schedule.new()
+  before.add(Period { ..period("Luna", 1, none), recovery: 1h * each(0..5) })
+  fitted = each(0..6)
+  removed = each(none, some(fitted + 1), some(fitted + 3))
+  after.add(Period { ..period("Luna", fitted, removed), recovery: 1h * each(0, 1, 2, 9999) })
+
+  is_same = [2, 3, 4].all(at => {
+    (before.wearer_at(hour(at))?.is_recovering else false)
+      == (after.wearer_at(hour(at))?.is_recovering else false)
+  })
+
+  expect (before.recoveries_during(span) == after.recoveries_during(span)) == is_same
+}

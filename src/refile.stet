@@ -155,13 +155,13 @@ fn Job.prepare(edit self, originals: [Original], table: Fittings) -> Outdated {
 }
 
 // Reads the original only if it, its periods or its files in the trees have changed, or if
-// tracks are new since it was last read.
+// tracks are kept and either they or its recoveries are new since it was last read.
 fn Job.refresh(edit self, original: Original, schedule: Schedule, known: read Entry?) -> Entry {
   // This comes before the reading, so that a write in between is noticed by the next run.
   version = @archive.version_of(original)
   if known is some(entry)
       and entry.is_current(version, schedule, @output.files)
-      and not (@output.keeps_tracks and entry.lacks_shares()) {
+      and not (@output.keeps_tracks and entry.needs_shares(schedule)) {
     for filed in entry.filed { _ = @keep(filed.path) }
     return entry
   }
@@ -176,7 +176,7 @@ fn Job.file(edit self, original: Original, version: Version, schedule: Schedule)
     found = survey.of_file(source, @time_name, schedule)
     filed = @want_files(original, source, found.division)
     var entry = Entry.new(version, found.span, schedule, filed)
-    if @output.keeps_tracks and entry.lacks_shares() {
+    if @output.keeps_tracks and entry.needs_shares(schedule) {
       entry.shares = shares.of_file(source, @time_name, schedule)
     }
 

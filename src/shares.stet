@@ -26,6 +26,7 @@ pub fn of_file(file: io.File, time_name: Str, schedule: Schedule) -> List<Share>
     })
 
     sum.end = dated.start + dated.line.size
+    if wearer.is_recovering { sum.hash.add("\n") }  // No reading's line begins with this.
     sum.hash.add(dated.line)
   })
 

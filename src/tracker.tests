@@ -315,7 +315,8 @@ test "an edited track is rebuilt, and set aside unless the originals hold its va
       (",61.1,3,", ",61.1,3,,den", false),
       (",61.1,3,", ",61.10,3,", false),
       (",61.1,3,", ",3,61.1,", false),
-      (",61.1,3,", ",61.2,3,", false),  // That's the next reading's.
+      (",61.1,3,", ",61.2,3,", false),    // That's the next reading's.
+      (",,61.1", ",capture,61.1", true),  // That looks like a track from before a correction.
       (",,61.1", ",checked,61.1", false),
       ("04T08:00:00Z,,61.1,3,", "04T09:00:00Z,,,,", false),
       ("04T08:00:00Z", "04T08:00:00Z?", false),
@@ -691,5 +692,91 @@ test "a recovery doesn't cover the animal's other collar" with scenarios {
       "read 2 of 2 originals: 3 made, 0 removed, 0 unchanged",
     ]
     expect flags_of("Luna") == ["", "capture", "", ""]
+  })
+}
+
+// Luna has readings on the 4th, the 5th and the 9th, in two of the four originals.
+fn set_lunas_recovery(fitted: Str, hours: Int) {
+  set_table_with_hours([
+    "C1,Luna,{fitted},2026-03-10,{hours}",
+    "C1,Rex,2026-03-10,2026-03-20,",
+    "C1,Ulv,2026-03-20,,",
+  ])
+}
+
+test "correcting the hours rewrites only that track, and can be undone" with scenarios {
+  with_three_animals(() => {
+    expect refile_with_tracks().exit_code == 0
+    before = files_in("out")
+    trees = helpers.identities_in("out/animals")
+
+    set_lunas_recovery("2026-03-02", 73)
+    expect lines_of(helpers.refile()) == [
+      "wrote tracks/Luna.csv (readings 3, rows 3, flagged 2)",
+      "read 2 of 4 originals: 1 made, 0 removed, 8 unchanged",
+    ]
+    expect flags_of("Luna") == ["capture", "capture", ""]
+    expect helpers.identities_in("out/animals") == trees
+
+    if each(false, true) { helpers.remove("out/.refile/index") }
+    set_handovers("2026-03-10", "2026-03-20")
+    expect helpers.refile().exit_code == 0 and files_in("out") == before
+  })
+}
+
+test "a corrected fitting moves the end of its recovery, even if no reading changes place"
+    with scenarios {
+  with_three_animals(() => {
+    set_lunas_recovery("2026-03-02", 73)
+    expect refile_with_tracks().exit_code == 0
+
+    set_lunas_recovery("2026-03-01", 73)
+    expect helpers.refile().exit_code == 0 and flags_of("Luna") == ["capture", "", ""]
+  })
+}
+
+test "hours that change no reading's flag are only looked for in the originals that span them"
+    with scenarios {
+  with_three_animals(() => {
+    set_lunas_recovery("2026-03-02", 49)
+    expect refile_with_tracks().exit_code == 0
+
+    set_lunas_recovery("2026-03-02", 72)
+    expect lines_of(helpers.refile()) == ["read 0 of 4 originals: 0 made, 0 removed, 9 unchanged"]
+
+    set_lunas_recovery("2026-03-02", 73)
+    expect helpers.refile().exit_code == 0
+    set_lunas_recovery("2026-03-02", 168)
+    expect lines_of(helpers.refile()) == ["read 1 of 4 originals: 0 made, 0 removed, 9 unchanged"]
+  })
+}
+
+test "without tracks the hours cost no reading, and they're noticed once tracks are back"
+    with scenarios {
+  with_three_animals(() => {
+    expect refile_with_tracks().exit_code == 0
+    helpers.rename("out/tracks", "tracks")
+
+    set_lunas_recovery("2026-03-02", 73)
+    expect lines_of(helpers.refile()) == ["read 0 of 4 originals: 0 made, 0 removed, 6 unchanged"]
+
+    helpers.rename("tracks", "out/tracks")
+    expect helpers.refile().exit_code == 0 and flags_of("Luna") == ["capture", "capture", ""]
+  })
+}
+
+test "whatever fails, the next run finishes a correction of the hours, or withdraws it"
+    with scenarios {
+  set_time_limit(120s)
+  with_three_animals(() => {
+    set_lunas_recovery("2026-03-02", 73)
+    expect refile_with_tracks().exit_code == 0
+
+    set_lunas_recovery("2026-03-02", 49)
+    _ = simulate(() => helpers.refile())
+
+    (hours, second) = each((49, ""), (73, "capture"))
+    set_lunas_recovery("2026-03-02", hours)
+    expect helpers.refile().exit_code == 0 and flags_of("Luna") == ["capture", second, ""]
   })
 }
