@@ -11,11 +11,29 @@ type Collar = c1 | c2
 type Animal = luna | rex
 type FileName = a | b
 
-data Row { collar: Collar, animal: Animal, fitted: Tick, ticks: Length?, zone: Zone }
+// A row's cell for `recovery_hours`. The longest outlasts every reading.
+table Hours | cell: Str | ticks: Int {
+  empty     | ""        | 0
+  zero      | "0"       | 0
+  half_day  | "12"      | 1
+  day       | " 024 "   | 2
+  longest   | "9999"    | 833
+}
+
+data Row {
+  collar: Collar,
+  animal: Animal,
+  fitted: Tick,
+  ticks: Length?,
+  zone: Zone,
+  hours: Hours = :empty,
+}
 
 type Step =
   | add_row(Row)
   | correct_row(position: u8, Row)
+  | correct_hours(position: u8, Hours)
+  | shift_fitting(position: u8, Tick)
   | delete_row(position: u8)
   | receive(Collar, FileName, Format, Lines, lacks_last_newline: Bool)
   | rewrite(position: u8, Format, Lines)
@@ -42,6 +60,8 @@ data World {
   moves: Int = 0,
   // The `folders_over` each original at the last run, unless it's been disturbed since.
   remembered: Map<(Collar, FileName), List<Text>> = Map(),
+  // The `recoveries_over` each original at the last run that kept tracks.
+  remembered_recoveries: Map<(Collar, FileName), List<Bool>> = Map(),
   // The folders of originals that the program has seen since its index was last lost.
   known_roots: List<Text> = [],
   has_tracks: Bool = false,
@@ -51,8 +71,9 @@ data World {
   remembered_shares: Map<Animal, Shares> = Map(),
 }
 
-// The header and the lines that each original gives an animal, and whether they may trail.
-type Shares = Map<(Collar, FileName), (Text, Bool)>
+// The header and the lines that each original gives an animal, whether they may trail, and which
+// are in a recovery.
+type Shares = Map<(Collar, FileName), (Text, Bool, List<Bool>)>
 
 fn World.root(self) -> Text { "collars-{@moves}" }
 
@@ -62,6 +83,10 @@ fn Row.is_worn_at(self, instant: Int) -> Bool {
 
 fn World.wearers(self, collar: Collar, instant: Int) -> List<Row> {
   @rows.filter(row => row.collar == collar and row.is_worn_at(instant))
+}
+
+fn World.is_in_recovery(self, collar: Collar, instant: Int) -> Bool {
+  @wearers(collar, instant).any(row => instant < 3 * (row.fitted + row.hours.ticks))
 }
 
 fn World.has_clash(self) -> Bool {
@@ -106,7 +131,8 @@ fn World.fixes(self, animal: Animal?) -> List<((Collar, FileName), Int, Fix)> {
   @files.keys().sorted_by(((collar, file)) => (collar.name, file.name)).flat_map(original => {
     sample = @files[original]
     List.filled_by(sample.lines.size, at => at).filter_map(at => {
-      fix = try track_model.fix_at(original.0.name, sample, at)
+      var fix = try track_model.fix_at(original.0.name, sample, at)
+      fix.is_in_recovery = @is_in_recovery(original.0, fix.instant)
       wearer = @wearers(original.0, fix.instant).first()?.animal
       if animal is none or animal == wearer { (original, at, fix) } else { none }
     })
@@ -115,10 +141,11 @@ fn World.fixes(self, animal: Animal?) -> List<((Collar, FileName), Int, Fix)> {
 
 fn World.shares(self, animal: Animal) -> Shares {
   var shares = Shares()
-  for (original, at, _) in @fixes(animal) {
+  for (original, at, fix) in @fixes(animal) {
     sample = @files[original]
-    shares.get_or_insert(original, (sample.header_text(), sample.may_trail())).0
-      .add(sample.line_text(at))
+    edit share = shares.get_or_insert(original, (sample.header_text(), sample.may_trail(), []))
+    share.0.add(sample.line_text(at))
+    share.2.push(fix.is_in_recovery)
   }
 
   shares
@@ -150,13 +177,21 @@ fn World.tree(self) -> Map<Text, Text> {
   tree
 }
 
-// Returns the folder for each instant from an original's earliest reading to its latest.
-fn World.folders_over(self, collar: Collar, sample: Sample) -> List<Text> {
+// Returns each instant from an original's earliest reading to its latest.
+fn instants_over(sample: Sample) -> List<Int> {
   readings = List.filled_by(sample.lines.size, at => sample.dated_reading(at))
   instants = readings.filter_map(reading => reading?.instant())
   (some(first), some(last)) = (instants.min(), instants.max()) else return []
   if sample.format is :no_times { return [] }
-  List.filled_by(last - first + 1, at => @folder_at(collar, first + at))
+  List.filled_by(last - first + 1, at => first + at)
+}
+
+fn World.folders_over(self, collar: Collar, sample: Sample) -> List<Text> {
+  instants_over(sample).map(instant => @folder_at(collar, instant))
+}
+
+fn World.recoveries_over(self, collar: Collar, sample: Sample) -> List<Bool> {
+  instants_over(sample).map(instant => @is_in_recovery(collar, instant))
 }
 
 fn original_at(path: Str) -> (Collar, FileName)? {
@@ -222,6 +257,12 @@ fn World.apply(edit self, step: Step) {
   match step {
     :add_row(row) => @rows.push(row)
     :correct_row(position, row) => if @rows.size > 0 { @rows[position % @rows.size] = row }
+    :correct_hours(position, hours) => if @rows.size > 0 {
+      @rows[position % @rows.size].hours = hours
+    }
+    :shift_fitting(position, tick) => if @rows.size > 0 {
+      @rows[position % @rows.size].fitted = tick
+    }
     :delete_row(position) => if @rows.size > 0 { _ = @rows.remove(position % @rows.size) }
     :receive(collar, file, format, lines, lacks_last_newline) => {
       var sample = copy @files.get((collar, file)) else Sample { format }
@@ -268,11 +309,11 @@ fn World.apply(edit self, step: Step) {
 
 fn Row.line(self) -> Text {
   removed = if @ticks is some(ticks) { table_time(@fitted + ticks, @zone) } else { "" }
-  "{@collar.name},{@animal.name},{table_time(@fitted, @zone)},{removed}"
+  "{@collar.name},{@animal.name},{table_time(@fitted, @zone)},{removed},{@hours.cell}"
 }
 
 fn World.table_text(self) -> Text {
-  "collar,animal,fitted,removed\n" + @rows.map(Row.line).join("\n")
+  "collar,animal,fitted,removed,recovery_hours\n" + @rows.map(Row.line).join("\n")
 }
 
 // Runs the program, and compares all that it did with the model.
@@ -349,12 +390,18 @@ fn World.check_run(edit self) {
 // Remembers this run's tracks, and adds the originals that had to be read for them.
 fn World.note_tracks(edit self, edit read: Set<(Collar, FileName)>) {
   @made_from.clear()
+  recoveries = Map.of_pairs(
+    @files.map(((collar, file), sample) => ((collar, file), @recoveries_over(collar, sample)))
+  )
   for animal in Animal.all {
     shares = @shares(animal)
+    read.extend(shares.keys().filter(key => @remembered_recoveries.get(key) != recoveries[key]))
     if @remembered_shares.get(animal) != shares { read.extend(shares.keys()) }
     if not shares.is_empty() { @made_from[track_path(animal)] = @track_fixes(animal) }
     @remembered_shares[animal] = shares
   }
+
+  @remembered_recoveries = recoveries
 }
 
 test "after any history, the trees match a simple model" (first_rows: (Row?, Row?), rounds: Rounds)
@@ -369,6 +416,24 @@ test "after any history, the tracks match it too" (row: Row?, rounds: Rounds, st
   set_time_limit(120s)
   worn = Row { collar: :c1, animal: :luna, fitted: 2, ticks: 3, zone: :utc }
   check_history((worn, row), rounds, tracks_from: start - 1)
+}
+
+type Corrections = List<(u8, Hours, Tick?)> where it.size <= 8
+
+// Few of the steps above touch a recovery that has readings, so here they all do.
+test "after any history of hours and fittings, the tracks match it too" (
+  corrections: Corrections,
+  lines: Lines,
+) with scenarios {
+  set_time_limit(120s)
+  var rounds: List<(Step, Step?)> = [(:receive(:c2, :a, :plain, lines, false), none)]
+  for (position, hours, tick) in corrections {
+    rounds.push((:correct_hours(position, hours), tick.map(to => Step.shift_fitting(position, to))))
+  }
+
+  first = Row { collar: :c1, animal: :luna, fitted: 2, ticks: 3, zone: :utc, hours: :half_day }
+  second = Row { collar: :c2, animal: :luna, fitted: 1, ticks: none, zone: :utc, hours: :day }
+  check_history((first, second), rounds, tracks_from: 0)
 }
 
 // Tracks are kept from the run with the number `tracks_from` on.
@@ -390,7 +455,8 @@ fn check_history(first_rows: (Row?, Row?), rounds: Rounds, tracks_from: Int?) {
   })
 }
 
-test "any originals make the model's track" (files: (Sample, Sample, Sample)) with scenarios {
+test "any originals make the model's track" (files: (Sample, Sample, Sample), hours: [Hours; 4])
+    with scenarios {
   set_time_limit(120s)
   scenarios.run(main.main, autostart: false, () => {
     var world = World {
@@ -402,6 +468,8 @@ test "any originals make the model's track" (files: (Sample, Sample, Sample)) wi
         Row { collar: :c2, animal: :luna, fitted: 1, ticks: none, zone: :utc },
       ],
     }
+
+    for at, edit row in world.rows { row.hours = hours[at] }
 
     // Repeats of the first file's lines make sure that there's something to join.
     world.write(:c1, :a, files.0)

@@ -3,7 +3,14 @@ import ./samples { Reading, Sample }
 
 // A line that has a time. `values` are by the column's name in lower case, and are none if the line
 // is damaged.
-pub data Fix { collar: Text, instant: Int, time: Text, names: List<Text>, values: Map<Text, Text>? }
+pub data Fix {
+  collar: Text,
+  instant: Int,
+  time: Text,
+  names: List<Text>,
+  values: Map<Text, Text>?,
+  is_in_recovery: Bool = false,
+}
 
 pub fn fix_at(collar: Str, sample: Sample, at: Int) -> Fix? {
   reading = try sample.dated_reading(at)
@@ -45,7 +52,8 @@ fn rows_for(fixes: [Fix], names: [Text]) -> List<List<Text>> {
   for fix in sound {
     rows.push_unique(
       if choices.all(values => values.size <= 1) {
-        [""] + choices.map(values => values.keys().join(""))
+        [if fix.is_in_recovery { "capture" } else { "" }]
+          + choices.map(values => values.keys().join(""))
       } else {
         ["conflict"] + names.map(name => fix.value(name))
       }
