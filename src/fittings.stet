@@ -42,6 +42,18 @@ pub fn parse(text: Str) -> Fittings fails Refusal {
     }
   }
 
+  // A collar's reading is in a recovery just when that collar's row for that time says so.
+  claim if succeeds and read_rows(text) returns rows {
+    every collar: Text {
+      every time: Moment {
+        (result.get(collar) is some(schedule) and schedule.has_recovery_at(time))
+          == any row in rows {
+            row.collar == collar and row.covers(time) and time - row.fitted < row.recovery
+          }
+      }
+    }
+  }
+
   rows = read_rows(text) catch csv.ParseError(e) {
     fail Refusal { line: e.line, reason: "{e.kind.message()}" }
   }
@@ -75,6 +87,7 @@ spec fn is_period_of(period: Period, row: Row, rows: [Row]) -> Bool {
     and period.wearing.number == number_of(row, rows)
     and period.fitted == row.fitted
     and period.removed == row.removed
+    and period.recovery == row.recovery
 }
 
 fn schedules_of(rows: [Row]) -> Fittings fails Refusal {
@@ -197,6 +210,22 @@ spec fn time_in(cell: [u8]) -> Moment? {
   if cell.size <= Size.max_items() { times.of_fitting(cell) } else { none }
 }
 
+// Returns none if the cell isn't allowed.
+spec fn hours_in(cells: Cells, names: [Text]) -> Int? {
+  at = names.find_where(name => name == "recovery_hours") else return 0
+  digits = (try cells.get(at)).trim_chars(" ")
+  if digits.size == 0 { return 0 }
+  if digits.size <= 4 and every byte in digits { '0' <= byte <= '9' } {
+    value_of_digits(digits, 10)
+  } else {
+    none
+  }
+}
+
+spec fn are_hours(duration: Duration, hours: Int?) -> Bool {
+  hours is some(count) and duration.micros() == count * 3_600_000_000
+}
+
 spec fn Row.has_cells(self, cells: Cells, names: [Text]) -> Bool {
   opaque
   removed = cell_in(cells, names, "removed")
@@ -204,6 +233,7 @@ spec fn Row.has_cells(self, cells: Cells, names: [Text]) -> Bool {
     and @animal == cell_in(cells, names, "animal")
     and time_in(cell_in(cells, names, "fitted")) == @fitted
     and if @removed is some(end) { time_in(removed) == end } else { removed.size == 0 }
+    and are_hours(@recovery, hours_in(cells, names))
 }
 
 spec fn cells_in(reader: csv.Reader) -> Cells { reader.row.map(cell => cell.bytes) }
@@ -314,6 +344,9 @@ fn read_time(reader: csv.Reader, names: [Text], column: Str) -> Moment {
 }
 
 fn read_recovery(reader: csv.Reader, names: [Text]) -> Duration {
+  claim fails == (hours_in(cells_in(reader), names) is none)
+  claim if succeeds { are_hours(result, hours_in(cells_in(reader), names)) }
+
   at = names.find_where(name => name == hours_column) else return 0s
   text = reader.row[at].trim_chars(" ")
   if text.is_empty() { return 0s }

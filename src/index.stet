@@ -112,6 +112,21 @@ pub proof fn current_entry_has_same_places(
   periods.same_during_means_same_place(before, after, span, time)
 }
 
+// Nor do shares that are still believed hide a change to a recovery.
+pub proof fn believed_shares_have_same_recoveries(
+  entry: Entry,
+  before: Schedule,
+  after: Schedule,
+  span: Span,
+  time: Moment,
+) {
+  require span.has(time), not entry.shares.is_empty()
+  claim if entry == Entry.new(entry.version, span, before, entry.filed, entry.shares)
+      and not entry.needs_shares(after) {
+    before.has_recovery_at(time) == after.has_recovery_at(time)
+  }
+}
+
 // A track's file, and a digest of the shares that it was built from.
 pub data Built { digest: u64, stamp: Stamp, access: Access }
 

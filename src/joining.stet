@@ -69,12 +69,25 @@ pub fn rows_of(sound: [Values], has_damaged: Bool, is_recovering: Bool, width: S
       and (row.flag == :damaged or (row.flag == :conflict) == have_conflict(sound))
   }
 
+  // A row is flagged `capture` just when it's in a recovery and would otherwise have no flag.
+  claim every row in result {
+    (row.flag == :capture) == (is_recovering and row.flag != :damaged and not have_conflict(sound))
+  }
+
   var rows = sound_rows(sound, is_recovering, width)
   if has_damaged {
     rows.push(Row { flag: :damaged, values: List.filled(width, Cell()) })
   }
 
   rows
+}
+
+// So a recovery never costs an analyst a row or a value, or hides a conflict or a damaged line.
+pub proof fn recovery_changes_only_empty_flags(sound: [Values], has_damaged: Bool, width: Size) {
+  require sound.all(reading => reading.size == width)
+  claim rows_of(sound, has_damaged, true, width)
+    == rows_of(sound, has_damaged, false, width)
+      .map(row => if row.flag == :joined { Row { ..row, flag: :capture } } else { row })
 }
 
 fn sound_rows(readings: [Values], is_recovering: Bool, width: Size) -> List<Row> {

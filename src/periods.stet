@@ -18,6 +18,9 @@ pub fn Period.covers(self, time: Moment) -> Bool {
 }
 
 fn Period.is_recovering_at(self, time: Moment) -> Bool {
+  // A recovery includes the instant of the fitting, and not the instant at which it ends.
+  claim result == (@covers(time) and time.micros() < @fitted.micros() + @recovery.micros())
+
   @covers(time) and time - @fitted < @recovery
 }
 
@@ -73,6 +76,10 @@ pub fn Schedule.place_at(self, time: Moment) -> Place {
   :worn(period.wearing)
 }
 
+pub spec fn Schedule.has_recovery_at(self, time: Moment) -> Bool {
+  any period in @periods { period.is_recovering_at(time) }
+}
+
 pub data Wearer { animal: Str, is_recovering: Bool }
 
 pub fn Schedule.wearer_at(self, time: Moment) -> Wearer? {
@@ -82,6 +89,8 @@ pub fn Schedule.wearer_at(self, time: Moment) -> Wearer? {
   } else {
     result is none
   }
+
+  claim (result is some(wearer) and wearer.is_recovering) == @has_recovery_at(time)
 
   period = try @periods.first_where(period => period.covers(time))
   Wearer { animal: period.wearing.animal, is_recovering: period.is_recovering_at(time) }
@@ -143,6 +152,10 @@ pub proof fn same_during_means_same_place(a: Schedule, b: Schedule, span: Span, 
 
 // Returns the part of this period's recovery that's in `span`.
 fn Period.recovery_during(self, span: Span) -> Span? {
+  claim every time: Moment {
+    (result is some(part) and part.has(time)) == (span.has(time) and @is_recovering_at(time))
+  }
+
   first = if @fitted < span.first { span.first } else { @fitted }
   if first > span.last or not @is_recovering_at(first) { return none }
   if @is_recovering_at(span.last) { return Span { first, last: span.last } }
@@ -153,5 +166,9 @@ fn Period.recovery_during(self, span: Span) -> Span? {
 }
 
 pub fn Schedule.recoveries_during(self, span: Span) -> List<Span> {
+  claim every time: Moment {
+    (any part in result { part.has(time) }) == (span.has(time) and @has_recovery_at(time))
+  }
+
   @periods.filter_map(period => period.recovery_during(span))
 }
