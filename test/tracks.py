@@ -17,10 +17,11 @@ def stamp(second):
     return time.strftime("%Y-%m-%dT%H:%M:%SZ", time.gmtime(1_772_323_200 + second))
 
 
-def set_table(first_handover):
+def set_table(first_handover, hours=""):
     starts = [0, first_handover, *range(2 * READINGS, (ANIMALS + 1) * READINGS, READINGS)]
-    rows = (f"C1,A{n},{stamp(starts[n])},{stamp(starts[n + 1])}\n" for n in range(ANIMALS))
-    pathlib.Path("fittings.csv").write_text("collar,animal,fitted,removed\n" + "".join(rows))
+    rows = (f"C1,A{n},{stamp(starts[n])},{stamp(starts[n + 1])},{hours}\n" for n in range(ANIMALS))
+    header = "collar,animal,fitted,removed,recovery_hours\n"
+    pathlib.Path("fittings.csv").write_text(header + "".join(rows))
 
 
 def refile(collars, out):
@@ -32,8 +33,9 @@ def track(out, animal):
     return pathlib.Path(f"{out}/tracks/A{animal}.csv").read_text()
 
 
-def expected(animal, seconds):
-    rows = (f"A{animal},C1,{stamp(second)},,61.{second},{second % 9}\n" for second in seconds)
+def expected(animal, seconds, captures=0):
+    flags = ["capture"] * captures + [""] * len(seconds)
+    rows = (f"A{animal},C1,{stamp(s)},{flag},61.{s},{s % 9}\n" for s, flag in zip(seconds, flags))
     return "animal,collar,time_utc,flag,lat,dop\n" + "".join(rows)
 
 
@@ -59,7 +61,14 @@ assert refile("collars", "out") == "read 3 of 51 originals: 6 made, 0 removed, 1
 assert track("out", 0) == expected(0, range(READINGS + 100))
 assert track("out", 1) == expected(1, range(READINGS + 100, 2 * READINGS))
 
+# Hours of recovery rewrite every track, and nothing in the trees.
+set_table(READINGS + 100, hours=2)
+assert refile("collars", "out") == "read 51 of 51 originals: 50 made, 0 removed, 101 unchanged"
+assert track("out", 0) == expected(0, range(READINGS + 100), captures=7200)
+assert track("out", 1) == expected(1, range(READINGS + 100, 2 * READINGS), captures=7200)
+
 # Names that aren't UTF-8 go by their own bytes.
+set_table(READINGS)
 os.makedirs("odd/C1")
 originals = [b"odd/C1/" + name for name in (b"\x80", "é".encode(), b"\xff")]
 for number, path in enumerate(originals):
