@@ -41,7 +41,9 @@ read 1 of 1 originals: 1 made, 1 removed, 1 unchanged
 ## What goes in
 - **FITTINGS** is a CSV table with the columns `collar`, `animal`, `fitted` and `removed`. Leave
   `removed` empty while the collar is on. For a collar that fell off, give the time that it fell. A
-  time is `2026-03-10`, `2026-03-10 12:00` or RFC 3339.
+  time is `2026-03-10`, `2026-03-10 12:00` or RFC 3339. An optional column, `recovery_hours`, says for
+  how long after each fitting a track's rows are flagged `capture`. It takes one to four digits, and an
+  empty cell means 0.
 - **COLLARS** has a folder for each serial number, which may have subfolders. Each file has a header
   and then one reading on each line, with commas, semicolons or tabs between the cells. The column
   `timestamp` (or `--time-column`) has a time such as `2026-03-10T12:00:00Z` or `2026-03-10 12:00:00`.
@@ -112,16 +114,23 @@ One collar's readings at one instant are joined, from whatever files. Values com
 | Flag | Meaning |
 |-|-|
 | None | No column has two different values, apart from empty ones, so this one row has them all |
-| `conflict` | Some column has. Nothing is filled in, and each distinct row appears once, as first met |
+| `capture` | The same, but the row is inside its period's recovery |
+| `conflict` | Some column has two values. Nothing is filled in, and each distinct row appears once, as first met |
 | `damaged` | Some lines had too many cells. They take no part in the join, and add this last row with no values |
+
+A recovery starts at its fitting and lasts `recovery_hours`, or until its removal if that's sooner. Its
+first instant is inside it, and the instant at which it ends isn't. It doesn't cover the readings of
+another collar that the animal is wearing. Apart from the flag, the hours change nothing in a track or
+in the trees.
 
 After the other files' lines, a run prints `wrote tracks/Luna.csv (readings 6, rows 3, flagged 0)` or
 `removed tracks/Rex.csv`, by animal. Flags don't change the exit code.
 
 A track that's already right isn't rewritten, and a correction reads only the originals that it affects
-and those of the animals whose readings change. An outdated track is deleted if the originals still hold
-all its values. Otherwise it's set aside, and so is any other file in `tracks`. A track is read-only,
-and has its originals' permissions if they all have the same. Otherwise only the user can read it.
+and those of the animals whose readings change, or enter or leave a recovery. An outdated track is
+deleted if the originals still hold all its values. Otherwise it's set aside, and so is any other file
+in `tracks`. Flags aren't values, so mark rows by hand only in a copy. A track is read-only, and has its
+originals' permissions if they all have the same. Otherwise only the user can read it.
 
 After a crash, a track may be missing until the next run, but none is half written, and no reading is in
 two animals' tracks.
@@ -147,11 +156,19 @@ two animals' tracks.
   reading doesn't have in that column. Rows are flagged `conflict` just when two readings have different
   values in a column. Gathering an animal's readings by instant, telling which are damaged, matching
   their columns, the order of rows, and writing them are only tested.
+- **Recoveries.** Each period has its own row's hours, or 0 for an empty cell or no column, and a table
+  is refused if a cell is neither empty nor one to four digits. A collar's instant is in a recovery just
+  when the table's row for it says so, and the hours have no say in who gets it. The join flags a row
+  `capture` just when it's told that the instant is in a recovery and the row would otherwise have no
+  flag, and changes nothing else. Passing that on from a reading to the join, counting the flags and
+  refusing a second column of hours are only tested.
 - **Paths.** Different originals or places never get the same path. That's of the path's text, so OUT
   should be on a disk that tells `Rex` from `rex`.
 - **Corrections.** The span of time that's found for a file covers all of its readings. If the index
   says that a correction doesn't affect that span, every instant in it has the same place as before.
-  Filling in and saving the index, and noticing that a file has changed, are only tested.
+  If it says that the file gives its animals' tracks the same as before, no instant in the span has
+  entered or left a recovery. Filling in and saving the index, noticing that a file has changed, and
+  picking the tracks to rebuild are only tested.
 - **Deleting.** Apart from its drafts and its index, the program only deletes a file that has a path
   that it would make, and that it found to be either a link to that path's original, or a file whose
   lines are all in that original, in order, or a track that has passed the search for its values in the
@@ -175,7 +192,8 @@ two animals' tracks.
   untidy files, changed headers, extra cells, originals that grow, change, move or are lost, people's
   own files and links, and a lost index.
 - Through the same kind of histories, tracks match a model too, as does the count of originals that were
-  read, unless a track is set aside. A 64-bit hash tells whether an animal's readings have changed.
+  read, unless a track is set aside. Those histories also correct the hours of recovery. A 64-bit hash
+  tells whether an animal's readings have changed, or have entered or left a recovery.
 - A kill, a power cut or a failing disk at any step never files a reading twice, or loses a file
   that's being set aside or the warning of a missing original, and the next run finishes. Nor does it
   leave a track half written, or a reading in two animals' tracks.
@@ -191,5 +209,5 @@ one file of 940 MB took 4 s, in 13 MB. Memory does grow with a file's longest li
 and by about 90 bytes each time that a line has a different place from the one before.
 
 Adding tracks for those 100,000 originals took 3 s, and a correction 0.7 s, in about 185 MB. Memory also
-grows with one animal's readings: a track of five million took 2 s and 700 MB to build, and 9 s and
+grows with one animal's readings: a track of five million took 2 s and 710 MB to build, and 9 s and
 1.2 GB to replace. The same readings, shared between 50 animals, took under 30 MB.

@@ -154,8 +154,8 @@ fn Job.prepare(edit self, originals: [Original], table: Fittings) -> Outdated {
   @sort_outdated(Set.of(originals), next)
 }
 
-// Reads the original only if it, its periods or its files in the trees have changed, or if
-// tracks are kept and either they or its recoveries are new since it was last read.
+// Reads the original only if it, its periods or its files in the trees have changed, or if tracks
+// need shares of it that are missing or outdated.
 fn Job.refresh(edit self, original: Original, schedule: Schedule, known: read Entry?) -> Entry {
   // This comes before the reading, so that a write in between is noticed by the next run.
   version = @archive.version_of(original)
