@@ -136,51 +136,63 @@ After a crash, a track may be missing until the next run, but none is half writt
 two animals' tracks.
 
 ## How sure it is
-**Proved,** with where each proof stops:
-- **The table.** In an accepted table, each line below the header that isn't blank becomes one period
-  of its collar, with its own animal and times, and there are no other periods. An animal's periods
-  with a collar are numbered by time. Well-formed rows are refused if two of them have one collar on
-  at the same instant, and not otherwise. OUT isn't opened until the table is accepted. Finding the
-  separator and the columns' names, reading a time, and judging what's well formed are only tested.
+**Proved,** with where each proof stops. The proofs start from what a line has been taken to say.
+Finding the separator and the columns, reading a time, splitting a collar's line into values, and
+recognizing a header, a blank line or a trailing separator are only tested. So damage that isn't
+noticed, such as a missing cell, can still put a reading under the wrong animal, or a value in the wrong
+column.
+- **The table.** Each row of an accepted table becomes one period of its collar, with that row's animal
+  and times, and there are no other periods. Blank rows are skipped, and a quoted cell may carry a row
+  over several lines. An animal's periods with a collar are numbered by time. If every row is well
+  formed, the table is refused just when two rows have one collar on at the same instant. OUT isn't
+  opened until the table is accepted. Judging what's well formed is only tested.
 - **Who gets a reading.** An instant belongs to an animal just when a row has it wearing that collar,
   to the later period at a handover, and to `unworn` if no row covers it.
-- **Dividing a file.** If the file doesn't change while it's read, the plan for it reaches its last
-  byte. Every reading goes whole to the place for its time, or to `undated`, and every byte after the
-  header goes to exactly one place, once and in order. A changed header, and every reading below it
-  until the first header returns, goes to `undated`. Whether trailing separators are allowed depends
-  only on the first line that's neither blank nor a repeat. A file is only linked if all of it has one
-  place. Recognizing a header, its repeat, a blank line or a trailing separator, finding a line's time,
-  listing the originals, picking their collar's periods, and writing the planned files are only tested.
-- **Joining.** Of one collar's readings at one instant, each sound one is accounted for by exactly one
-  row, and any damaged ones by one more, which has no values. There's no other row, and no value that a
-  reading doesn't have in that column. Rows are flagged `conflict` just when two readings have different
-  values in a column. Gathering an animal's readings by instant, telling which are damaged, matching
-  their columns, the order of rows, and writing them are only tested.
+- **Dividing a file.** If a file doesn't change while it's read, the plan for dividing it covers all of
+  it. Every reading goes whole to the place for its time, or to `undated`, just once and in order. A
+  file is only linked if all of it has one place. Only the first line that's neither blank nor a repeat
+  of the header settles whether trailing separators are allowed. Listing the originals, picking their
+  collar's periods, and writing the planned files are only tested.
+- **Changed headers.** A changed header, and every reading below it until the first header returns, goes
+  to `undated`. That only covers a header that has the column of times and is on a line of its own. One
+  that has run into the line above isn't noticed, and the readings below it are read by the first header.
+- **Joining.** Take one collar's readings at one instant. Each one that isn't damaged has all its values
+  in exactly one row, and any damaged ones share one more row, with no values. There's no other row, and
+  every value comes from that column of a reading. Rows are flagged `conflict` just when two undamaged
+  readings have different values in a column, not counting empty ones. Gathering an animal's readings by
+  instant, telling which are damaged, matching their columns, and sorting and writing the rows are only
+  tested.
 - **Recoveries.** Each period has its own row's hours, or 0 for an empty cell or no column, and a table
-  is refused if a cell is neither empty nor one to four digits. A collar's instant is in a recovery just
-  when the table's row for it says so, and the hours have no say in who gets it. The join flags a row
-  `capture` just when it's told that the instant is in a recovery and the row would otherwise have no
-  flag, and changes nothing else. Passing that on from a reading to the join, counting the flags and
-  refusing a second column of hours are only tested.
-- **Paths.** Different originals or places never get the same path. That's of the path's text, so OUT
+  is refused if a cell is neither empty nor one to four digits. An instant is in a recovery just when
+  the collar's row says so, and the hours have no say in which animal gets it. Given whether an instant
+  is in a recovery, its row is flagged `capture` just when it is and would otherwise have no flag, and
+  nothing else about the rows changes. Passing that answer on from a reading to its row, counting the
+  flags and refusing a second column of hours are only tested.
+- **Paths.** Different originals or places never get the same path. Paths are compared as text, so OUT
   should be on a disk that tells `Rex` from `rex`.
-- **Corrections.** The span of time that's found for a file covers all of its readings. If the index
-  says that a correction doesn't affect that span, every instant in it has the same place as before.
-  If it says that the file gives its animals' tracks the same as before, no instant in the span has
-  entered or left a recovery. Filling in and saving the index, noticing that a file has changed, and
-  picking the tracks to rebuild are only tested.
+- **Corrections.** The check that lets a run skip a file never misses a correction. If it passes, no
+  instant from the file's earliest reading to its latest has changed place, or, when the file is in a
+  track, has entered or left a recovery. That a run acts on this check and rebuilds just what's affected
+  is only tested, as are keeping the index and noticing that a file has changed.
 - **Deleting.** Apart from its drafts and its index, the program only deletes a file that has a path
-  that it would make, and that it found to be either a link to that path's original, or a file whose
-  lines are all in that original, in order, or a track that has passed the search for its values in the
-  originals. Just before the deletion, it checks that the file's inode, size and time haven't changed
-  during the run. A save in the instant after that check is still lost. The index is the only file that
-  it writes over. That search, and keeping the list of where COLLARS has been, are only tested.
+  that it would make, and that it found to be one of these:
+  - A link to that path's original, in this COLLARS or an earlier one. Remembering the earlier ones is
+    only tested.
+  - A file whose lines are all in that original, in order. A last line with no newline only has to be
+    the start of one.
+  - A track that has passed a search for its values in the originals. That search is only tested, and
+    it doesn't protect flags or column names that were typed by hand.
+
+  Just before the deletion, it checks that the file's inode, size and time haven't changed during the
+  run. A save in the instant after that check is still lost. The index is the only file that it writes
+  over.
 - **Missing originals.** Before a link or a piece is deleted, its original was either listed in COLLARS
-  or reported missing, and a run that has reported one doesn't exit with 0. Listing the originals, and
-  that there are no false or repeated warnings, are only tested.
-- **The order of an update.** The drafts are synced before any old file leaves the trees, and the old
-  files leave before any new one appears. Tracks are among those files. That this survives a crash is
-  only tested.
+  or reported missing, and a run that has reported one doesn't exit with 0. An original that's been
+  emptied or cut short doesn't count as missing. That there are no false or repeated warnings is only
+  tested.
+- **The order of an update.** New files, including tracks, are drafted and synced to the disk before any
+  outdated file leaves, and those leave before any new one appears. That every outdated file is picked
+  to leave, and that this order survives a crash, are only tested.
 
 **Checked at run time:** the program can only read FITTINGS and COLLARS, and only write in OUT
 (package.stet). No name with a slash is used for an animal's or a collar's folder.
