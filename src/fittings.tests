@@ -36,6 +36,23 @@ test "a blank line needn't have a cell for each column" {
   expect refusal(header + "C1,Luna,2026-01-01,\n{each(" ", ",,")}\n") == "accepted"
 }
 
+const long_note = "\"Female, adult\nZoletil, 5 ml\nLame, left leg\""
+
+test "notes and blank lines don't settle the separator" {
+  table = each(
+    "collar;animal;fitted;removed;notes\nC1;Luna;2026-03-02;;{long_note}\n",
+    "collar;animal;fitted;removed;notes (sex, age, weight, drug, dose, vet)\n"
+      + "C1;Luna;2026-03-02;;F, 3, 35, Zoletil, 5 ml, Kari\n",
+    header + "\t\n\t\nC1,Luna,2026-03-02,\n",
+  )
+  expect refusal(table) == "accepted" and wearer(table, "C1", "2026-03-05") == "Luna 1"
+}
+
+test "a table with notes is refused by the name of the column that it lacks" {
+  expect refusal("collar;animal;fitted;notes\nC1;Luna;2026-03-02;{long_note}\n")
+    == "1: there's no column called removed"
+}
+
 type OtherName = Text where ["", "vet", " Vet", "collar size"].has(it)
 type OtherColumns = List<(u8, OtherName)> where it.size <= 4
 type BlankLines = List<(u8, u8)> where it.size <= 3

@@ -876,3 +876,25 @@ test "a space before a time is ignored on a line that has quotes" with scenarios
     }
   })
 }
+
+test "commas in a table's notes aren't taken for its separator" with scenarios {
+  with_one_collar(() => {
+    write_file(
+      "fittings.csv",
+      """
+        collar;animal;fitted;removed;notes (sex, age, weight, drug, dose, vet)
+        C1;Luna;2026-03-02;2026-03-10;"Female, adult
+        Zoletil, 5 ml
+        Lame, left leg"
+        C1;Rex;2026-03-10;;M, 3, 35, Zoletil, 5 ml, none
+
+        """,
+    )
+    write_file("collars/C1/a.csv", "timestamp,lat\n2026-03-05 08:00:00,61.0\n")
+    write_file("collars/C1/b.csv", "timestamp,lat\n2026-03-12 08:00:00,61.0\n")
+    expect helpers.refile() == CommandResult {
+      stdout: "linked animals/Luna/C1/period-1/a.csv\nlinked animals/Rex/C1/period-1/b.csv\n"
+        + "read 2 of 2 originals: 2 made, 0 removed, 0 unchanged\n",
+    }
+  })
+}
