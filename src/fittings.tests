@@ -73,6 +73,51 @@ test "other columns and blank lines make no difference" (others: OtherColumns, b
   expect parse(rows.map(row => row.join(",")).join("\n")) == parse(plain)
 }
 
+type Separator = u8 where it is ',' | ';' | '\t' | '|'
+type Few = Int where 0 <= it <= 5
+
+// Some lines of text, each with `marks` of what could be a separator.
+data Note { mark: Separator, marks: Few, more_lines: Few }
+
+fn Note.cell(self, separator: Separator) -> Text {
+  line = "a{Char(@mark)}".repeat(@marks) + "b"
+  text = List.filled(1 + @more_lines, line).join("\n")
+  if text.has(separator) or text.has('\n') { "\"{text}\"" } else { text }
+}
+
+// `at` is the position of the column of notes, and `notes` has its name first.
+data NotedTable { separator: Separator, at: Few, notes: [Note; 3], blank_lines: Few, tabs: Few }
+
+fn NotedTable.text(self, without: Int?) -> Text {
+  lines = ["collar,animal,fitted,removed", "C1,Luna,2026-01-01,2026-02-01", "C1,Rex,2026-02-01,"]
+  var text = ""
+  for number, line in lines {
+    var cells = line.split(',').map(cell => copy cell)
+    if without is some(column) { _ = cells.remove(column) }
+    cells.insert(@at % (cells.size + 1), @notes[number].cell(@separator))
+    text.add(cells.join("{Char(@separator)}") + "\n")
+    text.add("{"\t".repeat(@tabs)}\n".repeat(@blank_lines))
+  }
+
+  text
+}
+
+test "whatever its separator, notes and blank lines, a table is read by its header" (
+  table: NotedTable,
+) {
+  plain = header + "C1,Luna,2026-01-01,2026-02-01\nC1,Rex,2026-02-01,"
+  expect parse(table.text(without: none)) == parse(plain)
+  for at, column in ["collar", "animal", "fitted", "removed"] {
+    expect refusal(table.text(without: at)) == "1: there's no column called {column}"
+  }
+}
+
+test "a header that has its columns by two separators is accepted with either" {
+  row = each("C1,Luna,2026-01-01,,", "a;C1;Luna;2026-01-01;")
+  table = "collar,animal,fitted,removed,a;collar;animal;fitted;removed\n{row}\n"
+  expect wearer(table, "C1", "2026-02-01") == "Luna 1"
+}
+
 expect refusal(header) == "accepted"
 expect refusal(header + "C1,Luna,2026-01-01,\nC2,Luna,2026-01-01,") == "accepted"
 
