@@ -40,6 +40,8 @@
   below space, or is over 255 bytes. Only the first mistake is reported.
 - The table is UTF-8. Its columns may be in any order, and others are ignored. So are blank lines
   below the header. Every other row needs a cell for each column.
+- The table's separator is the comma, semicolon, tab or bar by which its header has the most of the four
+  required columns. Only if two of them tie do the first rows have a say.
 - The column `recovery_hours` is optional, and may appear only once. A cell is one to four ASCII digits,
   or empty for 0, and anything else refuses the table, with or without tracks. Only spaces may be around
   the digits, and not tabs.

@@ -238,15 +238,25 @@ spec fn Row.has_cells(self, cells: Cells, names: [Text]) -> Bool {
 
 spec fn cells_in(reader: csv.Reader) -> Cells { reader.row.map(cell => cell.bytes) }
 
+// Returns the one by which the header has the most of the required columns. The library's guess
+// goes by the rows too, which may have anything in their notes, so it only breaks a tie.
+fn separator_of(text: Str) -> csv.Separator {
+  candidates: [csv.Separator; 5] = [csv.guess_separator(text), ',', ';', '\t', '|']
+  candidates.max_by(separator => {
+    var reader = csv.reader(text, separator)
+    names = read_header(edit reader) catch csv.ParseError(_) { return 0 }
+    columns.count(column => column != hours_column and names.has(column))
+  }) else panic("there are five")
+}
+
+fn read_header(edit reader: csv.Reader) -> List<Text> {
+  if reader.next() { reader.row.map(name => name.trim().lower_ascii()) } else { [] }
+}
+
 fn read_rows(text: Str) -> List<Row> {
   // A `named_reader` would refuse a table for the columns and the blank lines that are ignored.
-  var reader = csv.reader(text, csv.guess_separator(text))
-  names: List<Text> = if reader.next() {
-    reader.row.map(name => name.trim().lower_ascii())
-  } else {
-    []
-  }
-
+  var reader = csv.reader(text, separator_of(text))
+  names = read_header(edit reader)
   for column in columns {
     match names.count(name => name == column) {
       0 if column == hours_column => {}
