@@ -33,7 +33,7 @@ test "entries that were made under earlier rules aren't believed" {
 
 // The number is written out, so that this fails if the rules are mended and it isn't raised.
 test "entries from a release that's known to have misfiled readings aren't believed" {
-  var index = Index { root: "/collars", time_name: "timestamp", rules: each(0..=4) }
+  var index = Index { root: "/collars", time_name: "timestamp", rules: each(0..=5) }
   index.entries["C1/a.csv"] = Entry.new(version(now), none, Schedule.new(), [])
   expect Index.decode(index.encode(), "/collars", "timestamp").entries.is_empty()
 }

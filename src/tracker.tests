@@ -780,3 +780,32 @@ test "whatever fails, the next run finishes a correction of the hours, or withdr
     expect helpers.refile().exit_code == 0 and flags_of("Luna") == ["capture", second, ""]
   })
 }
+
+test "the column of times ignores case beyond ASCII, in a first header and in a later one"
+    with scenarios {
+  with_one_collar(() => {
+    write_file("collars/C1/a.csv", "Čas,lat\n2026-03-04 08:00:00,60.9\n")
+    write_file(
+      "collars/C1/b.csv",
+      "čas,lat,lon\n2026-03-05 08:00:00,61.0,11.0\nČas,lon,lat\n2026-03-06 08:00:00,11.1,61.1\n",
+    )
+    expect run_command("{helpers.command} --tracks --time-column čas") == CommandResult {
+      exit_code: 1,
+      stdout: """
+        linked animals/Luna/C1/period-1/a.csv
+        wrote animals/Luna/C1/period-1/b.csv
+        wrote undated/C1/b.csv
+        wrote tracks/Luna.csv (readings 2, rows 2, flagged 0)
+        read 2 of 2 originals: 4 made, 0 removed, 0 unchanged
+
+        """,
+      stderr: "refile: some lines have no readable time: see undated/C1/b.csv\n",
+    }
+
+    expect track_lines("Luna") == [
+      "animal,collar,time_utc,flag,lat,lon",
+      "Luna,C1,2026-03-04T08:00:00Z,,60.9,",
+      "Luna,C1,2026-03-05T08:00:00Z,,61.0,11.0",
+    ]
+  })
+}
