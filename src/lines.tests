@@ -1,4 +1,5 @@
 import ./body { Body }
+import ./columns { columns_of }
 
 const noon = "2026-03-01T12:00:00Z"
 
@@ -61,6 +62,35 @@ test "the column of times is found in any case and place, however its name is qu
     ("lat,", ""),
   )
   expect Header.parse(line, name) is not none
+}
+
+// The Kelvin sign is a capital k, and a sharp s isn't two letters.
+const spellings: List<List<Text>> = [
+  ["t", "T"],
+  ["č", "Č", "c"],
+  ["k", "K", "\u{212a}"],
+  ["σ", "ς", "Σ"],
+  ["ß", "ẞ", "ss"],
+]
+
+// Each letter has its row of `spellings`, and then its choice in each of two names.
+type Letters = List<(u8, [u8; 2])> where 1 <= it.size <= 3
+
+test "the column of times matches just the names that a track's column would" (letters: Letters) {
+  names = List.filled_by(
+    2,
+    name => letters
+      .map(((letter, choices)) => {
+        row = spellings[letter % spellings.size]
+        copy row[choices[name] % row.size]
+      })
+      .join(""),
+  )
+
+  do_match = columns_of([names[0].bytes]) == columns_of([names[1].bytes])
+  for others in [copy "lat".bytes, [0xb0]] {
+    expect (Header.parse(concat([others, ",", names[0]]), names[1]) is not none) == do_match
+  }
 }
 
 // A file's columns, apart from the one with the readings' times.
