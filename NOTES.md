@@ -50,7 +50,8 @@
 - Without tracks, correcting the hours reads no original. With them, it reads those that give an animal
   readings and span a time that enters or leaves a recovery. If a reading does, its animal's other
   originals are read too.
-- Column names ignore case. Animals' names and serial numbers don't.
+- Column names ignore case, and the column of times matches as a track's columns do. Animals' names and
+  serial numbers don't ignore case.
 - Times count to the microsecond, and finer digits are dropped.
 - A reading's time needs its seconds, and a quoted cell can't span lines. Otherwise the line is undated.
 - A file whose header has only one column is taken to have commas between its cells.

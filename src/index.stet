@@ -132,7 +132,7 @@ pub data Built { digest: u64, stamp: Stamp, access: Access }
 
 // Raise this whenever a new release would file an unchanged original, or build its track,
 // differently.
-const current_rules = 5
+const current_rules = 6
 
 // Entries are by the original's path, and tracks by animal. They only hold for the same `root`,
 // time column and `rules`.

@@ -1,5 +1,6 @@
 // Understands the lines of a collar's file.
 import csv
+import unicode
 import ./cells { Cell }
 import ./times
 
@@ -28,7 +29,7 @@ pub fn Header.parse(line: [u8], time_name: Str) -> Header? {
   if line.size > max_header_size { return none }
 
   text = content_of(line)
-  if not may_have_column(text, time_name) or times.count_in(text) > 0 { return none }
+  if not has_name(text, time_name) or times.count_in(text) > 0 { return none }
 
   for separator in separators {
     names = cells_of(text, separator) else continue
@@ -40,16 +41,20 @@ pub fn Header.parse(line: [u8], time_name: Str) -> Header? {
   none
 }
 
-// Every undated line is tried as a header, and this rules out most of them without parsing them.
-fn may_have_column(text: [u8], name: Str) -> Bool {
-  // Quoting or decoding could change how such a name is spelled in `text`.
-  if name.has('"') or name.contains("\u{fffd}") { return true }
+// Whether `text` has `name` anywhere, in any case. Every undated line is tried as a header, and
+// this rules out most of them without parsing them.
+fn has_name(text: [u8], name: Str) -> Bool {
+  // Few lines or names need folding, and the others are much quicker to search as they are.
+  if text.is_ascii() and name.is_ascii() and not name.has('"') {
+    first = name.get(0) else return true
+    return has_from(text, first.lower_ascii(), name) or has_from(text, first.upper_ascii(), name)
+  }
 
-  first = name.get(0) else return true
-  has_from(text, first.lower_ascii(), name) or has_from(text, first.upper_ascii(), name)
+  (whole, part) = (unicode.fold_simple(text.utf8_lossy()), unicode.fold_simple(name))
+  whole.contains(part) or (part.has('"') and whole.contains(part.replace(`"`, `""`)))
 }
 
-// Whether `text` has `name` somewhere, in any case, with `first` as its first byte.
+// Whether `text` has `name` somewhere, ignoring ASCII case, with `first` as its first byte.
 fn has_from(text: [u8], first: u8, name: Str) -> Bool {
   var rest = text
   while rest.find(first) is some(at) {
@@ -60,7 +65,7 @@ fn has_from(text: [u8], first: u8, name: Str) -> Bool {
   false
 }
 
-fn is_named(cell: Str, name: Str) -> Bool { cell.trim().equals_no_case_ascii(name) }
+fn is_named(cell: Str, name: Str) -> Bool { unicode.equals_no_case(cell.trim(), name) }
 
 pub fn is_blank(line: [u8]) -> Bool { content_of(line).trim().is_empty() }
 
