@@ -898,3 +898,26 @@ test "commas in a table's notes aren't taken for its separator" with scenarios {
     }
   })
 }
+
+test "a failed fix with a cell too many isn't filed by the time it was received" with scenarios {
+  with_one_collar(() => {
+    header = "id,received,timestamp,lat\n"
+    failed = "2,,2026-03-11 08:00:00,,\n2,203,2026-03-11 08:00:00,,\n"
+    sound = "1,2026-03-05 09:00:00,2026-03-05 08:00:00,61.0\n"
+    write_file("collars/C1/a.csv", header + sound + failed)
+    write_file(
+      "collars/C1/b.csv",
+      "id,timestamp,lat\n1,2026-03-12 08:00:00,61.0,\n2,2026-03-13 08:00:00,61.1,\n",
+    )
+
+    expect helpers.refile() == CommandResult {
+      exit_code: 1,
+      stdout: "wrote animals/Luna/C1/period-1/a.csv\nwrote undated/C1/a.csv\n"
+        + "linked animals/Rex/C1/period-1/b.csv\n"
+        + "read 2 of 2 originals: 3 made, 0 removed, 0 unchanged\n",
+      stderr: undated_warning,
+    }
+
+    expect read_file("out/undated/C1/a.csv") == header + failed
+  })
+}

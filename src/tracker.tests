@@ -809,3 +809,34 @@ test "the column of times ignores case beyond ASCII, in a first header and in a 
     ]
   })
 }
+
+test "a time that a stray separator has parted from its offset is undated" with scenarios {
+  with_one_collar(() => {
+    write_file(
+      "collars/C1/a.csv",
+      """
+        timestamp,lat
+        2026-03-09T12:00:00+02:00,61.0
+        2026-03-10T01:00:00,+02:00,61.1
+        2026-03-10T01:30:00,500000000+02:00,61.2
+        2026-03-10T05:30:00+05,:45,61.3
+        2026-03-09T23:00:00,-08,61.4
+        2026-03-09 13:00:00,61,5
+
+        """,
+    )
+    expect refile_with_tracks() == CommandResult {
+      exit_code: 1,
+      stdout: """
+        wrote animals/Luna/C1/period-1/a.csv
+        wrote undated/C1/a.csv
+        wrote tracks/Luna.csv (readings 2, rows 2, flagged 1)
+        read 1 of 1 originals: 3 made, 0 removed, 0 unchanged
+
+        """,
+      stderr: "refile: some lines have no readable time: see undated/C1/a.csv\n",
+    }
+
+    expect flags_of("Luna") == ["", "damaged"]
+  })
+}
