@@ -23,7 +23,8 @@ expect is_at_noon(read("received\ttimestamp", "2026-04-01T00:00:00Z\t{noon}"))
 expect is_at_noon(read(`"note","timestamp"`, "\"a, \"\"b\"\"\",\"{noon}\""))
 
 test "other cells needn't be UTF-8" {
-  expect is_at_noon(read("heat,timestamp", concat([each("4", `"4"`), ",{noon},", [0xb0]])))
+  expect is_at_noon(read("heat,timestamp,unit", concat([each("4", `"4"`), ",{noon},", [0xb0]])))
+  expect is_at_noon(read("timestamp,heat", concat(["{noon},", each("4", `"4"`), ",", [0xb0]])))
 }
 
 test "a blank line or a repeated header isn't a reading" {
@@ -39,9 +40,22 @@ test "a reading that has run into a repeated header isn't taken for filler" {
   expect read("timestamp,lat", "timestamp,lat{noon},61.2") == :reading(none)
 }
 
-test "a line may have too few cells, or too many if it has only one time" {
+test "a line may have too few cells, or too many if its one time is first and is whole" {
   expect is_at_noon(read("timestamp,lat", each(noon, "{noon},61.2,", "{noon},61.2,11.4")))
+  expect is_at_noon(read("timestamp,lat", each("{noon},61.2,-11.4", "{noon},\"a,b\",+1:")))
+  expect is_at_noon(read("timestamp,lat", each("{noon},-61.2", "{noon},-61.2,")))
   expect is_at_noon(read("timestamp,received,lat", "{noon},2026-04-01T00:00:00Z"))
+}
+
+test "any other line with too many cells is undated" {
+  (header, line) = each(
+    ("lat,timestamp", "61.2,{noon},7"),
+    ("timestamp,lat", "{noon},61.2,2026-04-01 00:00:00"),
+    ("timestamp,lat", "{noon},-61.2,7"),
+    ("timestamp,lat", "{noon},+02,7"),
+    ("timestamp,lat", "{noon},\"a,b:c\",7"),
+  )
+  expect read(header, line) == :reading(none)
 }
 
 test "a column with a similar name isn't the column of times" {
@@ -163,11 +177,36 @@ test "wherever a line is cut off, the next reading is never lost or given anothe
   }
 }
 
-test "wherever a stray separator is, a reading isn't given another column's time" (layout: Layout) {
-  row = layout.row(noon)
-  for at in 0..=row.size {
-    line = layout.read_damaged("{row[..at]}{Char(layout.separator)}{row[at..]}")
-    expect line == :reading(none) or is_at_noon(line)
+// All of these are noon.
+table Spelling | text: Str {
+  utc          | "2026-03-01T12:00:00Z"
+  ahead        | "2026-03-01T17:45:00+05:45"
+  behind       | "2026-03-01T04:00:00-08"
+  fraction     | "2026-03-01T14:00:00.000+02:00"
+}
+
+test "wherever a stray separator is, a reading is never given a wrong time" (layout: Layout) {
+  for spelling in Spelling.all {
+    row = layout.row(spelling.text)
+    for at in 0..=row.size {
+      line = layout.read_damaged("{row[..at]}{Char(layout.separator)}{row[at..]}")
+      expect line == :reading(none) or is_at_noon(line)
+    }
+  }
+}
+
+test "neither a stray separator nor a cut-off line gives a failed fix a time" (layout: Layout) {
+  // A line that has only tabs is filler.
+  (earlier, failed) = (layout.row(noon), layout.row(""))
+  for at in 0..=failed.size {
+    line = layout.read_damaged("{failed[..at]}{Char(layout.separator)}{failed[at..]}")
+    expect line is :reading(none) | :filler
+  }
+
+  for size in 1..=earlier.size {
+    line = layout.read_damaged(earlier[..size] + failed)
+    expect line is :reading(none) | :filler
+      or (is_at_noon(line) and earlier[..size].contains("12:00:00"))
   }
 }
 
@@ -221,8 +260,9 @@ test "a line has a value for each name, unless it has too many cells" {
 }
 
 test "whatever is around a time, a line that's dated can be split" (before: Noise, after: Noise) {
-  header = body_below("a,timestamp,b").header
-  line = concat([before.flat_map(Odd.bytes), ",{noon},", after.flat_map(Odd.bytes)])
+  (names, cell) = each(("a,timestamp,b", ",{noon},"), ("timestamp,a,b", "{noon},"))
+  header = body_below(names).header
+  line = concat([before.flat_map(Odd.bytes), cell, after.flat_map(Odd.bytes)])
   if header.time_in(line, false) is not none {
     expect header.values_in(line, false) is none | some([_, _])
   }

@@ -71,6 +71,7 @@ pub type Lines = List<Line> where it.size <= 8
 
 pub table Format | header: Str           | separator: Str | newline: Str {
   plain          | "timestamp,lat"       | ","            | "\n"
+  southern       | "timestamp,lat"       | ","            | "\n"
   spreadsheet    | "note;Timestamp"      | ";"            | "\r\n"
   tabs           | "lat\ttimestamp\tlon" | "\t"           | "\n"
   two_times      | "sent,timestamp"      | ","            | "\r\n"
@@ -96,11 +97,11 @@ pub fn Sample.is_too_long(self, reading: Reading) -> Bool {
     and not (@may_trail() and has_one_empty_extra(some(:reading(reading))))
 }
 
-// Returns the reading on a line, unless it's too long and has two times, or the nearest header
-// above it is a changed one.
+// Returns the reading on a line, unless the nearest header above it is a changed one. If it's too
+// long, its only time has to come first, with no sign in the next cell, as only one format has it.
 pub fn Sample.dated_reading(self, at: Int) -> Reading? {
   :reading(reading) = @lines[at] else return none
-  if @format is :two_times and @is_too_long(reading) { return none }
+  if @format is not :plain and @is_too_long(reading) { return none }
 
   nearest = @lines[..at].last_where(line => line is :header_again | :other_header(_))
   if nearest is some(:other_header(_)) { none } else { reading }
@@ -109,6 +110,7 @@ pub fn Sample.dated_reading(self, at: Int) -> Reading? {
 fn Format.row(self, time: Str) -> Text {
   match self {
     :plain | :no_times => "{time},61.2"
+    :southern => "{time},-61.2"
     :spreadsheet => "\"a;b\";\"{time}\""
     :two_times => "2026-04-01 00:00:00,{time}"
     :tabs => "61,2\t{time}\t11,4"
@@ -119,6 +121,7 @@ fn Format.row(self, time: Str) -> Text {
 pub fn Format.other_cells(self) -> List<(Text, Text)> {
   match self {
     :plain | :no_times => [("lat", "61.2")]
+    :southern => [("lat", "-61.2")]
     :spreadsheet => [("note", "a;b")]
     :two_times => [("sent", "2026-04-01 00:00:00")]
     :tabs => [("lat", "61,2"), ("lon", "11,4")]
