@@ -55,11 +55,14 @@ A later line that would pass as a header, and isn't a repeat of the first, is un
 reading below it, until the first header is repeated. But a later header with no column of times can't
 be told from a damaged line: it's undated, and the lines below it are still read by the first header.
 
-A line with more cells than the header, and more than one time, is undated too. But some collars end
-every line with a separator, and the first line below the header that's neither blank nor a repeat of
-it settles that for its file. If it has exactly one more cell than the header, and that cell is empty,
-then any line of the file may have one such cell. Damage to that first line can fool this rule, either
-way: sound readings may be undated, or a damaged line may be filed by the wrong time.
+A line with more cells than the header only keeps its time if the column of times is the header's first,
+the line has no other time, and its second cell has no `+`, `-` or `:`. Any other is undated.
+
+But some collars end every line with a separator, and the first line below the header that's neither
+blank nor a repeat of it settles that for its file. If it has exactly one more cell than the header, and
+that cell is empty, then any line of the file may have one such cell, which isn't one too many. Damage to
+that first line can fool this rule, either way: sound readings may be undated, or a damaged line may be
+filed by the wrong time.
 
 ## What comes out
 OUT has to be new, empty or from an earlier run, on a disk that has symbolic links.
@@ -68,7 +71,7 @@ OUT has to be new, empty or from an earlier run, on a disk that has symbolic lin
 |-|-|
 | `animals/ANIMAL/COLLAR/period-N/FILE` | Readings from the Nth time that this animal wore this collar |
 | `unworn/COLLAR/FILE` | Workshop tests, and readings after a collar came off |
-| `undated/COLLAR/FILE` | Lines with no readable time, damaged lines with two times, changed headers and the readings below them, and whole files with no column of times |
+| `undated/COLLAR/FILE` | Lines with no readable time, most lines with too many cells, changed headers and the readings below them, and whole files with no column of times |
 | `tracks/ANIMAL.csv` | With `--tracks`, a copy of all the animal's readings, joined and in order of time |
 | `set-aside/N/…` | Files that were found in those folders, but that no original accounts for, such as your own notes and links, or the pieces of a lost original. They're yours to keep or delete |
 | `.refile/index` | A cache. Without it, the next run reads every original, and sets aside any links to where COLLARS used to be, and tracks that were made with another column of times |

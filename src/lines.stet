@@ -88,11 +88,15 @@ pub fn Header.time_in(self, line: [u8], may_trail: Bool) -> Moment? {
   text = content_of(line)
   if needs_parsing(text) {
     row = try cells_of(text, @separator)
-    if @is_ambiguous(text, row.size, may_trail) { return none }
+    if @is_too_long(text, row.size, may_trail) and not @keeps_time(text, row[1]) { return none }
     return times.of_reading((try row.get(@time_column)).trim())
   }
 
-  if @is_ambiguous(text, @count_plain_cells(text), may_trail) { return none }
+  if @is_too_long(text, @count_plain_cells(text), may_trail) {
+    second_cell = text.split(@separator).get(1) else panic("a header has at least one cell")
+    if not @keeps_time(text, second_cell) { return none }
+  }
+
   times.of_reading((try text.split(@separator).get(@time_column)).trim())
 }
 
@@ -109,7 +113,7 @@ pub fn Header.values_in(self, line: [u8], may_trail: Bool) -> List<Cell>? {
   // The csv library drops a second byte-order mark, so do as it did when the time was found.
   unmarked = if needs_parsing(text) { text.strip_prefix("\u{feff}") else text } else { text }
   var found = cells_as_bytes(unmarked, @separator)
-  if found.size > @columns and not (may_trail and @is_trailing(text, found.size)) { return none }
+  if @is_too_long(text, found.size, may_trail) { return none }
 
   found.truncate(@columns)
   found.grow_to(@columns, [])
@@ -140,12 +144,17 @@ fn Header.is_trailing(self, text: [u8], cell_count: Int) -> Bool {
   cell_count == @columns + 1 and (text.strip_suffix(`""`) else text).ends_with([@separator])
 }
 
-// A line with too many cells may be two readings that ran together, or have a stray separator that
-// moved another time into the column of times. If it has only one time, neither does any harm.
-fn Header.is_ambiguous(self, text: [u8], cell_count: Int, may_trail: Bool) -> Bool {
-  cell_count > @columns
-    and not (may_trail and @is_trailing(text, cell_count))
-    and times.count_in(text) > 1
+fn Header.is_too_long(self, text: [u8], cell_count: Int, may_trail: Bool) -> Bool {
+  cell_count > @columns and not (may_trail and @is_trailing(text, cell_count))
+}
+
+// Whether the time on a line with too many cells can still be trusted. A stray separator may have
+// moved any cell but the first, or have parted that one from its offset. And a line with another
+// time may be two readings that ran together.
+fn Header.keeps_time(self, text: [u8], second_cell: [u8]) -> Bool {
+  @time_column == 0
+    and not second_cell.any(byte => byte is '+' | '-' | ':')
+    and times.count_in(text) <= 1
 }
 
 // Returns none unless `text` is one whole row of CSV.
