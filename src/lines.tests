@@ -177,6 +177,64 @@ test "wherever a line is cut off, the next reading is never lost or given anothe
   }
 }
 
+test "wherever a download is cut off, nothing below the next one's changed header is dated" (
+  layout: Layout,
+  position: u8,
+  is_quoted: Bool,
+  has_capitals: Bool,
+) {
+  // The next download has the same columns, but may put its time elsewhere.
+  var names = (layout.before + layout.after).map(column => copy column.title)
+  if names.is_empty() { return }  // A lone name is never a whole cell once it has run in.
+  names.insert(position % (names.size + 1), if has_capitals { "TIMESTAMP" } else { "timestamp" })
+  header =
+    names.map(name => if is_quoted { "\"{name}\"" } else { name }).join("{Char(layout.separator)}")
+  if header == layout.header() { return }
+
+  (cut, sound) = (layout.row("2026-02-01 08:00:00"), layout.row(noon))
+  for size in 1..=cut.size {
+    var body = body_below(layout.header())
+    expect is_at_noon(body.read(sound))
+    for line in [cut[..size] + header, sound, cut[..size] + layout.header(), sound] {
+      expect body.read(line) == :reading(none)
+    }
+
+    expect body.read(layout.header()) == :filler and is_at_noon(body.read(sound))
+  }
+}
+
+test "a damaged line is a changed header if it has the time's name, and any name as a cell" {
+  header = "čas,\"lat; deg\",lon,,Höhe"
+  (line, is_changed) = each(
+    ("{noon},1,2,3,4čas,lon", true),
+    ("{noon},1,2,3,4ČAS,x, \" HÖHE\" \r\n", true),
+    ("{noon},\"1,x,čas,y", true),
+    ("{noon},1\"čas\",\"lat; deg\"", true),
+    ("2026-03čas;x;lon", true),
+    ("2026-03čas\tlon", true),
+    ("{noon},1,2,3,4{header.upper_ascii()}", true),
+    ("{noon},1,2,3,4{header},x", true),
+    ("{noon},1,2,3,4{header}\r\n", false),
+    ("{noon},1,2,3,4čas,,\"\", ", false),
+    ("{noon},1,2,3,4čas,longitude,a lon", false),
+    ("{noon},1,2,3,4time,lon", false),
+    ("{noon},čas,lon,3,4", false),
+    ("{noon},čas,lon,3,4,", false),
+  )
+  var body = Body.new(Header.parse(header, "Čas") else panic("that's a header"), "Čas")
+  expect is_at_noon(body.read("{noon},1,2,3,4,"))
+
+  _ = body.read(line)
+  expect is_at_noon(body.read("{noon},1,2,3,4")) != is_changed
+}
+
+test "a header that has run in is noticed among bytes that aren't UTF-8, and past a mebibyte" {
+  var body = body_below("timestamp,lat")
+  filling = List.filled(each(1, max_header_size), u8(0xff))
+  expect body.read(concat(["{noon},", filling, "lat,timestamp"])) == :reading(none)
+  expect body.read("{noon},61.2") == :reading(none)
+}
+
 // All of these are noon.
 table Spelling | text: Str {
   utc          | "2026-03-01T12:00:00Z"

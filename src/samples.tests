@@ -58,15 +58,26 @@ pub fn Reading.time(self) -> Text {
   local + @zone.suffix
 }
 
-// Each of these would pass on a file's first line, and none is a format's own header.
+// None of these is a format's own header. The last two have run into a reading, and the others
+// would pass on a file's first line.
 pub table Change | header: Str {
   columns        | "received,timestamp"
   separator      | "timestamp;lat"
   capitals       | "TIMESTAMP,LAT"
   quotes         | "\u{feff}\"timestamp\",\"lat\""
+  run_in         | "2026-03-03T12:00:00Z,61.2lon,timestamp,lat,dop"
+  run_in_quotes  | "2026-03-03T12:0\"lat\",\"Timestamp\""
 }
 
-pub type Line = reading(Reading) | date_only | cut_off | blank | header_again | other_header(Change)
+pub type Line =
+  | reading(Reading)
+  | date_only
+  | cut_off
+  | blank
+  | header_again
+  | run_in_header_again
+  | other_header(Change)
+
 pub type Lines = List<Line> where it.size <= 8
 
 pub table Format | header: Str           | separator: Str | newline: Str {
@@ -141,6 +152,7 @@ pub fn Sample.line_text(self, at: Int) -> Text {
     :cut_off => copy @format.row("2026-03-03T12:00:00Z")[..12]
     :blank => " "
     :header_again => copy @format.header
+    :run_in_header_again => @format.row("2026-03-03T12:00:00?") + @format.header
     :other_header(change) => copy change.header
   }
 
