@@ -1,6 +1,9 @@
 # Notes
 
 ## Open questions
+- **To find a header that has run into a line, does "split at every separator" mean the file's own, or
+  commas, semicolons and tabs alike?** A name counts if it's a whole cell either way, since the next
+  download may use another separator. That errs toward `undated`, where there's a warning.
 - **Should a track be kept if someone has typed `capture` into it by hand?** It's deleted and rebuilt,
   as it is for a typed `conflict`, since that looks just like a track from before the hours were
   corrected. Before `capture` was a flag, such a file was set aside. Any other word there still is.

@@ -51,9 +51,14 @@ read 1 of 1 originals: 1 made, 1 removed, 1 unchanged
 
 A time with no offset is in UTC. A reading at the instant of a handover belongs to the later period.
 
-A later line that would pass as a header, and isn't a repeat of the first, is undated. So is every
-reading below it, until the first header is repeated. But a later header with no column of times can't
-be told from a damaged line: it's undated, and the lines below it are still read by the first header.
+A later line that would pass as a header, and isn't a repeat of the first, is a changed header. It's
+undated, and so is every reading below it, until the first header is repeated.
+
+A header may also have run into the line above. So a line that's undated or has too many cells is a changed
+header too if, ignoring case, it has the name of the column of times anywhere, and one of the first header's
+names as a whole cell. For this, the line is split at every separator, and quotes, outer spaces and empty
+names are ignored. A line that ends with the first header's very text neither starts nor ends a change by
+this rule.
 
 A line with more cells than the header only keeps its time if the column of times is the header's first,
 the line has no other time, and its second cell has no `+`, `-` or `:`. Any other is undated.

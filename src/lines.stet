@@ -13,6 +13,9 @@ pub type Header {
   separator: csv.Separator,
   columns: Size,
   time_column: Size,
+  time_name: Text,
+  // The names that aren't empty, `loosened` and without outer spaces.
+  loose_names: Set<Text>,
 }
 
 // Parsing a line can take 45 times its size in memory, and some files are all one line. This is
@@ -20,6 +23,7 @@ pub type Header {
 pub const max_header_size = 1 << 20
 
 const separators: [csv.Separator; 3] = [',', ';', '\t']
+const any_separator = ascii_set_where(byte => separators.any(separator => separator == byte))
 
 // Returns none unless `line` has exactly one column called `time_name`. A line with a time in it
 // isn't a header, since a reading may have run into it.
@@ -35,7 +39,10 @@ pub fn Header.parse(line: [u8], time_name: Str) -> Header? {
     names = cells_of(text, separator) else continue
     time_column = names.find_where(name => is_named(name, time_name)) else continue
     if names.count(name => is_named(name, time_name)) > 1 { return none }
-    return Header { text, separator, columns: names.size, time_column }
+
+    loose_names =
+      Set.of(names.map(name => copy loosened(name).trim()).filter(name => not name.is_empty()))
+    return Header { text, separator, columns: names.size, time_column, time_name, loose_names }
   }
 
   none
@@ -71,6 +78,22 @@ pub fn is_blank(line: [u8]) -> Bool { content_of(line).trim().is_empty() }
 
 pub fn Header.is_repeated_by(self, line: [u8]) -> Bool { content_of(line) == @text }
 
+// Whether a different header seems to have run into `line`, if that's undated or has too many
+// cells. Its first name is then part of another cell, and its quotes may be out of step.
+pub fn Header.is_changed_within(self, line: [u8]) -> Bool {
+  text = content_of(line)
+  if not has_name(text, @time_name) or text.ends_with(@text) { return false }
+
+  // The new header may have another separator, but so may one of this header's names.
+  loose = loosened(text.utf8_lossy())
+  loose.split(@separator).any(cell => {
+    @loose_names.has(cell.trim())
+      or cell.split_in(any_separator).any(part => @loose_names.has(part.trim()))
+  })
+}
+
+fn loosened(text: Str) -> Text { unicode.fold_simple(text).replace(`"`, "") }
+
 // Whether `line` has exactly one more cell than the header, and that last cell is empty.
 pub fn Header.has_trailing_separator(self, line: [u8]) -> Bool {
   text = content_of(line)
@@ -88,13 +111,13 @@ pub fn Header.time_in(self, line: [u8], may_trail: Bool) -> Moment? {
   text = content_of(line)
   if needs_parsing(text) {
     row = try cells_of(text, @separator)
-    if @is_too_long(text, row.size, may_trail) and not @keeps_time(text, row[1]) { return none }
+    if @is_too_long(text, row.size, may_trail) and not @keeps_time(line, row[1]) { return none }
     return times.of_reading((try row.get(@time_column)).trim())
   }
 
   if @is_too_long(text, @count_plain_cells(text), may_trail) {
     second_cell = text.split(@separator).get(1) else panic("a header has at least one cell")
-    if not @keeps_time(text, second_cell) { return none }
+    if not @keeps_time(line, second_cell) { return none }
   }
 
   times.of_reading((try text.split(@separator).get(@time_column)).trim())
@@ -150,11 +173,12 @@ fn Header.is_too_long(self, text: [u8], cell_count: Int, may_trail: Bool) -> Boo
 
 // Whether the time on a line with too many cells can still be trusted. A stray separator may have
 // moved any cell but the first, or have parted that one from its offset. And a line with another
-// time may be two readings that ran together.
-fn Header.keeps_time(self, text: [u8], second_cell: [u8]) -> Bool {
+// time may be two readings that ran together. A changed header never has a time.
+fn Header.keeps_time(self, line: [u8], second_cell: [u8]) -> Bool {
   @time_column == 0
     and not second_cell.any(byte => byte is '+' | '-' | ':')
-    and times.count_in(text) <= 1
+    and times.count_in(line) <= 1
+    and not @is_changed_within(line)
 }
 
 // Returns none unless `text` is one whole row of CSV.
