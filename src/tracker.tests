@@ -911,3 +911,33 @@ test "neither a failed fix nor a repeat that has run in is taken for a changed h
     }
   })
 }
+
+fn append(text: Str) {
+  main_host().run_function(() => file_details.append("collars/C1/a.csv", text, 0o644))
+}
+
+test "a reading that arrives once its original is filed is left for the next run" with scenarios {
+  set_time_limit(120s)
+  with_one_collar(() => {
+    for name in ["a", "b"] { write_file("collars/C1/{name}.csv", readings([5, 15])) }
+    scenarios.wait(1m)
+
+    (result, was_added) = sim.pause_at_file_operation(
+      each(1..=200),
+      1m,
+      () => refile_with_tracks(),
+      _ => {
+        // This is the first piece of the second original.
+        if read_file("out/.refile/drafts/2") is none { return false }
+        append("2026-03-06T00:00:00Z,61.6\n")
+        true
+      },
+    )
+
+    if was_added == true {
+      expect lines_of(result)[4] == "wrote tracks/Luna.csv (readings 2, rows 1, flagged 0)"
+      expect lines_of(helpers.refile())[1]
+        == "wrote tracks/Luna.csv (readings 3, rows 2, flagged 0)"
+    }
+  })
+}
