@@ -941,3 +941,85 @@ test "a reading that arrives once its original is filed is left for the next run
     }
   })
 }
+
+// Why a run has to read the original.
+type Occasion = first_run | first_tracks | new_handover | new_hours
+
+// Its last line is still arriving.
+const unfinished = "timestamp,lat\n2026-03-05T00:00:00Z,61.5\n2026-03-15T00:00:00Z,61.1"
+
+fn set_up(occasion: Occasion, option: Str) {
+  main_host().run_function(() => io.remove_tree("out"))
+  write_file("collars/C1/a.csv", unfinished)
+  scenarios.wait(3s)
+
+  (handover, hours) = (if occasion is :new_handover { 4 } else { 10 }, Int(occasion is :new_hours))
+  set_rex("2026-03-{handover.zero_pad(2)}", 999 * hours)
+  match occasion {
+    :first_run => {}
+    :first_tracks => expect helpers.refile().exit_code == 0
+    :new_handover | :new_hours => expect run_command(helpers.command + option).exit_code == 0
+  }
+
+  set_rex("2026-03-10", 0)
+}
+
+fn set_rex(fitted: Str, hours: Int) {
+  set_table_with_hours(["C1,Luna,2026-03-02,{fitted},", "C1,Rex,{fitted},,{hours}"])
+}
+
+// Changes the original before each of a run's file operations in turn. The run has to stop with
+// nothing changed, or leave what a fresh start would from before the change or from after it.
+// Returns how many of the runs stopped.
+fn count_stops(occasion: Occasion, option: Str, change: concurrent fn()) -> Int {
+  command = helpers.command + option
+  fresh = [false, true].map(is_changed => {
+    set_up(:first_run, option)
+    if is_changed { change() }
+    expect run_command(command).exit_code == 0
+    files_in("out")
+  })
+
+  var stops = 0, operation = 0
+  loop {
+    operation += 1
+    set_up(occasion, option)
+    before = files_in("out")
+    (result, changed) =
+      sim.pause_at_file_operation(operation, 1m, () => run_command(command), _ => change())
+    if changed is none { return stops }
+
+    if result.exit_code == 3 {
+      expect files_in("out") == before
+      stops += 1
+    } else {
+      expect fresh.has(helpers.trees_in(files_in("out")))
+    }
+
+    // Once its last value is finished or rewritten, an old track is set aside.
+    next = run_command(command)
+    expect next.exit_code == u8(next.stderr.contains("kept set-aside/"))
+    expect helpers.trees_in(files_in("out")) == fresh[1]
+  }
+}
+
+test "lines that are appended stop a run with tracks no more often than one without"
+    with scenarios {
+  set_time_limit(120s)
+  with_one_collar(() => {
+    occasion = each(Occasion.all)
+    arrival = "5\n2026-03-06T00:00:00Z,61.6\n2026-03-16T00:00:00Z,61.16\n"
+    expect count_stops(occasion, " --tracks", () => append(arrival))
+      == count_stops(occasion, "", () => append(arrival))
+  })
+}
+
+test "a rewrite of the readings that a run is using stops it, even if the file only grows"
+    with scenarios {
+  set_time_limit(120s)
+  with_one_collar(() => {
+    rewritten = unfinished.replace("61.", "62.") + "\n2026-03-16T00:00:00Z,62.16\n"
+    occasion = each(Occasion.all)
+    expect count_stops(occasion, " --tracks", () => write_file("collars/C1/a.csv", rewritten)) > 0
+  })
+}
