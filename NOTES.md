@@ -72,11 +72,14 @@
   they can be read. A link in the trees to something under such a name is set aside, unless that's seen
   to be gone. That includes links that an earlier release made into `lost+found`. Links, pipes and
   files outside a collar's folder are skipped with a warning.
-- If an original can't be read, or changes while it's read, the run stops before the trees change.
+- If an original can't be read, or changes while it's being filed, the run stops before the trees change.
+- When an original is read for tracks, what's been appended since it was filed is left out, even the rest
+  of an unfinished last line. The run only stops if the bytes that it's using are no longer the same, or
+  if the original's permissions change between two such reads.
 - An original that changed less than 2 s before a run is read again by the next run.
 - A piece is read-only, and has its original's read permissions and ACL, with the same owner and
   group where the user may give them. If the group matters and can't be given, only the user can read
-  the piece. Whenever an original is read again, as it is after its permissions change, a piece is
+  the piece. Whenever an original is filed again, as it is after its permissions change, a piece is
   rebuilt if a new one would have other permissions. Folders follow the umask, so restrict OUT itself
   if COLLARS is restricted.
 - An outdated piece is deleted only if its original still has all of its lines, in the same order, and

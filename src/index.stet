@@ -1,6 +1,7 @@
 // What the last run found in each original, so that the next needn't read it again. This is only a
 // cache. An entry is checked against the disk and the table before it's believed.
 import bytes { Bytes }
+import file_details
 import io
 import system { FileTime }
 import unix { Metadata }
@@ -26,12 +27,23 @@ pub fn Version.of(file: Metadata) -> Version {
   }
 }
 
+// Fails if a digest has shown that `file` no longer has what was filed from this version. If it's
+// still this version, it's the index that's wrong, and failing would stop every run.
+pub fn Version.fail_if_rewritten(self, file: io.File, has_same_digest: Bool) {
+  if not has_same_digest and Version.of(file_details.metadata_of(file)) != self {
+    fail file.error(:changed)
+  }
+}
+
 // Two writes within one tick of the disk's clock get the same time. The coarsest clocks tick in 2
 // s.
 const longest_tick = 2s
 
 // Returns true if any write after `now` is sure to make a different version.
 pub fn Version.is_settled(self, now: Moment) -> Bool { @changed < FileTime.of(now - longest_tick) }
+
+// The bytes of an original that were filed. More may have been appended since.
+pub data Extent { size: Size = 0, digest: u64 = 0 }
 
 // A file in the trees.
 pub data Filed { path: Text, stamp: Stamp }
@@ -45,6 +57,7 @@ pub data Entry {
   filed: List<Filed>,
   shares: List<Share> = [],
   recoveries: List<Span> = [],
+  extent: Extent = Extent {},
 }
 
 pub fn Entry.new(
@@ -53,6 +66,7 @@ pub fn Entry.new(
   schedule: Schedule,
   filed: [Filed],
   shares: [Share] = [],
+  extent: Extent = Extent {},
 ) -> Entry {
   Entry {
     version,
@@ -61,6 +75,7 @@ pub fn Entry.new(
     filed,
     shares,
     recoveries: recoveries_during(span, schedule),
+    extent,
   }
 }
 
@@ -104,7 +119,7 @@ pub proof fn current_entry_has_same_places(
   time: Moment,
 ) {
   require span.has(time)
-  claim if entry == Entry.new(entry.version, span, before, entry.filed, entry.shares)
+  claim if entry == Entry.new(entry.version, span, before, entry.filed, entry.shares, entry.extent)
       and entry.is_current(version, after, files) {
     before.place_at(time) == after.place_at(time)
   }
@@ -121,7 +136,7 @@ pub proof fn believed_shares_have_same_recoveries(
   time: Moment,
 ) {
   require span.has(time), not entry.shares.is_empty()
-  claim if entry == Entry.new(entry.version, span, before, entry.filed, entry.shares)
+  claim if entry == Entry.new(entry.version, span, before, entry.filed, entry.shares, entry.extent)
       and not entry.needs_shares(after) {
     before.has_recovery_at(time) == after.has_recovery_at(time)
   }

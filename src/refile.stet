@@ -6,7 +6,7 @@ import ./archive { Archive }
 import ./division { Division }
 import ./excerpt { is_excerpt }
 import ./fittings { Fittings }
-import ./index { Entry, Filed, Index, Stamp, Version }
+import ./index { Entry, Extent, Filed, Index, Stamp, Version }
 import ./layout { Original }
 import ./output { Draft, Outdated, Output }
 import ./periods { Place, Schedule }
@@ -159,29 +159,38 @@ fn Job.prepare(edit self, originals: [Original], table: Fittings) -> Outdated {
 fn Job.refresh(edit self, original: Original, schedule: Schedule, known: read Entry?) -> Entry {
   // This comes before the reading, so that a write in between is noticed by the next run.
   version = @archive.version_of(original)
-  if known is some(entry)
-      and entry.is_current(version, schedule, @output.files)
-      and not (@output.keeps_tracks and entry.needs_shares(schedule)) {
+  if known is some(entry) and entry.is_current(version, schedule, @output.files) {
     for filed in entry.filed { _ = @keep(filed.path) }
-    return entry
+    if not @needs_shares(entry, schedule) { return entry }
+    return @with_shares(entry, @open(original), schedule)
   }
 
-  @file(original, version, schedule)
-}
-
-fn Job.file(edit self, original: Original, version: Version, schedule: Schedule) -> Entry {
-  @originals_read += 1
-  source = @archive.open_file(original)
-  source.fail_if_changed(() => {
+  source = @open(original)
+  entry = source.fail_if_changed(() => {
     found = survey.of_file(source, @time_name, schedule)
     filed = @want_files(original, source, found.division)
-    var entry = Entry.new(version, found.span, schedule, filed)
-    if @output.keeps_tracks and entry.needs_shares(schedule) {
-      entry.shares = shares.of_file(source, @time_name, schedule)
-    }
-
-    entry
+    extent = Extent { size: found.division.size, digest: found.hash.digest() }
+    Entry.new(version, found.span, schedule, filed, extent: extent)
   })
+
+  if @needs_shares(entry, schedule) { @with_shares(entry, source, schedule) } else { entry }
+}
+
+fn Job.open(edit self, original: Original) -> io.File {
+  @originals_read += 1
+  @archive.open_file(original)
+}
+
+fn Job.needs_shares(self, entry: Entry, schedule: Schedule) -> Bool {
+  @output.keeps_tracks and entry.needs_shares(schedule)
+}
+
+// This is outside `fail_if_changed`, so that tracks give appended lines no more chance to stop a
+// run.
+fn Job.with_shares(self, entry: Entry, source: io.File, schedule: Schedule) -> Entry {
+  (found, digest) = shares.of_file(source, entry.extent.size, @time_name, schedule)
+  entry.version.fail_if_rewritten(source, has_same_digest: digest == entry.extent.digest)
+  Entry.new(entry.version, entry.span, schedule, entry.filed, found, entry.extent)
 }
 
 // Links the original if all of its readings go to one place, and otherwise divides it.

@@ -1,13 +1,14 @@
 // Works out where each line of an original belongs.
 import io
+import xxh { Xxh64 }
 import ./body { Body, has_changed_header, meaning_at, starts_line }
 import ./division { Division }
 import ./line_reader { buffer_line, line_at, line_end }
 import ./lines { Header, Line }
 import ./periods { Place, Schedule, Span }
 
-// `span` is none if no reading has a time.
-pub data Survey { division: Division, span: Span? = none }
+// `span` is none if no reading has a time. `hash` covers the whole file, if it has a header.
+pub data Survey { division: Division, span: Span? = none, hash: Xxh64 = Xxh64.new() }
 
 // Whether the line from `start` to `end` goes, whole, to where its time belongs.
 spec fn Survey.has_line(self, line: Line, start: Int, end: Int, schedule: Schedule) -> Bool {
@@ -73,9 +74,10 @@ pub fn of_file(file: io.File, time_name: Str, schedule: Schedule) -> Survey {
   header_size = buffer_line(edit reader, limit: lines.max_header_size + 1)
   header =
     Header.parse(reader.buffered()[..header_size], time_name) else return wholly_undated(size)
-  reader.skip(header_size)
 
   var survey = Survey { division: Division.new(header_size) }, body = Body.new(header, time_name)
+  survey.hash.add(reader.buffered()[..header_size])
+  reader.skip(header_size)
   loop {
     invariant reader.name == file.name
       and reader.end == size
@@ -119,6 +121,7 @@ pub fn of_file(file: io.File, time_name: Str, schedule: Schedule) -> Survey {
     }
 
     survey.add(body.read(reader.buffered()[..line_size]), reader.position() + line_size, schedule)
+    survey.hash.add(reader.buffered()[..line_size])
     reader.skip(line_size)
   }
 }

@@ -7,6 +7,7 @@ import ./joining { Row, Values }
 import ./lines { Header }
 import ./periods { Schedule }
 import ./scan { Scan }
+import ./shares { Sums }
 
 pub const first_columns: List<Text> = ["animal", "collar", "time_utc", "flag"]
 
@@ -34,13 +35,14 @@ pub data Tally { readings: Int, rows: Int = 0, flagged: Int = 0 }
 
 pub fn Track.new(animal: Str) -> Track { Track { animal } }
 
-// Adds the animal's readings from an original that has some. The order of these calls is the order
-// in which columns and conflicting rows are met.
-pub fn Track.add(edit self, collar: Str, schedule: Schedule, take scan: Scan) {
+// Adds the animal's readings from an original that has some, here and to `taken`. The order of
+// these calls is the order in which columns and conflicting rows are met.
+pub fn Track.add(edit self, collar: Str, schedule: Schedule, take scan: Scan, edit taken: Sums) {
   header = scan.header()
   var source = Source { collar, header, positions: @add_columns(header.names()) }
   scan.each_dated(dated => {
     if schedule.wearer_at(dated.time) is some(wearer) and wearer.animal == @animal {
+      taken.add(dated, wearer)
       start = source.text.size
       source.text.extend(dated.line)
       source.may_trail = dated.may_trail

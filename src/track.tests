@@ -1,4 +1,5 @@
 import system { FakeDisk }
+import ./access { Access }
 import ./fittings
 
 with Fs, Disk, FileInfo, FileControl = FakeDisk.new()
@@ -12,7 +13,9 @@ fn track_of(files: [(Str, [u8])], animal: Str = "Luna") -> List<u8> {
   for (collar, contents) in files {
     io.save("data", contents)
     file = io.open("data")
-    track.add(collar, schedules["C"], Scan.open(file, "timestamp") else panic("it has a header"))
+    scan = Scan.open(file, "timestamp") else panic("it has a header")
+    var taken = Sums.new(Access.of(file), scan.header())
+    track.add(collar, schedules["C"], scan, edit taken)
   }
 
   track.finish().0

@@ -1,5 +1,4 @@
 // Works out which tracks a run has to write, and drafts them.
-import file_details
 import io
 import system
 import xxh
@@ -12,7 +11,7 @@ import ./old_track { OldTrack }
 import ./output { Output }
 import ./periods { Span }
 import ./scan { Scan }
-import ./shares { Share }
+import ./shares { Share, Sums }
 import ./track { Tally, Track }
 
 pub type Tracker {
@@ -98,13 +97,15 @@ fn Tracker.rebuild(
   for source in sources {
     file = @open(source.at, archive)
     known = @originals[source.at]
-    var scan = Scan.open(file, @time_name) else fail file.error(:changed)
-    scan.narrow(source.share.start, source.share.end)
-    track.add(known.original.collar, table[known.original.collar], scan)
-    _ = accesses.add(Access.of(file))
+    access = Access.of(file)
+    var scan = Scan.open(file, @time_name, end: source.share.end) else fail file.error(:changed)
+    scan.skip_to(source.share.start)
+    var taken = Sums.new(access, scan.header())
+    track.add(known.original.collar, table[known.original.collar], scan, edit taken)
+    _ = accesses.add(access)
 
-    // The tracks have to agree with the trees, which were planned from this version.
-    if Version.of(file_details.metadata_of(file)) != known.version { fail file.error(:changed) }
+    // The file may have grown, but the track has to have the very readings that were filed.
+    known.version.fail_if_rewritten(file, has_same_digest: taken.shares() == [source.share])
   }
 
   path = layout.track_path(animal)

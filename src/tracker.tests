@@ -1,4 +1,5 @@
 // These tests run the real main with tracks, on a simulated machine.
+import file_details
 import sim
 import server/scenarios { CommandResult, main_host, read_file, run_command, write_file }
 import ./helpers { files_in, readings, set_table, set_table_with_hours }
@@ -1021,5 +1022,21 @@ test "a rewrite of the readings that a run is using stops it, even if the file o
     rewritten = unfinished.replace("61.", "62.") + "\n2026-03-16T00:00:00Z,62.16\n"
     occasion = each(Occasion.all)
     expect count_stops(occasion, " --tracks", () => write_file("collars/C1/a.csv", rewritten)) > 0
+  })
+}
+
+test "a wrong digest in the index isn't taken for a rewrite, which would stop every run"
+    with scenarios {
+  with_one_collar(() => {
+    set_up(each(:first_tracks, :new_hours), " --tracks")
+    saved = scenarios.read_file_bytes("out/.refile/index") else panic("a run has saved it")
+    var damaged = index.Index.decode(saved, "/here/collars", "timestamp")
+    edit entry = damaged.entries["C1/a.csv"]
+    entry.extent.digest = 0
+    for edit share in entry.shares { share.digest = 0 }
+    write_file("out/.refile/index", damaged.encode())
+
+    if each(false, true) { set_rex("2026-03-10", 999) }
+    expect refile_with_tracks().exit_code == 0 and files_in("out/tracks") == fresh_tracks("fresh")
   })
 }
