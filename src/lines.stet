@@ -52,13 +52,18 @@ pub fn Header.parse(line: [u8], time_name: Str) -> Header? {
 // this rules out most of them without parsing them.
 fn has_name(text: [u8], name: Str) -> Bool {
   // Few lines or names need folding, and the others are much quicker to search as they are.
-  if text.is_ascii() and name.is_ascii() and not name.has('"') {
+  if name.is_ascii() and not name.has('"') and not has_folding_to_ascii(text) {
     first = name.get(0) else return true
     return has_from(text, first.lower_ascii(), name) or has_from(text, first.upper_ascii(), name)
   }
 
   (whole, part) = (unicode.fold_simple(text.utf8_lossy()), unicode.fold_simple(name))
   whole.contains(part) or (part.has('"') and whole.contains(part.replace(`"`, `""`)))
+}
+
+// The long s and the Kelvin sign are the only other characters that fold to ASCII letters.
+fn has_folding_to_ascii(text: [u8]) -> Bool {
+  not text.is_ascii() and (text.contains("\u{17f}") or text.contains("\u{212a}"))
 }
 
 // Whether `text` has `name` somewhere, ignoring ASCII case, with `first` as its first byte.
