@@ -4,9 +4,6 @@
 - **To find a header that has run into a line, does "split at every separator" mean the file's own, or
   commas, semicolons and tabs alike?** A name counts if it's a whole cell either way, since the next
   download may use another separator. That errs toward `undated`, where there's a warning.
-- **Should a track be kept if someone has typed `capture` into it by hand?** It's deleted and rebuilt,
-  as it is for a typed `conflict`, since that looks just like a track from before the hours were
-  corrected. Before `capture` was a flag, such a file was set aside. Any other word there still is.
 
 ## Rules that must always hold
 1. Every reading lands in exactly one place, byte for byte: none is lost, and none is filed twice.
@@ -28,6 +25,10 @@
     flag. A recovery starts at its fitting and lasts `recovery_hours`, or until its removal if that's
     sooner. Its first instant is inside it, and the instant at which it ends isn't.
 14. Apart from that flag, the hours change nothing in a track or in the trees.
+15. Lines that are appended during a run stop it only where they would without tracks. A rewrite of the
+    readings that it's using stops it.
+16. Once data stops arriving, the next run leaves the trees and tracks as a fresh start would. So does the
+    first run of a release that files differently.
 
 ## Other rules
 - The collars' files are CSV with a column of times. Any other file is kept whole in `undated/`.
@@ -59,8 +60,6 @@
 - A reading's time needs its seconds, and a quoted cell can't span lines. Otherwise the line is undated.
 - A file whose header has only one column is taken to have commas between its cells.
 - A trailing separator's empty cell may be `""`, but one with a space in it isn't empty.
-- Two readings that ran together may go unnoticed if between them they have no more cells than are
-  allowed.
 - A first line with a time in it, or of more than 1 MiB, isn't a header, so that whole file is undated.
 - A collar that isn't in the table is unworn throughout. A collar in the table that has no files gets
   a note, which doesn't change the exit code.
@@ -73,9 +72,8 @@
   to be gone. That includes links that an earlier release made into `lost+found`. Links, pipes and
   files outside a collar's folder are skipped with a warning.
 - If an original can't be read, or changes while it's being filed, the run stops before the trees change.
-- When an original is read for tracks, what's been appended since it was filed is left out, even the rest
-  of an unfinished last line. The run only stops if the bytes that it's using are no longer the same, or
-  if the original's permissions change between two such reads.
+- A track leaves out what's been appended since its original was filed, even the rest of an unfinished
+  last line. A change to an original's permissions during a run with tracks may stop it, as a rewrite does.
 - An original that changed less than 2 s before a run is read again by the next run.
 - A piece is read-only, and has its original's read permissions and ACL, with the same owner and
   group where the user may give them. If the group matters and can't be given, only the user can read
@@ -107,6 +105,7 @@
   aside, with exit code 1.
 - An animal whose name is over 251 bytes has no track, since ANIMAL.csv would be too long. Its readings
   are filed as usual, and each run that keeps tracks warns of it and exits with 1.
+- A track with `capture` or another flag typed in is rebuilt, and no copy is kept.
 - A file in `tracks` is only taken for a track if it can be read, begins with a track's four columns,
   and every line that isn't empty has the header's number of cells, the file's own animal and a known
   flag.

@@ -43,11 +43,11 @@ read 1 of 1 originals: 1 made, 1 removed, 1 unchanged
   `removed` empty while the collar is on. For a collar that fell off, give the time that it fell. A
   time is `2026-03-10`, `2026-03-10 12:00` or RFC 3339. An optional column, `recovery_hours`, says for
   how long after each fitting a track's rows are flagged `capture`. It takes one to four digits, and an
-  empty cell means 0.
+  empty cell means 0. The header settles the separator, and other columns are ignored.
 - **COLLARS** has a folder for each serial number, which may have subfolders. Each file has a header
   and then one reading on each line, with commas, semicolons or tabs between the cells. The column
   `timestamp` (or `--time-column`) has a time such as `2026-03-10T12:00:00Z` or `2026-03-10 12:00:00`.
-  Hidden names are ignored, and so is `lost+found` at the top.
+  Its name may be in any case. Hidden names are ignored, and so is `lost+found` at the top.
 
 A time with no offset is in UTC. A reading at the instant of a handover belongs to the later period.
 
@@ -68,6 +68,19 @@ blank nor a repeat of it settles that for its file. If it has exactly one more c
 that cell is empty, then any line of the file may have one such cell, which isn't one too many. Damage to
 that first line can fool this rule, either way: sound readings may be undated, or a damaged line may be
 filed by the wrong time.
+
+These rules can't catch all damage. In each of these cases, a reading may go to the wrong animal, or a
+value to the wrong column, and there may be no warning:
+- A later header has no column of times, or calls it something else.
+- A header has run into a line that still has a time and not too many cells, or none of the first header's
+  names is left as a whole cell, or it only adds columns in front of the first header's.
+- A line has lost a cell, or is cut off inside a value or before its time's offset.
+- Two readings have run together, and between them don't have too many cells.
+- A stray separator falls inside an offset with no colon, as in `+05,30`, or inside the fraction of a time
+  that has no `+` or `-` offset.
+
+They can also undate sound readings. A damaged line that happens to have those names counts as a changed
+header, as does a repeat of the header that the next reading has run into.
 
 ## What comes out
 OUT has to be new, empty or from an earlier run, on a disk that has symbolic links.
@@ -140,15 +153,33 @@ deleted if the originals still hold all its values. Otherwise it's set aside, an
 in `tracks`. Flags aren't values, so mark rows by hand only in a copy. A track is read-only, and has its
 originals' permissions if they all have the same. Otherwise only the user can read it.
 
+Data may go on arriving during a run. With tracks or without, an appended line only stops the run, with
+exit code 3, if it lands while that very original is being filed. Tracks have just the readings that the
+run filed, and the next run takes up the rest. A rewrite of the readings that a track needs stops the run.
+
 After a crash, a track may be missing until the next run, but none is half written, and no reading is in
 two animals' tracks.
 
+## Other limits
+- A quote inside an unquoted cell, as in `61°12'30"N`, makes a reading undated. A first line that holds a
+  reading is taken for a header if it names the column of times and has no time in the usual form.
+- In the table, a misspelled `recovery_hours` is ignored like any other column. A lone `"` as a ditto mark
+  opens a quoted cell, which can hide the next row.
+- The permissions of folders aren't followed, and aren't kept in the trees, so restrict OUT itself. A piece
+  that the user can't read stops the run.
+- A linked original that's been emptied isn't reported as missing. If standard error can't be written, its
+  warnings are lost.
+- Damage to the index can give a wrong track, and following a moved COLLARS gets slower with every earlier
+  move. For either, remove `.refile/index` after a run.
+- When a new release corrects a track, the old one is set aside if it has values from lines that are now
+  undated.
+
 ## How sure it is
 **Proved,** with where each proof stops. The proofs start from what a line has been taken to say.
-Finding the separator and the columns, reading a time, splitting a collar's line into values, and
-recognizing a header, a blank line or a trailing separator are only tested. So damage that isn't
-noticed, such as a missing cell, can still put a reading under the wrong animal, or a value in the wrong
-column.
+Finding the separator and the columns, reading a time, splitting a collar's line into values, judging a
+line with too many cells, and recognizing a header, a blank line or a trailing separator are only tested.
+So damage that isn't noticed, such as a missing cell, can still put a reading under the wrong animal, or a
+value in the wrong column.
 - **The table.** Each row of an accepted table becomes one period of its collar, with that row's animal
   and times, and there are no other periods. Blank rows are skipped, and a quoted cell may carry a row
   over several lines. An animal's periods with a collar are numbered by time. If every row is well
@@ -162,8 +193,7 @@ column.
   of the header settles whether trailing separators are allowed. Listing the originals, picking their
   collar's periods, and writing the planned files are only tested.
 - **Changed headers.** A changed header, and every reading below it until the first header returns, goes
-  to `undated`. That only covers a header that has the column of times and is on a line of its own. One
-  that has run into the line above isn't noticed, and the readings below it are read by the first header.
+  to `undated`. Recognizing one is only tested, whether it's on a line of its own or has run into another.
 - **Joining.** Take one collar's readings at one instant. Each one that isn't damaged has all its values
   in exactly one row, and any damaged ones share one more row, with no values. There's no other row, and
   every value comes from that column of a reading. Rows are flagged `conflict` just when two undamaged
@@ -217,10 +247,13 @@ column.
 - A kill, a power cut or a failing disk at any step never files a reading twice, or loses a file
   that's being set aside or the warning of a missing original, and the next run finishes. Nor does it
   leave a track half written, or a reading in two animals' tracks.
-- Two runs at once, and an original that's rewritten at any step of a run.
-- A line that's cut off and joined to the next, or has a stray separator, isn't filed by the wrong
-  time, provided that the file's first row is sound, and that its rows have a cell for each column and
-  either all or none of them end in an extra separator.
+- Two runs at once, and an original that's rewritten or appended to at any step of a run. A 64-bit hash
+  tells a rewrite from an append.
+- A line that's cut off and joined to the next reading, or has a stray separator, isn't filed by the wrong
+  time, and nothing is dated below a reordered header that has run into it. That's apart from the limits
+  under "What goes in", and provided that the file's first row is sound, and that its rows have a cell for
+  each column and either all or none of them end in an extra separator.
+- A table is read the same whatever its separator, its notes and its blank lines.
 - A piece follows changes to its original's owner, group, mode and ACL. A track follows its originals'
   group, mode and ACL.
 
