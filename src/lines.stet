@@ -16,7 +16,7 @@ pub type Header {
   time_name: Text,
   // The names that aren't empty, `loosened` and without outer spaces.
   loose_names: Set<Text>,
-}
+} where time_column < columns
 
 // Parsing a line can take 45 times its size in memory, and some files are all one line. This is
 // room for tens of thousands of columns.
