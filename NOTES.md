@@ -1,34 +1,31 @@
 # Notes
 
 ## Open questions
-- **To find a header that has run into a line, does "split at every separator" mean the file's own, or
-  commas, semicolons and tabs alike?** A name counts if it's a whole cell either way, since the next
-  download may use another separator. That errs toward `undated`, where there's a warning.
+There are none.
 
 ## Rules that must always hold
-1. Every reading lands in exactly one place, byte for byte: none is lost, and none is filed twice.
+1. Every reading lands in exactly one place, byte for byte: none is lost, and none is filed twice. A track
+   is a copy, and doesn't count as a second place.
 2. A reading goes to the animal that wore the collar at that time, and to no animal if none did. A
-   reading at the instant of a handover belongs to the later period.
+   reading at the instant of a handover belongs to the later period. A reading below a changed header
+   goes to no animal until the first header returns.
 3. The originals stay unchanged.
 4. A table that puts one collar on two animals at once is refused, and nothing changes.
-5. Corrected dates rebuild only what they affect, and give the same trees as a fresh start would.
-6. A run that's interrupted never leaves a reading in two places, and the next run finishes its work.
+5. Once data has stopped arriving, a run leaves the trees and tracks as a fresh start would, whatever came
+   before it: a correction, an interrupted run or a release that filed differently. Corrected dates rebuild
+   only what they affect.
+6. An interrupted run never leaves a reading in two places, or in two animals' tracks. It may leave a
+   track missing, but never half written.
 7. No data is deleted that can't be made again from an original.
-8. A reading below a changed header goes to no animal until the first header returns.
-9. A run that removes a missing original's link never exits with 0.
-10. Every reading filed under an animal is accounted for by exactly one row of its track, and the track
-    has nothing else. A track is a copy, and doesn't count as a reading's second place.
-11. After any corrections, tracks are as a fresh start would make them.
-12. An interrupted run may leave a track missing, but never half written, and never puts a reading in
-    two animals' tracks.
-13. A row is flagged `capture` just when it's inside its period's recovery and would otherwise have no
-    flag. A recovery starts at its fitting and lasts `recovery_hours`, or until its removal if that's
-    sooner. Its first instant is inside it, and the instant at which it ends isn't.
-14. Apart from that flag, the hours change nothing in a track or in the trees.
-15. Lines that are appended during a run stop it only where they would without tracks. A rewrite of the
-    readings that it's using stops it.
-16. Once data stops arriving, the next run leaves the trees and tracks as a fresh start would. So does the
-    first run of a release that files differently.
+8. A run that removes a missing original's link never exits with 0.
+9. Every reading filed under an animal is accounted for by exactly one row of its track, and the track
+   has nothing else.
+10. A row is flagged `capture` just when it's inside its period's recovery and would otherwise have no
+    flag, and the hours have no other effect. A recovery starts at its fitting and lasts `recovery_hours`,
+    or until its removal if that's sooner. Its first instant is inside it, and the instant at which it ends
+    isn't.
+11. An appended line only stops a run if it lands while that very original is being filed. A rewrite of
+    the readings that a run is using stops it.
 
 ## Other rules
 - The collars' files are CSV with a column of times. Any other file is kept whole in `undated/`.
@@ -60,6 +57,8 @@
 - A reading's time needs its seconds, and a quoted cell can't span lines. Otherwise the line is undated.
 - A file whose header has only one column is taken to have commas between its cells.
 - A trailing separator's empty cell may be `""`, but one with a space in it isn't empty.
+- In the search for a header that has run into a line, a name counts if it's a whole cell by the file's own
+  separator, or by commas, semicolons and tabs alike.
 - A first line with a time in it, or of more than 1 MiB, isn't a header, so that whole file is undated.
 - A collar that isn't in the table is unworn throughout. A collar in the table that has no files gets
   a note, which doesn't change the exit code.
