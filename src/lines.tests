@@ -27,6 +27,12 @@ test "other cells needn't be UTF-8" {
   expect is_at_noon(read("timestamp,heat", concat(["{noon},", each("4", `"4"`), ",", [0xb0]])))
 }
 
+test "a reading may have one byte-order mark, or two if it has quotes" {
+  (marks, rest, is_dated) =
+    each((1, "61", true), (2, "61", false), (2, `"61"`, true), (3, `"61"`, false))
+  expect is_at_noon(read("timestamp,lat", "{"\u{feff}".repeat(marks)}{noon},{rest}")) == is_dated
+}
+
 test "a blank line or a repeated header isn't a reading" {
   expect read("lat,timestamp", each("", " \r", "lat,timestamp\r")) == :filler
 }
@@ -76,6 +82,10 @@ test "the column of times is found in any case and place, however its name is qu
     ("lat,", ""),
   )
   expect Header.parse(line, name) is not none
+}
+
+test "an empty line isn't a header, even for a column of times with no name" {
+  expect Header.parse(each("", "\r\n", "\u{feff}", "\u{feff}\u{feff}\n"), "") is none
 }
 
 // The Kelvin sign is a capital k, and a sharp s isn't two letters.

@@ -53,6 +53,36 @@ test "files that fit one period are linked, and the others are divided" with sce
   })
 }
 
+test "a handover is exact across offsets, and a collar with no files only gets a note"
+    with scenarios {
+  with_one_collar(() => {
+    write_file(
+      "fittings.csv",
+      "removed|Animal|fitted|collar\n2026-03-10 14:00+02:00|Luna|2026-03-02|C1\n"
+        + "|Rex|2026-03-10 12:00|C1\n|Ulv|2026-03-02|C9\n",
+    )
+    write_file(
+      "collars/C1/2026/a.csv",
+      "timestamp,lat\n2026-03-10T11:59:59.9999999Z,61.0\n2026-03-10T07:00:00-05:00,61.1\n",
+    )
+    write_file("collars/C1/c.csv", "timestamp,lat\n")
+    for path in ["C1/.partial/b.csv", "C2/a.csv"] {
+      write_file("collars/{path}", "timestamp,lat\n2026-03-05 08:00:00,61.0\n")
+    }
+
+    expect helpers.refile() == CommandResult {
+      stdout: """
+        wrote animals/Luna/C1/period-1/2026/a.csv
+        wrote animals/Rex/C1/period-1/2026/a.csv
+        linked unworn/C2/a.csv
+        read 3 of 3 originals: 3 made, 0 removed, 0 unchanged
+
+        """,
+      stderr: "refile: note: collar C9 has no files yet\n",
+    }
+  })
+}
+
 test "what can't be filed by animal is reported" with scenarios {
   with_study(() => {
     set_table(["C1,Luna,2026-03-01,", "C9,Rex,2026-03-01,"])
@@ -77,6 +107,20 @@ test "what can't be filed by animal is reported" with scenarios {
       ("undated/C1/boot.log", link("C1/boot.log")),
       ("unworn/C2/2026/a.csv", link("C2/2026/a.csv")),
     ])
+  })
+}
+
+test "undated files are warned of on every run, with those that are new last" with scenarios {
+  with_built_study(() => {
+    write_file("collars/C2/boot.log", "ok\n")
+    scenarios.wait(1m)
+    expect helpers.refile().exit_code == 1
+
+    write_file("collars/C1/boot.log", "ok\n")
+    expect helpers.refile().stderr.lines() == [
+      "refile: some lines have no readable time: see undated/C2/boot.log",
+      "refile: some lines have no readable time: see undated/C1/boot.log",
+    ]
   })
 }
 
@@ -120,6 +164,20 @@ test "a table that puts a collar on two animals is refused" with scenarios {
     }
 
     expect files_in("out").is_empty()
+  })
+}
+
+test "a clash is found by the rows' offsets, before OUT is made" with scenarios {
+  with_one_collar(() => {
+    set_table(["C1,Luna,2026-03-02,2026-03-10 12:00", "C1,Rex,2026-03-10 13:00+02:00,"])
+    write_file("collars/C1/a.csv", "timestamp,lat\n2026-03-05 08:00:00,61.0\n")
+    expect helpers.refile() == CommandResult {
+      exit_code: 2,
+      stderr: "refile: the table is refused: line 3: collar C1 is fitted to Rex at "
+        + "2026-03-10T11:00:00Z, while line 2 still has it on Luna\n",
+    }
+
+    expect not scenarios.main_host().run_function(() => io.exists("out"))
   })
 }
 
@@ -168,6 +226,20 @@ test "the output can't overlap the input, or go in someone else's folder" with s
     out = each("collars", "collars/C1/out", ".", "documents")
     expect run_command("fittings.csv collars {out}").exit_code == 2
     expect files_in(".") == before
+  })
+}
+
+test "someone else's folder is refused for not being empty" with scenarios {
+  with_one_collar(() => {
+    write_file("collars/C1/a.csv", "timestamp,lat\n2026-03-05 08:00:00,61.0\n")
+    write_file("out/thesis.txt", "Chapter 1\n")
+    expect helpers.refile() == CommandResult {
+      exit_code: 2,
+      stderr: "refile: OUT isn't empty, and wasn't made by refile\n",
+    }
+
+    expect scenarios.main_host().run_function(() => io.list_names("out")) == ["thesis.txt"]
+    expect read_file("out/thesis.txt") == "Chapter 1\n"
   })
 }
 
@@ -364,6 +436,29 @@ test "people's own files are set aside, and never over one another" with scenari
     var expected = study_tree()
     for number in 1..=2 { expected["set-aside/{number}/{path}"] = "version {number}" }
     expect files_in("out") == expected
+  })
+}
+
+test "a note in the trees is kept, even if the index is damaged" with scenarios {
+  with_one_collar(() => {
+    write_file("collars/C1/a.csv", "timestamp,lat\n2026-03-05 08:00:00,61.0\n")
+    write_file("collars/C1/boot.log", "ok\n")
+    write_file("collars/readme.txt", "Spring\n")
+    write_file("out/.refile/index", "damaged\n")
+    write_file("out/animals/Luna/notes.txt", "Lame, left leg\n")
+    expect helpers.refile() == CommandResult {
+      exit_code: 1,
+      stdout: "linked animals/Luna/C1/period-1/a.csv\nlinked undated/C1/boot.log\n"
+        + "read 2 of 2 originals: 2 made, 0 removed, 0 unchanged\n",
+      stderr: """
+        refile: some lines have no readable time: see undated/C1/boot.log
+        refile: kept set-aside/1/animals/Luna/notes.txt, which no original accounts for
+        refile: skipped readme.txt: it isn't a regular file in a collar's folder
+
+        """,
+    }
+
+    expect read_file("out/set-aside/1/animals/Luna/notes.txt") == "Lame, left leg\n"
   })
 }
 
@@ -708,6 +803,22 @@ test "readings are dated again once the first header returns" with scenarios {
       ("undated/C1/a.csv", header + changed + header),
       ("unworn/C1/a.csv", header + above),
     ])
+  })
+}
+
+test "a header that has run into a line is noticed by another separator" with scenarios {
+  with_one_collar(() => {
+    write_file(
+      "collars/C1/a.csv",
+      "timestamp,lat,lon\n2026-03-05 08:00:00,61.0,11.0\n2026-03-0timestamp;lon;lat\n"
+        + "2026-03-12 08:00:00,61.1,11.1\n",
+    )
+    expect helpers.refile() == CommandResult {
+      exit_code: 1,
+      stdout: "wrote animals/Luna/C1/period-1/a.csv\nwrote undated/C1/a.csv\n"
+        + "read 1 of 1 originals: 2 made, 0 removed, 0 unchanged\n",
+      stderr: undated_warning,
+    }
   })
 }
 

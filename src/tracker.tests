@@ -404,6 +404,29 @@ test "tracks that were made with another column of times are deleted" with scena
   })
 }
 
+test "another column of times can move a track's readings, and sets nothing aside" with scenarios {
+  with_one_collar(() => {
+    header = "timestamp,received,lat\n"
+    write_file("collars/C1/a.csv", header + "2026-03-09 08:00:00,2026-03-11 09:00:00,61.0\n")
+    write_file("collars/C1/b.csv", header + "2026-03-01 08:00:00,2026-03-01 09:00:00,59.9\n")
+    write_file("collars/C1/c.csv", "")
+    expect lines_of(refile_with_tracks()) == [
+      "linked animals/Luna/C1/period-1/a.csv",
+      "linked unworn/C1/b.csv",
+      "wrote tracks/Luna.csv (readings 1, rows 1, flagged 0)",
+      "read 3 of 3 originals: 3 made, 0 removed, 0 unchanged",
+    ]
+    expect lines_of(run_command("{helpers.command} --time-column received")) == [
+      "removed animals/Luna/C1/period-1/a.csv",
+      "linked animals/Rex/C1/period-1/a.csv",
+      "removed tracks/Luna.csv",
+      "wrote tracks/Rex.csv (readings 1, rows 1, flagged 0)",
+      "read 3 of 3 originals: 2 made, 2 removed, 1 unchanged",
+    ]
+    expect files_in("out/set-aside").is_empty()
+  })
+}
+
 // C1 goes from Luna to Rex to Ulv, with one file for all three. Each has another file of its own.
 fn with_three_animals(scene: fn()) {
   with_one_collar(() => {
@@ -839,6 +862,39 @@ test "a time that a stray separator has parted from its offset is undated" with 
     }
 
     expect flags_of("Luna") == ["", "damaged"]
+  })
+}
+
+test "quotes make no difference to trailing separators or extra cells" with scenarios {
+  with_one_collar(() => {
+    lines = [
+      "\u{feff}\"timestamp\";note;lat",
+      "2026-03-05 08:00:00;dry;61,0;",
+      `" 2026-03-05 08:00:00";"dry";"61,0";""`,
+      `2026-03-06 08:00:00;2" of snow;61,1`,
+      `2026-03-07 08:00:00;"2"" of snow; wet";61,2`,
+      `"2026-03-08 08:00:00";dry;61,3;x`,
+      `"2026-03-09 08:00:00";"ice-free";61,4;x`,
+    ]
+    write_file("collars/C1/a.csv", lines.map(line => "{line}\r\n").join(""))
+    expect refile_with_tracks() == CommandResult {
+      exit_code: 1,
+      stdout: """
+        wrote animals/Luna/C1/period-1/a.csv
+        wrote undated/C1/a.csv
+        wrote tracks/Luna.csv (readings 4, rows 3, flagged 1)
+        read 1 of 1 originals: 3 made, 0 removed, 0 unchanged
+
+        """,
+      stderr: "refile: some lines have no readable time: see undated/C1/a.csv\n",
+    }
+
+    expect track_lines("Luna") == [
+      "animal,collar,time_utc,flag,note,lat",
+      `Luna,C1,2026-03-05T08:00:00Z,,dry,"61,0"`,
+      `Luna,C1,2026-03-07T08:00:00Z,,"2"" of snow; wet","61,2"`,
+      "Luna,C1,2026-03-08T08:00:00Z,damaged,,",
+    ]
   })
 }
 
