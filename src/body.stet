@@ -4,17 +4,16 @@ import ./lines { Header, Line }
 
 pub type Body {
   pub readonly header: Header,
-  pub readonly time_name: Text,
   // A different header has come since the first was last seen, so the columns may have moved.
   pub readonly has_changed_header: Bool = false,
   // The first line that isn't filler settles this, and until then it's none.
   pub readonly allows_trailing_separator: Bool? = none,
 }
 
-pub fn Body.new(take header: Header, time_name: Str) -> Body { Body { header, time_name } }
+pub fn Body.new(take header: Header) -> Body { Body { header } }
 
 pub fn Body.read(edit self, line: [u8]) -> Line {
-  claim identical(@header, old @header) and @time_name == old @time_name
+  claim identical(@header, old @header)
 
   // If it's given a file's lines in order, it reads each as the whole file says that it should.
   claim every contents: List<u8> {
@@ -22,14 +21,14 @@ pub fn Body.read(edit self, line: [u8]) -> Line {
       if starts_line(contents, start)
           and line == line_at(contents, start)
           and (old self).is_up_to(contents, start) {
-        result == meaning_at(contents, start, @header, @time_name)
+        result == meaning_at(contents, start, @header)
           and @is_up_to(contents, line_end(contents, start))
       }
     }
   } by {
     first_line_settles(contents, start, @header)
-    line_changes_header(contents, start, start + 1, @header, @time_name)
-    line_changes_header(contents, start, line_end(contents, start), @header, @time_name)
+    line_changes_header(contents, start, start + 1, @header)
+    line_changes_header(contents, start, line_end(contents, start), @header)
   }
 
   if @header.is_repeated_by(line) {
@@ -45,8 +44,8 @@ pub fn Body.read(edit self, line: [u8]) -> Line {
 
   // A line with a changed header gets no time, so most lines needn't be tried as one.
   time = @header.time_in(line, may_trail)
-  @has_changed_header =
-    time is none and (Header.parse(line, @time_name) is not none or @header.is_changed_within(line))
+  @has_changed_header = time is none
+    and (Header.parse(line, @header.time_name) is not none or @header.is_changed_within(line))
   :reading(time)
 }
 
@@ -61,21 +60,21 @@ spec fn time_at(contents: [u8], start: Int, header: Header) -> Moment? {
 
 // Whether that line has no time of its own, and either would pass as a header on a file's first
 // line, or has one that has run into it.
-spec fn is_header_at(contents: [u8], start: Int, header: Header, time_name: Str) -> Bool {
+spec fn is_header_at(contents: [u8], start: Int, header: Header) -> Bool {
   not lines.is_blank(line_at(contents, start))
     and time_at(contents, start, header) is none
-    and (Header.parse(line_at(contents, start), time_name) is not none
+    and (Header.parse(line_at(contents, start), header.time_name) is not none
       or header.is_changed_within(line_at(contents, start)))
 }
 
 // Whether a line that begins before `end` is a header, and `header` isn't repeated from that line
 // up to `end`.
-pub spec fn has_changed_header(contents: [u8], end: Int, header: Header, time_name: Str) -> Bool {
+pub spec fn has_changed_header(contents: [u8], end: Int, header: Header) -> Bool {
   opaque
 
   any changed in 1..end {
     starts_line(contents, changed)
-      and is_header_at(contents, changed, header, time_name)
+      and is_header_at(contents, changed, header)
       and every later in changed..end {
         if starts_line(contents, later) { not header.is_repeated_by(line_at(contents, later)) }
       }
@@ -83,12 +82,11 @@ pub spec fn has_changed_header(contents: [u8], end: Int, header: Header, time_na
 }
 
 // So it's enough to look at one line at a time. `end` is anywhere in the line, after its start.
-proof fn line_changes_header(contents: [u8], start: Int, end: Int, header: Header, time_name: Str) {
+proof fn line_changes_header(contents: [u8], start: Int, end: Int, header: Header) {
   require starts_line(contents, start), start < end <= line_end(contents, start)
-  claim has_changed_header(contents, end, header, time_name)
+  claim has_changed_header(contents, end, header)
     == (not header.is_repeated_by(line_at(contents, start))
-      and (has_changed_header(contents, start, header, time_name)
-        or is_header_at(contents, start, header, time_name)))
+      and (has_changed_header(contents, start, header) or is_header_at(contents, start, header)))
 }
 
 spec fn is_filler(line: [u8], header: Header) -> Bool {
@@ -131,16 +129,16 @@ proof fn first_line_settles(contents: [u8], start: Int, header: Header) {
 }
 
 // What the line that begins at `start` is, given the lines above it.
-pub spec fn meaning_at(contents: [u8], start: Int, header: Header, time_name: Str) -> Line {
+pub spec fn meaning_at(contents: [u8], start: Int, header: Header) -> Line {
   line = line_at(contents, start)
   if is_filler(line, header) { return :filler }
-  if has_changed_header(contents, start + 1, header, time_name) { return :reading(none) }
+  if has_changed_header(contents, start + 1, header) { return :reading(none) }
   :reading(time_at(contents, start, header))
 }
 
 // Whether this knows what the lines before `end` say about the rest.
 pub spec fn Body.is_up_to(self, contents: [u8], end: Int) -> Bool {
-  @has_changed_header == has_changed_header(contents, end, @header, @time_name)
+  @has_changed_header == has_changed_header(contents, end, @header)
     and match @allows_trailing_separator {
       some(allows) => allows == allows_trailing_separator(contents, @header)
       none => has_only_filler(contents, end, @header)

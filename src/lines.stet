@@ -13,7 +13,7 @@ pub type Header {
   separator: csv.Separator,
   columns: Size,
   time_column: Size,
-  time_name: Text,
+  pub readonly time_name: Text,
   // The names that aren't empty, `loosened` and without outer spaces.
   loose_names: Set<Text>,
 } where time_column < columns
@@ -29,6 +29,7 @@ const any_separator = ascii_set_where(byte => separators.any(separator => separa
 // isn't a header, since a reading may have run into it.
 pub fn Header.parse(line: [u8], time_name: Str) -> Header? {
   claim if line.size > max_header_size { result is none }
+  claim if result is some(header) { header.time_name == time_name }
 
   if line.size > max_header_size { return none }
 

@@ -4,7 +4,7 @@ import ./columns { columns_of }
 const noon = "2026-03-01T12:00:00Z"
 
 fn body_below(header: Str) -> Body {
-  Body.new(Header.parse(header, "timestamp") else panic("that's a header"), "timestamp")
+  Body.new(Header.parse(header, "timestamp") else panic("that's a header"))
 }
 
 fn read(header: Str, line: [u8]) -> Line {
@@ -238,7 +238,7 @@ test "a damaged line is a changed header if it has the time's name, and any name
     ("{noon},čas,lon,3,4", false),
     ("{noon},čas,lon,3,4,", false),
   )
-  var body = Body.new(Header.parse(header, "Čas") else panic("that's a header"), "Čas")
+  var body = Body.new(Header.parse(header, "Čas") else panic("that's a header"))
   expect is_at_noon(body.read("{noon},1,2,3,4,"))
 
   _ = body.read(line)

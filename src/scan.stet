@@ -19,7 +19,7 @@ pub fn Scan.open(file: io.File, time_name: Str, end: Size = system.no_limit) -> 
   header = try Header.parse(reader.buffered()[..size], time_name)
   hash.add(reader.buffered()[..size])
   reader.skip(size)
-  Scan { reader, body: Body.new(header, time_name), hash }
+  Scan { reader, body: Body.new(header), hash }
 }
 
 pub fn Scan.header(self) -> Header { @body.header }

@@ -39,7 +39,7 @@ pub fn of_file(file: io.File, time_name: Str, schedule: Schedule) -> Survey {
         every start in 1..contents.size {
           if contents[start - 1] == '\n' {
             result.has_line(
-              meaning_at(contents, start, header, time_name),
+              meaning_at(contents, start, header),
               start,
               line_end(contents, start),
               schedule,
@@ -60,7 +60,7 @@ pub fn of_file(file: io.File, time_name: Str, schedule: Schedule) -> Survey {
       every start in 1..contents.size {
         if starts_line(contents, start)
             and not lines.is_blank(line_at(contents, start))
-            and has_changed_header(contents, start + 1, header, time_name) {
+            and has_changed_header(contents, start + 1, header) {
           every offset in start..line_end(contents, start) {
             result.division.sends(offset, :undated)
           }
@@ -75,14 +75,13 @@ pub fn of_file(file: io.File, time_name: Str, schedule: Schedule) -> Survey {
   header =
     Header.parse(reader.buffered()[..header_size], time_name) else return wholly_undated(size)
 
-  var survey = Survey { division: Division.new(header_size) }, body = Body.new(header, time_name)
+  var survey = Survey { division: Division.new(header_size) }, body = Body.new(header)
   survey.hash.add(reader.buffered()[..header_size])
   reader.skip(header_size)
   loop {
     invariant reader.name == file.name
       and reader.end == size
       and survey.division.size == reader.position()
-    invariant body.time_name == time_name
     invariant every contents: List<u8> {
       if io.holds(file.name, contents) {
         size == contents.size
@@ -99,7 +98,7 @@ pub fn of_file(file: io.File, time_name: Str, schedule: Schedule) -> Survey {
         every start in 1..contents.size {
           if start < reader.position() and contents[start - 1] == '\n' {
             survey.has_line(
-              meaning_at(contents, start, body.header, time_name),
+              meaning_at(contents, start, body.header),
               start,
               line_end(contents, start),
               schedule,
