@@ -3,6 +3,7 @@ import csv
 import unicode
 import ./cells { Cell }
 import ./times
+import ./name_search
 
 // A reading's time is none if it can't be told. Filler is a blank line or a repeat of the header.
 pub type Line = reading(Moment?) | filler
@@ -34,7 +35,7 @@ pub fn Header.parse(line: [u8], time_name: Str) -> Header? {
   if line.size > max_header_size { return none }
 
   text = content_of(line)
-  if not has_name(text, time_name) or times.count_in(text) > 0 { return none }
+  if not name_search.has_name(text, time_name) or times.count_in(text) > 0 { return none }
 
   for separator in separators {
     names = cells_of(text, separator) else continue
@@ -49,35 +50,6 @@ pub fn Header.parse(line: [u8], time_name: Str) -> Header? {
   none
 }
 
-// Whether `text` has `name` anywhere, in any case. Every undated line is tried as a header, and
-// this rules out most of them without parsing them.
-fn has_name(text: [u8], name: Str) -> Bool {
-  // Few lines or names need folding, and the others are much quicker to search as they are.
-  if name.is_ascii() and not name.has('"') and not has_folding_to_ascii(text) {
-    first = name.get(0) else return true
-    return has_from(text, first.lower_ascii(), name) or has_from(text, first.upper_ascii(), name)
-  }
-
-  (whole, part) = (unicode.fold_simple(text.utf8_lossy()), unicode.fold_simple(name))
-  whole.contains(part) or (part.has('"') and whole.contains(part.replace(`"`, `""`)))
-}
-
-// The long s and the Kelvin sign are the only other characters that fold to ASCII letters.
-fn has_folding_to_ascii(text: [u8]) -> Bool {
-  not text.is_ascii() and (text.contains("\u{17f}") or text.contains("\u{212a}"))
-}
-
-// Whether `text` has `name` somewhere, ignoring ASCII case, with `first` as its first byte.
-fn has_from(text: [u8], first: u8, name: Str) -> Bool {
-  var rest = text
-  while rest.find(first) is some(at) {
-    if rest[at..].starts_with_no_case_ascii(name) { return true }
-    rest = rest[at + 1..]
-  }
-
-  false
-}
-
 fn is_named(cell: Str, name: Str) -> Bool { unicode.equals_no_case(cell.trim(), name) }
 
 pub fn is_blank(line: [u8]) -> Bool { content_of(line).trim().is_empty() }
@@ -88,7 +60,7 @@ pub fn Header.is_repeated_by(self, line: [u8]) -> Bool { content_of(line) == @te
 // cells. Its first name is then part of another cell, and its quotes may be out of step.
 pub fn Header.is_changed_within(self, line: [u8]) -> Bool {
   text = content_of(line)
-  if not has_name(text, @time_name) or text.ends_with(@text) { return false }
+  if not name_search.has_name(text, @time_name) or text.ends_with(@text) { return false }
 
   // The new header may have another separator, but so may one of this header's names.
   loose = loosened(text.utf8_lossy())

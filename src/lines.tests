@@ -117,13 +117,6 @@ test "the column of times matches just the names that a track's column would" (l
   }
 }
 
-test "every character that folds to ASCII is known to" {
-  for code in 0x80..0x20000 {
-    char = Char.of(u32(code)) else continue
-    if Int(unicode.fold_char(char)) < 0x80 { expect has_folding_to_ascii("{char}") }
-  }
-}
-
 // A file's columns, apart from the one with the readings' times.
 table Column | title: Str | cell: Str {
   number     | "lat"      | "61.25"
