@@ -3,33 +3,65 @@
 
 pub type Cell = List<u8>
 
-// Returns the cells without their quotes, or none if a quote or a CR is out of place.
-pub fn split(line: [u8], separator: u8) -> List<Cell>? {
-  var cells = List<Cell>(), rest = line
+// A line whose quotes are all in place. Most lines are only asked for their size and their time, so
+// no cell is copied until it's needed.
+pub type Cells { line: [u8], separator: u8, pub readonly size: Int }
+
+const quote_or_cr = ascii_set("\"\r")
+
+// Returns none if a quote or a CR is out of place.
+pub inline fn split(line: [u8], separator: u8) -> Cells? {
+  var size = 1, rest = line
   loop {
-    (cell, size) = try first_cell(rest, separator)
-    cells.push(cell)
-    if size == rest.size { return cells }
-    if rest[size] != separator { return none }
-    rest = rest[size + 1..]
+    unquoted = rest[..(rest.find_in(quote_or_cr) else rest.size)]
+    size += unquoted.count(byte => byte == separator)
+    if unquoted.size == rest.size { return Cells { line, separator, size } }
+
+    // A CR has to be inside quotes, and those have to go around a whole cell.
+    rest = rest[unquoted.size..]
+    if rest[0] == '\r' or (unquoted.last() is some(before) and before != separator) { return none }
+    rest = rest[(try quoted_size(rest))..]
+    if rest.first() is some(after) and after != separator { return none }
   }
 }
 
-// Also returns how many bytes of `text` the cell takes up.
-fn first_cell(text: [u8], separator: u8) -> (Cell, Int)? {
-  if text.first() != '"' {
-    size = text.find_where(byte => byte == separator or byte is '"' | '\r') else text.size
-    return (copy text[..size], size)
+// Returns the size of the quoted cell that `text` starts with, or none if it's never closed.
+fn quoted_size(text: [u8]) -> Int? {
+  var size = 0
+  while text.get(size) == '"' { size += 2 + try text[size + 1..].find('"') }
+  size
+}
+
+// Returns the first cell without the quotes around it, and whatever follows its separator.
+inline fn cut_cell(text: [u8], separator: u8) -> ([u8], [u8]?) {
+  if text.first() != '"' { return text.cut(separator) }
+
+  size = quoted_size(text) else panic("`split` has checked the quotes")
+  (text[1..size - 1], text.slice(size + 1, text.size))
+}
+
+// Any quote inside the cell is still doubled.
+pub inline fn Cells.peek(self, at: Int) -> [u8]? {
+  var rest = @line
+  for _ in 0..at { rest = try cut_cell(rest, @separator).1 }
+  cut_cell(rest, @separator).0
+}
+
+pub fn Cells.list(self) -> List<Cell> {
+  var list = List<Cell>(), rest = some(@line)
+  list.reserve(@size)
+  while rest is some(text) {
+    (cell, after) = cut_cell(text, @separator)
+    list.push(if text.first() == '"' { cell.replace(`""`, `"`) } else { copy cell })
+    rest = after
   }
 
-  var cell = Cell(), at = 1
-  loop {
-    quote = at + try text[at..].find('"')
-    cell.extend(text[at..quote])
-    if text.get(quote + 1) != '"' { return (cell, quote + 1) }
-    cell.push('"')
-    at = quote + 2
-  }
+  list
+}
+
+// Whether there's more than one cell, and the last is empty. It may be in quotes.
+pub fn Cells.ends_in_separator(self) -> Bool {
+  (@line.strip_suffix(`""`) else @line).ends_with([@separator])
 }
 
 // Adds a line with commas between its cells, and an LF at its end.

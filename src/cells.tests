@@ -12,21 +12,27 @@ table Part | text: Str {
 
 fn text_of(parts: [Part]) -> Text { parts.map(part => part.text).join("") }
 
-// The library decides which lines are filed, so this has to be able to split all of those.
 test "a line is split as the csv library splits it" (parts: List<Part>, has_tabs: Bool) {
   line = text_of(parts)
   if line.is_empty() { return }
 
   separator: csv.Separator = if has_tabs { '\t' } else { ',' }
   rows = csv.rows(line, separator) catch _ { [] }
-  expect split(line, separator) == rows.first().map(row => row.map(cell => copy cell.bytes))
+  found = split(line, separator)
+  expect found?.list() == rows.first().map(row => row.map(cell => copy cell.bytes))
+
+  if found is some(cells) {
+    expect cells.size == rows[0].size and cells.peek(cells.size) is none
+    for at, cell in rows[0] { expect cells.peek(at) == cell.replace(`"`, `""`).bytes }
+    expect cells.ends_in_separator() == (rows[0].size > 1 and rows[0].last() == "")
+  }
 }
 
 test "any cells are read back as they were written" (first: Cell, others: List<Cell>) {
   var line = List<u8>()
   add_line(edit line, [first] + others)
   expect line.pop() == '\n'
-  expect split(line, ',') == [first] + others
+  expect split(line, ',')?.list() == [first] + others
 }
 
 test "only a cell with a comma, a quote or a CR is quoted" {

@@ -310,7 +310,7 @@ fn shown(row: [Cell]) -> Text { row.map(cell => cell.utf8_lossy()).join("|") }
 
 test "a header's names leave out its column of times" {
   line = each("a;Timestamp; B \r\n", "\u{feff}\u{feff}\"a\",\" B\",timestamp")
-  expect shown(body_below(line).header.names()) == "a|B"
+  expect shown(body_below(line).header.names) == "a|B"
 }
 
 test "a line has a value for each name, unless it has too many cells" {
@@ -332,6 +332,7 @@ test "whatever is around a time, a line that's dated can be split" (before: Nois
   header = body_below(names).header
   line = concat([before.flat_map(Odd.bytes), cell, after.flat_map(Odd.bytes)])
   if header.time_in(line, false) is not none {
+    expect header.cells_in(line) is not none
     expect header.values_in(line, false) is none | some([_, _])
   }
 }

@@ -44,7 +44,7 @@ pub fn OldTrack.read(file: io.File, animal: Str) -> OldTrack? {
 fn next_row(edit reader: io.Reader) -> List<Cell>? {
   size = buffer_line(edit reader)
   line = reader.buffered()[..size]
-  row = cells.split(line.strip_suffix("\r\n") else line.strip_suffix("\n") else line, ',')
+  row = cells.split(line.strip_suffix("\r\n") else line.strip_suffix("\n") else line, ',')?.list()
   reader.skip(size)
   row
 }
@@ -91,7 +91,7 @@ type AllFound {}
 // Crosses off what one of this collar's originals holds.
 pub fn OldTrack.look_in(edit self, collar: Str, sought: Sought, take scan: Scan) {
   header = scan.header()
-  positions = columns_of(header.names()).map(column => @columns.position(column))
+  positions = columns_of(header.names).map(column => @columns.position(column))
   edit items = @unfound[collar]
   scan.each_dated(dated => {
     if items.is_empty() { fail AllFound {} }

@@ -39,7 +39,7 @@ pub fn Track.new(animal: Str) -> Track { Track { animal } }
 // these calls is the order in which columns and conflicting rows are met.
 pub fn Track.add(edit self, collar: Str, schedule: Schedule, take scan: Scan, edit taken: Sums) {
   header = scan.header()
-  var source = Source { collar, header, positions: @add_columns(header.names()) }
+  var source = Source { collar, header, positions: @add_columns(header.names) }
   scan.each_dated(dated => {
     if schedule.wearer_at(dated.time) is some(wearer) and wearer.animal == @animal {
       taken.add(dated, wearer)
