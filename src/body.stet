@@ -44,8 +44,7 @@ pub fn Body.read(edit self, line: [u8]) -> Line {
 
   // A line with a changed header gets no time, so most lines needn't be tried as one.
   time = @header.time_in(line, may_trail)
-  @has_changed_header = time is none
-    and (Header.parse(line, @header.time_name) is not none or @header.is_changed_within(line))
+  @has_changed_header = time is none and @header.is_changed_by(line)
   :reading(time)
 }
 
@@ -58,13 +57,13 @@ spec fn time_at(contents: [u8], start: Int, header: Header) -> Moment? {
   header.time_in(line_at(contents, start), allows_trailing_separator(contents, header))
 }
 
-// Whether that line has no time of its own, and either would pass as a header on a file's first
-// line, or has one that has run into it.
+// Whether that line has another header, and no time of its own.
 spec fn is_header_at(contents: [u8], start: Int, header: Header) -> Bool {
+  opaque
+
   not lines.is_blank(line_at(contents, start))
     and time_at(contents, start, header) is none
-    and (Header.parse(line_at(contents, start), header.time_name) is not none
-      or header.is_changed_within(line_at(contents, start)))
+    and header.is_changed_by(line_at(contents, start))
 }
 
 // Whether a line that begins before `end` is a header, and `header` isn't repeated from that line

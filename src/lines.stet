@@ -66,9 +66,17 @@ pub fn is_blank(line: [u8]) -> Bool { content_of(line).trim_start().is_empty() }
 
 pub fn Header.is_repeated_by(self, line: [u8]) -> Bool { content_of(line) == @text }
 
+// Whether `line`, which has no time and isn't a repeat of this header, is a changed header.
+pub fn Header.is_changed_by(self, line: [u8]) -> Bool {
+  // It either would pass as a header on a file's first line, or has one that has run into it.
+  claim result == (Header.parse(line, @time_name) is not none or @is_changed_within(line))
+
+  Header.parse(line, @time_name) is not none or @is_changed_within(line)
+}
+
 // Whether a different header seems to have run into `line`, if that's undated or has too many
 // cells. Its first name is then part of another cell, and its quotes may be out of step.
-pub fn Header.is_changed_within(self, line: [u8]) -> Bool {
+fn Header.is_changed_within(self, line: [u8]) -> Bool {
   text = content_of(line)
   if not has_name(text, @time_name) or text.ends_with(@text) { return false }
 
