@@ -90,7 +90,7 @@ type AllFound {}
 
 // Crosses off what one of this collar's originals holds.
 pub fn OldTrack.look_in(edit self, collar: Str, sought: Sought, take scan: Scan) {
-  header = scan.header()
+  header = copy scan.header()
   positions = columns_of(header.names).map(column => @columns.position(column))
   edit items = @unfound[collar]
   scan.each_dated(dated => {

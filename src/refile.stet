@@ -169,7 +169,7 @@ fn Job.refresh(edit self, original: Original, schedule: Schedule, known: read En
   entry = source.fail_if_changed(() => {
     found = survey.of_file(source, @time_name, schedule)
     filed = @want_files(original, source, found.division)
-    extent = Extent { size: found.division.size, digest: found.hash.digest() }
+    extent = Extent { size: found.division.size, digest: found.digest }
     Entry.new(version, found.span, schedule, filed, extent: extent)
   })
 

@@ -10,7 +10,8 @@ import ./scan { Dated, Scan }
 // that its track takes from the original, and not the other readings or the numbers of periods.
 pub data Share { animal: Text, start: Size, end: Size, digest: u64 }
 
-// Takes the file to have just its first `size` bytes, and also returns their digest.
+// Takes the file to have just its first `size` bytes, and also returns their digest, which is
+// the same as a survey's of those bytes.
 pub fn of_file(
   file: io.File,
   size: Size,

@@ -1,14 +1,15 @@
 // Works out where each line of an original belongs.
 import io
-import xxh { Xxh64 }
 import ./body { Body, has_changed_header, meaning_at, starts_line }
 import ./division { Division }
-import ./line_reader { buffer_line, line_at, line_end }
+import ./line_reader { line_at, line_end }
 import ./lines { Header, Line }
 import ./periods { Place, Schedule, Span }
+import ./scan { Scan }
 
-// `span` is none if no reading has a time. `hash` covers the whole file, if it has a header.
-pub data Survey { division: Division, span: Span? = none, hash: Xxh64 = Xxh64.new() }
+// `span` is none if no reading has a time. `digest` is a scan's of the whole file, if it has a
+// header, and later shows whether the file still starts with what was filed.
+pub data Survey { division: Division, span: Span? = none, digest: u64 = 0 }
 
 // Whether the line from `start` to `end` goes, whole, to where its time belongs.
 spec fn Survey.has_line(self, line: Line, start: Int, end: Int, schedule: Schedule) -> Bool {
@@ -70,35 +71,23 @@ pub fn of_file(file: io.File, time_name: Str, schedule: Schedule) -> Survey {
   }
 
   size = file.size()
-  var reader = file.reader(max_bytes: size)
-  header_size = buffer_line(edit reader, limit: lines.max_header_size + 1)
-  header =
-    Header.parse(reader.buffered()[..header_size], time_name) else return wholly_undated(size)
-
-  var survey = Survey { division: Division.new(header_size) }, body = Body.new(header)
-  survey.hash.add(reader.buffered()[..header_size])
-  reader.skip(header_size)
+  var scan = Scan.open(file, time_name, end: size) else return wholly_undated(size)
+  var survey = Survey { division: Division.new(scan.position()) }
   loop {
-    invariant reader.name == file.name
-      and reader.end == size
-      and survey.division.size == reader.position()
+    invariant scan.is_of(file.name, size) and survey.division.size == scan.position()
     invariant every contents: List<u8> {
       if io.holds(file.name, contents) {
-        size == contents.size
-          and reader.position() <= size
-          and (reader.position() == size
-            or (reader.position() > 0 and contents[reader.position() - 1] == '\n'))
-          and identical(Header.parse(line_at(contents, 0), time_name), some(body.header))
-          and body.is_up_to(contents, reader.position())
+        scan.is_in_step_with(contents)
+          and identical(Header.parse(line_at(contents, 0), time_name), some(scan.header()))
       }
     }
 
     invariant every contents: List<u8> {
       if io.holds(file.name, contents) {
         every start in 1..contents.size {
-          if start < reader.position() and contents[start - 1] == '\n' {
+          if start < scan.position() and contents[start - 1] == '\n' {
             survey.has_line(
-              meaning_at(contents, start, body.header),
+              meaning_at(contents, start, scan.header()),
               start,
               line_end(contents, start),
               schedule,
@@ -108,20 +97,8 @@ pub fn of_file(file: io.File, time_name: Str, schedule: Schedule) -> Survey {
       }
     }
 
-    line_size = buffer_line(edit reader)
-    if line_size == 0 { return survey }
-    spec from = reader.position()
-    prove every contents: List<u8> {
-      if io.holds(file.name, contents) {
-        starts_line(contents, from)
-          and from + line_size == line_end(contents, from)
-          and reader.buffered()[..line_size] == line_at(contents, from)
-      }
-    }
-
-    survey.add(body.read(reader.buffered()[..line_size]), reader.position() + line_size, schedule)
-    survey.hash.add(reader.buffered()[..line_size])
-    reader.skip(line_size)
+    line = scan.next() else return Survey { ..survey, digest: scan.digest() }
+    survey.add(line, scan.position(), schedule)
   }
 }
 

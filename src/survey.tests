@@ -1,5 +1,6 @@
 import system { FakeDisk }
 import ./fittings
+import ./shares
 
 with Fs, Disk, FileInfo, FileControl = FakeDisk.new()
 
@@ -49,4 +50,16 @@ test "a line may be longer than the reader's buffer" {
   long = "2026-03-04 00:00:00,{"x".repeat(each(4060, 4061, 4062, 70_000))}\n"
   expect pieces("timestamp,note\n{long}2026-03-05 00:00:00,\n{long}")
     == [(luna, long + long), (:unworn, "2026-03-05 00:00:00,\n")]
+}
+
+// Otherwise a line that arrived after the survey would be taken for a rewrite.
+test "the digest is the one that shares get from the same bytes, whatever has been appended" {
+  filed = "timestamp\n" + each("", "2026-03-04 00:00:00", "??\n\n2026-03-04 00:00:00\n")
+  io.save("data", filed)
+  found = of_file(io.open("data"), "timestamp", Schedule.new())
+
+  (later, is_same) = each((filed + "Z\n", true), (filed.replace("t", "T"), false))
+  io.save("data", later)
+  (_, digest) = shares.of_file(io.open("data"), filed.size, "timestamp", Schedule.new())
+  expect (digest == found.digest) == is_same
 }

@@ -38,8 +38,12 @@ pub fn Track.new(animal: Str) -> Track { Track { animal } }
 // Adds the animal's readings from an original that has some, here and to `taken`. The order of
 // these calls is the order in which columns and conflicting rows are met.
 pub fn Track.add(edit self, collar: Str, schedule: Schedule, take scan: Scan, edit taken: Sums) {
-  header = scan.header()
-  var source = Source { collar, header, positions: @add_columns(header.names) }
+  var source = Source {
+    collar,
+    header: scan.header(),
+    positions: @add_columns(scan.header().names),
+  }
+
   scan.each_dated(dated => {
     if schedule.wearer_at(dated.time) is some(wearer) and wearer.animal == @animal {
       taken.add(dated, wearer)
