@@ -61,6 +61,10 @@ pub fn Division.add_filler(edit self, end: Size) {
   if @runs.last() is some(run) { @add(run.place, end) } else { self = Division.new(end) }
 }
 
+pub fn Division.has_place(self, is_sought: fn(Place) -> Bool) -> Bool {
+  @runs.any(run => is_sought(run.place))
+}
+
 // Returns each place that gets any of the file, once.
 pub fn Division.places(self) -> List<Place> {
   claim every offset: Int {

@@ -8,6 +8,7 @@ import unix { Metadata }
 import ./access { Access }
 import ./periods { Period, Schedule, Span }
 import ./shares { Share }
+import ./survey { Survey }
 
 // Identifies one version of a file.
 pub data Stamp { inode: Int, size: Int, modified: FileTime }
@@ -48,44 +49,47 @@ pub data Extent { size: Size = 0, digest: u64 = 0 }
 // A file in the trees.
 pub data Filed { path: Text, stamp: Stamp }
 
-// `periods` are those that the readings were placed by, cut down to `span`. `shares` are only
-// filled in by a run that keeps tracks, and only hold for these `recoveries` within `span`.
+// What an original gives the animals' tracks.
+pub type Shares =
+  | nothing                                      // None of its readings is an animal's.
+  | unknown                                      // Only a run that keeps tracks works them out.
+  | summed(List<Share>, recoveries: List<Span>)  // They only hold for these recoveries.
+
+// `periods` are those that the readings were placed by. Like the shares' recoveries, they're cut
+// down to `span`.
 pub data Entry {
   version: Version,
+  extent: Extent,
   span: Span?,
   periods: List<Period>,
   filed: List<Filed>,
-  shares: List<Share> = [],
-  recoveries: List<Span> = [],
-  extent: Extent = Extent {},
+  has_undated: Bool,
+  shares: Shares,
 }
 
-pub fn Entry.new(
-  version: Version,
-  span: Span?,
-  schedule: Schedule,
-  filed: [Filed],
-  shares: [Share] = [],
-  extent: Extent = Extent {},
-) -> Entry {
+pub fn Entry.new(version: Version, found: Survey, schedule: Schedule, filed: [Filed]) -> Entry {
   Entry {
     version,
-    span,
-    periods: periods_during(span, schedule),
+    extent: Extent { size: found.division.size, digest: found.digest },
+    span: found.span,
+    periods: periods_during(found.span, schedule),
     filed,
-    shares,
-    recoveries: recoveries_during(span, schedule),
-    extent,
+    has_undated: found.division.has_place(place => place is :undated),
+    shares: if found.division.has_place(place => place is :worn(_)) { :unknown } else { :nothing },
   }
 }
 
-// Returns true if the original gives an animal readings, and its shares are missing or outdated.
 pub fn Entry.needs_shares(self, schedule: Schedule) -> Bool {
-  if @shares.is_empty() {
-    return @filed.any(filed => filed.path.starts_with("animals/"))
+  match @shares {
+    :nothing => false
+    :unknown => true
+    :summed(_, recoveries) => recoveries != recoveries_during(@span, schedule)
   }
+}
 
-  @recoveries != recoveries_during(@span, schedule)
+pub fn Entry.with_shares(take self, take shares: List<Share>, schedule: Schedule) -> Entry {
+  recoveries = recoveries_during(@span, schedule)
+  Entry { ..self, shares: :summed(shares, recoveries) }
 }
 
 fn periods_during(span: Span?, schedule: Schedule) -> List<Period> {
@@ -108,9 +112,10 @@ pub fn Entry.is_current(
     and @filed.all(filed => files.get(filed.path) is some(stat) and Stamp.of(stat) == filed.stamp)
 }
 
-// An entry that's still current never hides a correction.
+// An entry that's still current never hides a correction, whatever shares it has been given.
 pub proof fn current_entry_has_same_places(
   entry: Entry,
+  found: Survey,
   before: Schedule,
   after: Schedule,
   version: Version,
@@ -118,8 +123,9 @@ pub proof fn current_entry_has_same_places(
   span: Span,
   time: Moment,
 ) {
-  require span.has(time)
-  claim if entry == Entry.new(entry.version, span, before, entry.filed, entry.shares, entry.extent)
+  require found.span == span, span.has(time)
+  claim if entry
+        == Entry { ..Entry.new(entry.version, found, before, entry.filed), shares: entry.shares }
       and entry.is_current(version, after, files) {
     before.place_at(time) == after.place_at(time)
   }
@@ -130,15 +136,53 @@ pub proof fn current_entry_has_same_places(
 // Nor do shares that are still believed hide a change to a recovery.
 pub proof fn believed_shares_have_same_recoveries(
   entry: Entry,
+  shares: List<Share>,
   before: Schedule,
   after: Schedule,
   span: Span,
   time: Moment,
 ) {
-  require span.has(time), not entry.shares.is_empty()
-  claim if entry == Entry.new(entry.version, span, before, entry.filed, entry.shares, entry.extent)
-      and not entry.needs_shares(after) {
+  require entry.span == span, span.has(time)
+  claim if not entry.with_shares(shares, before).needs_shares(after) {
     before.has_recovery_at(time) == after.has_recovery_at(time)
+  }
+}
+
+// An entry as earlier releases saved it. Only its paths tell what kinds of reading it has.
+data EntryV1 {
+  version: Version,
+  span: Span?,
+  periods: List<Period>,
+  filed: List<Filed>,
+  shares: List<Share> = [],
+  recoveries: List<Span> = [],
+  extent: Extent = Extent {},
+}
+
+pub EntryV1 is Bytes
+
+pub Entry is Bytes {
+  version = 2
+
+  fn upgrade(take old: EntryV1) -> Entry {
+    has_undated = old.filed.any(filed => filed.path.starts_with("undated/"))
+    shares: Shares = if not old.shares.is_empty() {
+      :summed(take old.shares, take old.recoveries)
+    } else if old.filed.any(filed => filed.path.starts_with("animals/")) {
+      :unknown
+    } else {
+      :nothing
+    }
+
+    Entry {
+      version: old.version,
+      extent: old.extent,
+      span: old.span,
+      periods: take old.periods,
+      filed: take old.filed,
+      has_undated,
+      shares,
+    }
   }
 }
 
@@ -177,21 +221,26 @@ pub fn Index.decode(saved: [u8], root: Str, time_name: Str) -> Index {
 
   Index {
     ..empty,
-    linked_roots: index.next().linked_roots,
+    linked_roots: index.all_roots(),
     earlier_time_names: (index.earlier_time_names + [index.time_name]).filter(
       name => name != time_name
     ),
   }
 }
 
+// `root` isn't among the `linked_roots` of a new index, or of one that an early release saved.
+fn Index.all_roots(self) -> List<Text> {
+  var roots = copy @linked_roots
+  roots.push_unique(@root)
+  roots
+}
+
 // Returns the index for a run to fill in.
 pub fn Index.next(self) -> Index {
-  var linked_roots = copy @linked_roots
-  linked_roots.push_unique(@root)
   Index {
     root: @root,
     time_name: @time_name,
-    linked_roots,
+    linked_roots: @all_roots(),
     rules: @rules,
     earlier_time_names: @earlier_time_names,
     tracks: Map(),

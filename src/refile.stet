@@ -6,7 +6,7 @@ import ./archive { Archive }
 import ./division { Division }
 import ./excerpt { is_excerpt }
 import ./fittings { Fittings }
-import ./index { Entry, Extent, Filed, Index, Stamp, Version }
+import ./index { Entry, Filed, Index, Stamp, Version }
 import ./layout { Original }
 import ./output { Draft, Outdated, Output }
 import ./periods { Place, Schedule }
@@ -168,9 +168,7 @@ fn Job.refresh(edit self, original: Original, schedule: Schedule, known: read En
   source = @open(original)
   entry = source.fail_if_changed(() => {
     found = survey.of_file(source, @time_name, schedule)
-    filed = @want_files(original, source, found.division)
-    extent = Extent { size: found.division.size, digest: found.digest }
-    Entry.new(version, found.span, schedule, filed, extent: extent)
+    Entry.new(version, found, schedule, @want_files(original, source, found.division))
   })
 
   if @needs_shares(entry, schedule) { @with_shares(entry, source, schedule) } else { entry }
@@ -187,10 +185,10 @@ fn Job.needs_shares(self, entry: Entry, schedule: Schedule) -> Bool {
 
 // This is outside `fail_if_changed`, so that tracks give appended lines no more chance to stop a
 // run.
-fn Job.with_shares(self, entry: Entry, source: io.File, schedule: Schedule) -> Entry {
+fn Job.with_shares(self, take entry: Entry, source: io.File, schedule: Schedule) -> Entry {
   (found, digest) = shares.of_file(source, entry.extent.size, @time_name, schedule)
   entry.version.fail_if_rewritten(source, has_same_digest: digest == entry.extent.digest)
-  Entry.new(entry.version, entry.span, schedule, entry.filed, found, entry.extent)
+  entry.with_shares(found, schedule)
 }
 
 // Links the original if all of its readings go to one place, and otherwise divides it.

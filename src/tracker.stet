@@ -36,8 +36,12 @@ pub fn Tracker.new(time_name: Str) -> Tracker { Tracker { time_name } }
 
 // Takes note of an original once it has been filed.
 pub fn Tracker.add(edit self, original: Original, entry: Entry, was_read: Bool) {
-  for share in entry.shares {
-    @sources.get_or_insert(share.animal, []).push(Source { at: @originals.size, share })
+  match entry.shares {
+    :nothing => {}
+    :unknown => panic("a run that keeps tracks works out every original's shares")
+    :summed(shares, _) => for share in shares {
+      @sources.get_or_insert(share.animal, []).push(Source { at: @originals.size, share })
+    }
   }
 
   @collars.get_or_insert(original.collar, []).push(@originals.size)

@@ -1089,7 +1089,10 @@ test "a wrong digest in the index isn't taken for a rewrite, which would stop ev
     var damaged = index.Index.decode(saved, "/here/collars", "timestamp")
     edit entry = damaged.entries["C1/a.csv"]
     entry.extent.digest = 0
-    for edit share in entry.shares { share.digest = 0 }
+    if edit entry.shares is :summed(shares, _) {
+      for edit share in shares { share.digest = 0 }
+    }
+
     write_file("out/.refile/index", damaged.encode())
 
     if each(false, true) { set_rex("2026-03-10", 999) }
