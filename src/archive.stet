@@ -5,7 +5,12 @@ import ./index { Version }
 import ./layout { Original }
 
 // `root` is the folder's absolute path, which is what links lead to.
-pub type Archive { folder: io.Folder, pub readonly root: Text }
+pub type Archive {
+  folder: io.Folder,
+  pub readonly root: Text,
+  // The originals that this run has read for their readings.
+  pub readonly read: Set<Original> = Set(),
+}
 
 pub fn Archive.open(path: Path) -> Archive {
   Archive { folder: io.Folder.open_to_read(path), root: io.real_path(path) }
@@ -35,6 +40,12 @@ fn is_ignored(path: Str) -> Bool {
   path.starts_with(".") or path.contains("/.") or path == "lost+found"
 }
 
+pub fn Archive.open_for_readings(edit self, original: Original) -> io.File {
+  _ = @read.add(original)
+  @open_file(original)
+}
+
+// This doesn't count the original as read, so it's only for comparing it with an outdated piece.
 pub fn Archive.open_file(self, original: Original) -> io.File { @folder.open(original.path()) }
 
 // Returns true if it's sure that nothing at all has this name, not even a folder or a hidden file.

@@ -40,7 +40,6 @@ type Job {
   output: Output,
   time_name: Text,
   tracker: Tracker,
-  originals_read: Int = 0,
   kept: Set<Text> = Set(),  // the files in the trees that are already right
 }
 
@@ -72,7 +71,7 @@ pub fn run(table: Fittings, take archive: Archive, take output: Output, time_nam
 
   Report {
     originals: listing.originals.size,
-    originals_read: job.originals_read + job.tracker.originals_read,
+    originals_read: job.archive.read.size,
     added: job.output.drafts.filter(draft => not is_track(draft.path)),
     removed: removed.filter(path => not is_track(path)),
     tracks: tracks.sorted_by(change => change.animal[..]),
@@ -136,16 +135,12 @@ fn Job.prepare(edit self, originals: [Original], table: Fittings) -> Outdated {
 
   for original in originals {
     schedule = table.get(original.collar) else never_fitted
-    read_before = @originals_read
     entry = @refresh(original, schedule, previous.entries.get(original.path()))
-    if @output.keeps_tracks {
-      @tracker.add(original, entry, was_read: @originals_read > read_before)
-    }
-
+    if @output.keeps_tracks { @tracker.add(original, entry) }
     if entry.version.is_settled(started) { next.entries[original.path()] = entry }
   }
 
-  next.tracks = @tracker.refresh(previous.tracks, @archive, edit @output, table)
+  next.tracks = @tracker.refresh(previous.tracks, edit @archive, edit @output, table)
   for animal in @tracker.kept { _ = @kept.add(layout.track_path(animal)) }
 
   // This comes before the commit, so that every link's root is on record. An entry is ignored until
@@ -162,21 +157,16 @@ fn Job.refresh(edit self, original: Original, schedule: Schedule, known: read En
   if known is some(entry) and entry.is_current(version, schedule, @output.files) {
     for filed in entry.filed { _ = @keep(filed.path) }
     if not @needs_shares(entry, schedule) { return entry }
-    return @with_shares(entry, @open(original), schedule)
+    return @with_shares(entry, @archive.open_for_readings(original), schedule)
   }
 
-  source = @open(original)
+  source = @archive.open_for_readings(original)
   entry = source.fail_if_changed(() => {
     found = survey.of_file(source, @time_name, schedule)
     Entry.new(version, found, schedule, @want_files(original, source, found.division))
   })
 
   if @needs_shares(entry, schedule) { @with_shares(entry, source, schedule) } else { entry }
-}
-
-fn Job.open(edit self, original: Original) -> io.File {
-  @originals_read += 1
-  @archive.open_file(original)
 }
 
 fn Job.needs_shares(self, entry: Entry, schedule: Schedule) -> Bool {
@@ -315,7 +305,7 @@ fn Job.is_expendable(edit self, path: Str, originals: Set<Original>, index: Inde
 
   if layout.animal_of_track(path) is some(animal) {
     file = @output.open_track(path) else return false
-    return @tracker.is_held(file, animal, @archive, index.earlier_time_names)
+    return @tracker.is_held(file, animal, edit @archive, index.earlier_time_names)
   }
 
   (original, _) = layout.parse(path) else return false

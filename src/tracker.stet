@@ -19,15 +19,13 @@ pub type Tracker {
   originals: List<Known> = [],
   collars: Map<Text, List<Size>> = Map(),    // the positions in `originals`, by collar
   sources: Map<Text, List<Source>> = Map(),  // by animal
-  // This leaves out the originals that the run had read already.
-  pub readonly originals_read: Int = 0,
   // Each animal that has readings is in one of these three.
   pub readonly kept: List<Text> = [],
   pub readonly written: Map<Text, Tally> = Map(),
   pub readonly untracked: List<Text> = [],
 }
 
-data Known { original: Original, version: Version, span: Span?, was_read: Bool }
+data Known { original: Original, version: Version, span: Span? }
 
 // What an animal gets from the original at position `at`.
 data Source { at: Size, share: Share }
@@ -35,7 +33,7 @@ data Source { at: Size, share: Share }
 pub fn Tracker.new(time_name: Str) -> Tracker { Tracker { time_name } }
 
 // Takes note of an original once it has been filed.
-pub fn Tracker.add(edit self, original: Original, entry: Entry, was_read: Bool) {
+pub fn Tracker.add(edit self, original: Original, entry: Entry) {
   match entry.shares {
     :nothing => {}
     :unknown => panic("a run that keeps tracks works out every original's shares")
@@ -45,7 +43,7 @@ pub fn Tracker.add(edit self, original: Original, entry: Entry, was_read: Bool) 
   }
 
   @collars.get_or_insert(original.collar, []).push(@originals.size)
-  @originals.push(Known { original, version: entry.version, span: entry.span, was_read })
+  @originals.push(Known { original, version: entry.version, span: entry.span })
 }
 
 // Drafts each track that's missing or wrong, and returns the tracks for the next index. Only one
@@ -53,7 +51,7 @@ pub fn Tracker.add(edit self, original: Original, entry: Entry, was_read: Bool) 
 pub fn Tracker.refresh(
   edit self,
   previous: Map<Text, Built>,
-  archive: Archive,
+  edit archive: Archive,
   edit output: Output,
   table: Fittings,
 ) -> Map<Text, Built> {
@@ -71,7 +69,7 @@ pub fn Tracker.refresh(
       @kept.push(animal)
       tracks[animal] = built
     } else {
-      tracks[animal] = @rebuild(animal, sources, archive, edit output, table)
+      tracks[animal] = @rebuild(animal, sources, edit archive, edit output, table)
     }
   }
 
@@ -93,14 +91,14 @@ fn Tracker.rebuild(
   edit self,
   animal: Str,
   sources: [Source],
-  archive: Archive,
+  edit archive: Archive,
   edit output: Output,
   table: Fittings,
 ) -> Built {
   var track = Track.new(animal), accesses = Set<Access>()
   for source in sources {
-    file = @open(source.at, archive)
     known = @originals[source.at]
+    file = archive.open_for_readings(known.original)
     access = Access.of(file)
     var scan = Scan.open(file, @time_name, end: source.share.end) else fail file.error(:changed)
     scan.skip_to(source.share.start)
@@ -114,7 +112,8 @@ fn Tracker.rebuild(
 
   path = layout.track_path(animal)
   (contents, tally) = track.finish()
-  model = if accesses.size == 1 { some(@open(sources[0].at, archive)) } else { none }
+  first = @originals[sources[0].at].original
+  model = if accesses.size == 1 { some(archive.open_for_readings(first)) } else { none }
   stamp = if output.has_track(path, contents, model) {
     @kept.push(animal)
     Stamp.of(output.files[path])
@@ -129,36 +128,38 @@ fn Tracker.rebuild(
 // Whether `file` is a track of `animal`, and the originals hold all of its values. It may have been
 // made with one of the `earlier_time_names`.
 pub fn Tracker.is_held(
-  edit self,
+  self,
   file: io.File,
   animal: Str,
-  archive: Archive,
+  edit archive: Archive,
   earlier_time_names: [Text],
 ) -> Bool {
   var old_track = OldTrack.read(file, animal) else return false
   for collar in old_track.collars() {
-    own = copy @collars.get(collar) else return false
-    read = own.filter(at => @originals[at].was_read)
-    unread = own.filter(at => not @originals[at].was_read)
-
-    // After a correction or new data, it's all in the originals that have been read already.
-    @search(edit old_track, collar, read, archive, @time_name)
-    for time_name in earlier_time_names {
-      @search(edit old_track, collar, read, archive, time_name)
+    own = @collars.get(collar) else return false
+    var read = List<Size>(), unread = List<Size>()
+    for at in own {
+      if archive.read.has(@originals[at].original) { read.push(at) } else { unread.push(at) }
     }
 
-    @search(edit old_track, collar, unread, archive, @time_name)
+    // After a correction or new data, it's all in the originals that have been read already.
+    @search(edit old_track, collar, read, edit archive, @time_name)
+    for time_name in earlier_time_names {
+      @search(edit old_track, collar, read, edit archive, time_name)
+    }
+
+    @search(edit old_track, collar, unread, edit archive, @time_name)
   }
 
   old_track.is_all_found()
 }
 
 fn Tracker.search(
-  edit self,
+  self,
   edit old_track: OldTrack,
   collar: Str,
   candidates: [Size],
-  archive: Archive,
+  edit archive: Archive,
   time_name: Str,
 ) {
   sought = old_track.sought(collar)
@@ -167,15 +168,8 @@ fn Tracker.search(
 
     // A span is only known for this run's column of times.
     if time_name != @time_name or (@originals[at].span is some(span) and sought.meets(span)) {
-      file = @open(at, archive)
+      file = archive.open_for_readings(@originals[at].original)
       old_track.look_in(collar, sought, Scan.open(file, time_name) else continue)
     }
   }
-}
-
-fn Tracker.open(edit self, at: Size, archive: Archive) -> io.File {
-  edit known = @originals[at]
-  @originals_read += Int(not known.was_read)
-  known.was_read = true
-  archive.open_file(known.original)
 }
