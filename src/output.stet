@@ -18,11 +18,10 @@ const drafts_folder = ".refile/drafts"
 const index_file = ".refile/index"
 const aside_folder = "set-aside"
 
-// Pieces are read-only, because the next run would take an edited one out of the trees.
-const piece_permissions = 0o444
+// Pieces and tracks are read-only, because the next run would take an edited one away.
+const file_permissions = 0o444
 
-// A track counts as a piece here.
-pub type Kind = link | piece
+pub type Kind = link | file
 
 // A finished file that's waiting under the name `name` to be moved to `path`.
 pub data Draft { kind: Kind, name: Text, path: Text }
@@ -33,11 +32,12 @@ pub type Output {
   // If this is true, tracks/ is treated as one of the trees, except that it stays when it's empty.
   pub readonly keeps_tracks: Bool,
   lacks_tracks_folder: Bool,
-  // What was in the trees when the run began, by path.
+  // What was in the trees and the tracks' folder when the run began, by path.
   pub readonly files: Map<Text, io.Stat> = Map(),
   subfolders: List<Text> = [],
+  pub readonly kept: Set<Text> = Set(),  // those of `files` that are already right
   pub readonly drafts: List<Draft> = [],
-  // The access that a new piece gets, by that of its original.
+  // The access that a new file gets, by that of its model.
   trials: Map<Access?, Access> = Map(),
 }
 
@@ -100,7 +100,7 @@ pub fn Output.save_index(self, index: Index) { @folder.save(index_file, index.en
 pub fn Output.kind_at(self, path: Str) -> Kind? {
   match (try @files.get(path)).kind {
     :link => :link
-    :file => :piece
+    :file => :file
     else => none
   }
 }
@@ -113,43 +113,43 @@ pub fn Output.has_link(self, path: Str, target: Str) -> Bool {
 }
 
 pub fn Output.has_piece(edit self, path: Str, piece: Piece) -> Bool {
-  if @kind_at(path) != :piece { return false }
+  if @kind_at(path) != :file { return false }
 
   file = @open_file(path)
-  piece.has_contents_of(file) and Access.of(file) == @access_of_new_piece(piece.source)
+  piece.has_contents_of(file) and Access.of(file) == @access_of_new_file(piece.source)
 }
 
 // Returns none unless `path` is a regular file that this user can read.
 pub fn Output.open_track(self, path: Str) -> io.File? {
-  if @kind_at(path) != :piece { return none }
+  if @kind_at(path) != :file { return none }
   some(@open_file(path)) catch io.Error { reason: :denied, .. } { none }
 }
 
-// A track gets the same readers as a piece of `model`, or is private if there's none.
 pub fn Output.has_track(edit self, path: Str, contents: [u8], model: read io.File?) -> Bool {
   file = @open_track(path) else return false
   file.size() == contents.size
     and file.read_all() == contents
-    and Access.of(file) == @access_of_new_piece(model)
+    and Access.of(file) == @access_of_new_file(model)
 }
 
 // This depends on what the user and the disk allow, so it's found by trying it on an empty file.
-pub fn Output.access_of_new_piece(edit self, source: read io.File?) -> Access {
-  wanted = source.map(file => Access.of(file))
+pub fn Output.access_of_new_file(edit self, model: read io.File?) -> Access {
+  wanted = model.map(file => Access.of(file))
   if @trials.get(wanted) is some(known) { return known }
 
   @folder.make_folders(drafts_folder)
-  given = Access.of(@create_piece("{drafts_folder}/trial-{@trials.size}", source))
+  given = Access.of(@create_file("{drafts_folder}/trial-{@trials.size}", model))
   @trials[wanted] = given
   given
 }
 
-// Where animals are can be a secret, so a piece gets the same readers as its original. If this user
-// can't give it the original's group, and that matters, it stays private.
-fn Output.create_piece(self, name: Str, source: read io.File?) -> io.File {
+// Where animals are can be a secret, so a new file gets the same readers as `model`, which is an
+// original of it. It stays private if there's no model, or if this user can't give it the model's
+// group, and that matters.
+fn Output.create_file(self, name: Str, model: read io.File?) -> io.File {
   file = @folder.create_new(name, replacing: none, mode: 0o400)
-  if source is some(model) {
-    _ = file_details.copy_permissions(model, file, mask: piece_permissions)
+  if model is some(original) {
+    _ = file_details.copy_permissions(original, file, mask: file_permissions)
   }
 
   file
@@ -183,19 +183,30 @@ pub fn Output.draft_link(edit self, path: Str, target: Str) -> Stamp {
 }
 
 pub fn Output.draft_piece(edit self, path: Str, piece: Piece) -> Stamp {
-  name = @begin_draft(:piece, path)
-  file = @create_piece(name, piece.source)
-  file_changes.write_from(file, 0, (edit writer) => piece.each_chunk(chunk => writer.add(chunk)))
+  @draft_file(path, piece.source, (edit writer) => piece.each_chunk(chunk => writer.add(chunk)))
+}
+
+pub fn Output.draft_track(edit self, path: Str, contents: [u8], model: read io.File?) -> Stamp {
+  @draft_file(path, model, (edit writer) => writer.add(contents))
+}
+
+fn Output.draft_file(
+  edit self,
+  path: Str,
+  model: read io.File?,
+  write: fn(edit file_changes.Writer) fails io.Error,
+) -> Stamp {
+  name = @begin_draft(:file, path)
+  file = @create_file(name, model)
+  file_changes.write_from(file, 0, write)
   file.close()
   @stamp_of_draft(name)
 }
 
-pub fn Output.draft_track(edit self, path: Str, contents: [u8], model: read io.File?) -> Stamp {
-  name = @begin_draft(:piece, path)
-  file = @create_piece(name, model)
-  file_changes.write_from(file, 0, (edit writer) => writer.add(contents))
-  file.close()
-  @stamp_of_draft(name)
+// Leaves a file where it is, since it's already right.
+pub fn Output.keep(edit self, path: Str) -> Stamp {
+  _ = @kept.add(path)
+  Stamp.of(@files.get(path) else panic("only a file that's there can be kept"))
 }
 
 // Clears up after a run that failed before its commit, or had nothing to commit.
@@ -206,9 +217,9 @@ pub data Outdated { to_remove: List<Text> = [], to_set_aside: List<Text> = [] }
 
 pub data Move { from: Text, to: Text }
 
-// Changes the trees so that they hold just the drafts and `kept`. Returns the files that were set
-// aside.
-pub fn Output.commit(self, outdated: Outdated, kept: [Text]) -> List<Move> {
+// Changes the trees so that they hold just the drafts and the kept files. Returns the files that
+// were set aside.
+pub fn Output.commit(self, outdated: Outdated) -> List<Move> {
   // Nothing old goes until all that's new is on the disk. And a reading is never in two places,
   // because nothing new appears until all that's old has gone.
   claim before Output.take_out(_, _) { io.Folder.sync_tree(_, drafts_folder) returned _ }
@@ -226,7 +237,7 @@ pub fn Output.commit(self, outdated: Outdated, kept: [Text]) -> List<Move> {
   }
 
   // An interrupted run may have left empty folders, and nothing else to do.
-  unused = @folders_without(kept + @drafts.map(draft => draft.path))
+  unused = @folders_without(@kept.keys() + @drafts.map(draft => draft.path))
   if @drafts.is_empty()
       and outdated == Outdated {}
       and unused.is_empty()

@@ -35,13 +35,7 @@ pub data Report {
 // `written` is none if the track was deleted and not replaced.
 pub data TrackChange { animal: Text, written: Tally? }
 
-type Job {
-  archive: Archive,
-  output: Output,
-  time_name: Text,
-  tracker: Tracker,
-  kept: Set<Text> = Set(),  // the files in the trees that are already right
-}
+type Job { archive: Archive, output: Output, time_name: Text, tracker: Tracker }
 
 pub fn run(table: Fittings, take archive: Archive, take output: Output, time_name: Str) -> Report {
   claim if succeeds and result.missing.is_empty() { warn never called }
@@ -57,7 +51,7 @@ pub fn run(table: Fittings, take archive: Archive, take output: Output, time_nam
   missing = missing_originals(outdated.to_remove, listing.originals)
   warn_of_missing(missing)
 
-  set_aside = job.output.commit(outdated, job.kept.keys())
+  set_aside = job.output.commit(outdated)
 
   moved = Set.of(set_aside.map(move => move.from))
   added = Set.of(job.output.drafts.map(draft => draft.path))
@@ -78,8 +72,8 @@ pub fn run(table: Fittings, take archive: Archive, take output: Output, time_nam
     untracked: job.tracker.untracked,
     missing,
     set_aside: set_aside.map(move => move.to),
-    unchanged: job.kept.size,
-    undated: (job.kept.keys() + added.keys()).filter(path => path.starts_with("undated/")),
+    unchanged: job.output.kept.size,
+    undated: (job.output.kept.keys() + added.keys()).filter(path => path.starts_with("undated/")),
     strays: listing.strays,
     collars_without_files: table.keys().filter(collar => not collars.has(collar)),
   }
@@ -141,7 +135,6 @@ fn Job.prepare(edit self, originals: [Original], table: Fittings) -> Outdated {
   }
 
   next.tracks = @tracker.refresh(previous.tracks, edit @archive, edit @output, table)
-  for animal in @tracker.kept { _ = @kept.add(layout.track_path(animal)) }
 
   // This comes before the commit, so that every link's root is on record. An entry is ignored until
   // its files are in place.
@@ -155,7 +148,7 @@ fn Job.refresh(edit self, original: Original, schedule: Schedule, known: read En
   // This comes before the reading, so that a write in between is noticed by the next run.
   version = @archive.version_of(original)
   if known is some(entry) and entry.is_current(version, schedule, @output.files) {
-    for filed in entry.filed { _ = @keep(filed.path) }
+    for filed in entry.filed { _ = @output.keep(filed.path) }
     if not @needs_shares(entry, schedule) { return entry }
     return @with_shares(entry, @archive.open_for_readings(original), schedule)
   }
@@ -227,16 +220,11 @@ fn Job.want_files(
 }
 
 fn Job.want_link(edit self, path: Str, target: Str) -> Stamp {
-  if @output.has_link(path, target) { @keep(path) } else { @output.draft_link(path, target) }
+  if @output.has_link(path, target) { @output.keep(path) } else { @output.draft_link(path, target) }
 }
 
 fn Job.want_piece(edit self, path: Str, piece: Piece) -> Stamp {
-  if @output.has_piece(path, piece) { @keep(path) } else { @output.draft_piece(path, piece) }
-}
-
-fn Job.keep(edit self, path: Str) -> Stamp {
-  _ = @kept.add(path)
-  Stamp.of(@output.files.get(path) else panic("only a file that's there can be kept"))
+  if @output.has_piece(path, piece) { @output.keep(path) } else { @output.draft_piece(path, piece) }
 }
 
 // Decides what to do with each file in the trees that isn't being kept.
@@ -245,7 +233,7 @@ fn Job.sort_outdated(edit self, originals: Set<Original>, index: Index) -> Outda
   claim if succeeds {
     every path: Text {
       (result.to_remove.has(path) or result.to_set_aside.has(path))
-        == (@output.files.has(path) and not @kept.has(path))
+        == (@output.files.has(path) and not @output.kept.has(path))
     }
   }
 
@@ -255,7 +243,7 @@ fn Job.sort_outdated(edit self, originals: Set<Original>, index: Index) -> Outda
 
   var outdated = Outdated {}
   for path in @output.files.keys() {
-    if @kept.has(path) { continue }
+    if @output.kept.has(path) { continue }
 
     if @is_expendable(path, originals, index) {
       outdated.to_remove.push(path)
@@ -269,7 +257,7 @@ fn Job.sort_outdated(edit self, originals: Set<Original>, index: Index) -> Outda
 
 // A file in the trees may be someone's own work, or the last copy of an original that's been lost.
 fn Job.is_expendable(edit self, path: Str, originals: Set<Original>, index: Index) -> Bool {
-  claim identical(@output, old @output) and identical(@kept, old @kept)
+  claim identical(@output, old @output)
 
   // A track has to be the one of the animal that it's named for, with its values in the originals.
   claim if succeeds and result and layout.animal_of_track(path) is some(animal) {
@@ -313,7 +301,7 @@ fn Job.is_expendable(edit self, path: Str, originals: Set<Original>, index: Inde
     some(:link) => index.linked_roots.any(
       root => @output.has_link(path, original.link_target(root))
     ) and (originals.has(original) or @archive.lacks(original))
-    some(:piece) =>
+    some(:file) =>
       originals.has(original) and is_excerpt(@output.open_file(path), @archive.open_file(original))
     none => false
   }

@@ -17,12 +17,10 @@ import ./track { Tally, Track }
 pub type Tracker {
   time_name: Text,
   originals: List<Known> = [],
-  collars: Map<Text, List<Size>> = Map(),    // the positions in `originals`, by collar
+  collars: Map<Text, List<Size>> = Map(),  // the positions in `originals`, by collar
   sources: Map<Text, List<Source>> = Map(),  // by animal
-  // Each animal that has readings is in one of these three.
-  pub readonly kept: List<Text> = [],
-  pub readonly written: Map<Text, Tally> = Map(),
-  pub readonly untracked: List<Text> = [],
+  pub readonly written: Map<Text, Tally> = Map(),  // the tracks that were drafted, by animal
+  pub readonly untracked: List<Text> = [],  // the animals whose names are too long for a track's
 }
 
 data Known { original: Original, version: Version, span: Span? }
@@ -66,7 +64,7 @@ pub fn Tracker.refresh(
     if previous.get(animal) is some(built)
         and built.digest == @digest_of(sources)
         and is_in_place(built, animal, output) {
-      @kept.push(animal)
+      _ = output.keep(layout.track_path(animal))
       tracks[animal] = built
     } else {
       tracks[animal] = @rebuild(animal, sources, edit archive, edit output, table)
@@ -115,14 +113,13 @@ fn Tracker.rebuild(
   first = @originals[sources[0].at].original
   model = if accesses.size == 1 { some(archive.open_for_readings(first)) } else { none }
   stamp = if output.has_track(path, contents, model) {
-    @kept.push(animal)
-    Stamp.of(output.files[path])
+    output.keep(path)
   } else {
     @written[animal] = tally
     output.draft_track(path, contents, model)
   }
 
-  Built { digest: @digest_of(sources), stamp, access: output.access_of_new_piece(model) }
+  Built { digest: @digest_of(sources), stamp, access: output.access_of_new_file(model) }
 }
 
 // Whether `file` is a track of `animal`, and the originals hold all of its values. It may have been
