@@ -107,6 +107,8 @@ pub fn animal_of_track(path: Str) -> Str? {
   if name.has('/') { none } else { name.strip_suffix(".csv") }
 }
 
+pub fn is_track(path: Str) -> Bool { animal_of_track(path) is not none }
+
 pub fn parent_of(path: Str) -> Text { folders_above(path).last() else "" }
 
 // Returns the folders that lead to `path`, outermost first.

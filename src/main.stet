@@ -5,6 +5,7 @@ import io
 import printf
 import unix { FileControl }
 import ./archive { Archive }
+import ./deletion
 import ./fittings
 import ./layout
 import ./output { Output }
@@ -17,7 +18,7 @@ claim before Output.open(_, _) { fittings.parse returned _ }
 // A file is only deleted once it's been found expendable, or if it's a draft or the index. The
 // other calls that are listed here can't delete or replace a file, and only a new one can be opened
 // for writing.
-claim before io.Folder.remove(_, path, _) { refile.Job.is_expendable(_, path, _, _) returned true }
+claim before io.Folder.remove(_, path, _) { deletion.is_expendable(path) returned true }
 claim before io.Folder.remove_tree(_, path) { path == ".refile/drafts" }
 claim before io.Folder.save(_, path, _) { path == ".refile/index" }
 

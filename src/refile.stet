@@ -1,13 +1,11 @@
 // Brings the output folder into line with the originals and the table.
-import file_details
 import io
-import system
 import ./archive { Archive }
+import ./deletion
 import ./division { Division }
-import ./excerpt { is_excerpt }
 import ./fittings { Fittings }
 import ./index { Entry, Filed, Index, Stamp, Version }
-import ./layout { Original }
+import ./layout { Original, is_track }
 import ./output { Draft, Outdated, Output }
 import ./periods { Place, Schedule }
 import ./piece { Piece }
@@ -48,8 +46,8 @@ pub fn run(table: Fittings, take archive: Archive, take output: Output, time_nam
   }
 
   // Once a link has gone, no later run can tell. So this comes first, in case the run is cut short.
-  missing = missing_originals(outdated.to_remove, listing.originals)
-  warn_of_missing(missing)
+  missing = deletion.missing_originals(outdated.to_remove, listing.originals)
+  deletion.warn_of_missing(missing)
 
   set_aside = job.output.commit(outdated)
 
@@ -79,47 +77,10 @@ pub fn run(table: Fittings, take archive: Archive, take output: Output, time_nam
   }
 }
 
-fn is_track(path: Str) -> Bool { layout.animal_of_track(path) is not none }
-
-// Returns the originals of `paths` that aren't among those `listed`, each once. A track has no one
-// original, and is only deleted if those that were listed hold its values.
-fn missing_originals(paths: [Text], listed: [Original]) -> List<Original> {
-  claim every path in paths {
-    is_track(path)
-      or (layout.parse(path) is some((original, _))
-        and (listed.has(original) or result.has(original)))
-  }
-
-  present = Set.of(listed)
-  var missing = Set<Original>()
-  for done, path in paths {
-    invariant every earlier in paths[..done] {
-      is_track(earlier)
-        or (layout.parse(earlier) is some((original, _))
-          and (present.has(original) or missing.has(original)))
-    }
-
-    if is_track(path) { continue }
-
-    (original, _) = layout.parse(path) else panic("only a file with one of our paths is expendable")
-    if not present.has(original) { _ = missing.add(original) }
-  }
-
-  missing.keys()
-}
-
-fn warn_of_missing(originals: [Original]) {
-  claim every original in originals {
-    any warn(message) returned _ { message == "missing original {original.path()}" }
-  }
-
-  for original in originals { warn("missing original {original.path()}") }
-}
-
 // Drafts the files that are missing or wrong, and finds those that must go. The trees don't change.
 fn Job.prepare(edit self, originals: [Original], table: Fittings) -> Outdated {
   claim if succeeds {
-    every path in result.to_remove { Job.is_expendable(_, path, _, _) returned true }
+    every path in result.to_remove { deletion.is_expendable(path) returned true }
   }
 
   previous = @output.load_index(@archive.root, @time_name)
@@ -139,7 +100,7 @@ fn Job.prepare(edit self, originals: [Original], table: Fittings) -> Outdated {
   // This comes before the commit, so that every link's root is on record. An entry is ignored until
   // its files are in place.
   if next != previous { @output.save_index(next) }
-  @sort_outdated(Set.of(originals), next)
+  deletion.sort_outdated(@output, edit @archive, Set.of(originals), @tracker, next)
 }
 
 // Reads the original only if it, its periods or its files in the trees have changed, or if tracks
@@ -225,84 +186,4 @@ fn Job.want_link(edit self, path: Str, target: Str) -> Stamp {
 
 fn Job.want_piece(edit self, path: Str, piece: Piece) -> Stamp {
   if @output.has_piece(path, piece) { @output.keep(path) } else { @output.draft_piece(path, piece) }
-}
-
-// Decides what to do with each file in the trees that isn't being kept.
-fn Job.sort_outdated(edit self, originals: Set<Original>, index: Index) -> Outdated {
-  // No outdated file stays behind with a second copy of a reading, and no file that's kept goes.
-  claim if succeeds {
-    every path: Text {
-      (result.to_remove.has(path) or result.to_set_aside.has(path))
-        == (@output.files.has(path) and not @output.kept.has(path))
-    }
-  }
-
-  claim if succeeds {
-    every path in result.to_remove { Job.is_expendable(_, path, _, _) returned true }
-  }
-
-  var outdated = Outdated {}
-  for path in @output.files.keys() {
-    if @output.kept.has(path) { continue }
-
-    if @is_expendable(path, originals, index) {
-      outdated.to_remove.push(path)
-    } else {
-      outdated.to_set_aside.push(path)
-    }
-  }
-
-  outdated
-}
-
-// A file in the trees may be someone's own work, or the last copy of an original that's been lost.
-fn Job.is_expendable(edit self, path: Str, originals: Set<Original>, index: Index) -> Bool {
-  claim identical(@output, old @output)
-
-  // A track has to be the one of the animal that it's named for, with its values in the originals.
-  claim if succeeds and result and layout.animal_of_track(path) is some(animal) {
-    any Tracker.is_held(_, file, named, _, _) returned true {
-      named == animal
-        and any Output.open_file(_, given) returned opened {
-          given == path and opened.name == file.name
-        }
-    }
-  }
-
-  // Any other file has a path that we'd give it, and is either our link to that original or an
-  // excerpt of it.
-  claim if succeeds and result and not is_track(path) {
-    layout.parse(path) is some((original, _))
-      and if @output.kind_at(path) == :link {
-        any file_details.link_target_in(_, link) returned target {
-          link == path and any root in index.linked_roots {
-            target == system.raw_name_bytes(original.link_target(root))
-          }
-        }
-      } else {
-        any is_excerpt(file, source) returned true {
-          (any Output.open_file(_, given) returned opened {
-            given == path and opened.name == file.name
-          })
-            and any Archive.open_file(_, given) returned opened {
-              given == original and opened.name == source.name
-            }
-        }
-      }
-  }
-
-  if layout.animal_of_track(path) is some(animal) {
-    file = @output.open_track(path) else return false
-    return @tracker.is_held(file, animal, edit @archive, index.earlier_time_names)
-  }
-
-  (original, _) = layout.parse(path) else return false
-  match @output.kind_at(path) {
-    some(:link) => index.linked_roots.any(
-      root => @output.has_link(path, original.link_target(root))
-    ) and (originals.has(original) or @archive.lacks(original))
-    some(:file) =>
-      originals.has(original) and is_excerpt(@output.open_file(path), @archive.open_file(original))
-    none => false
-  }
 }

@@ -1,4 +1,5 @@
 // Compares the whole program with a slow model of the spec, through a history of changes.
+import system
 import server/scenarios { write_file }
 import ./fittings
 import ./helpers { files_in, identities_in, trees_in }
