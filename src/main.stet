@@ -2,14 +2,13 @@ import cli
 import file_changes
 import file_details
 import io
-import printf
 import unix { FileControl }
 import ./archive { Archive }
 import ./deletion
 import ./fittings
 import ./layout
 import ./output { Output }
-import ./refile { Report }
+import ./refile
 import ./warnings { warn }
 
 // A refused table changes nothing, because nothing touches OUT until the table is accepted.
@@ -73,52 +72,6 @@ fn stop(exit_code: u8, message: Str) -> u8 {
   exit_code
 }
 
-fn print_change(verb: Str, path: Str) {
-  Console.print("{verb} {printf.replace_control_chars(path)}")
-}
-
-fn print_changes(report: Report) {
-  for path in report.removed { print_change("removed", path) }
-  for draft in report.added {
-    print_change(if draft.kind is :link { "linked" } else { "wrote" }, draft.path)
-  }
-
-  for change in report.tracks {
-    path = layout.track_path(change.animal)
-    if change.written is some(tally) {
-      counts = "readings {tally.readings}, rows {tally.rows}, flagged {tally.flagged}"
-      print_change("wrote", "{path} ({counts})")
-    } else {
-      print_change("removed", path)
-    }
-  }
-
-  made = report.added.size + report.tracks.count(change => change.written is not none)
-  removed = report.removed.size + report.tracks.count(change => change.written is none)
-  Console.print(
-    "read {report.originals_read} of {report.originals} originals: "
-      + "{made} made, {removed} removed, {report.unchanged} unchanged"
-  )
-}
-
-fn print_warnings(report: Report) {
-  claim if report.undated.is_empty()
-      and report.set_aside.is_empty()
-      and report.strays.is_empty()
-      and report.untracked.is_empty() {
-    every warn(message) returned _ { message.starts_with("note: ") }
-  }
-
-  for collar in report.collars_without_files { warn("note: collar {collar} has no files yet") }
-  for path in report.undated { warn("some lines have no readable time: see {path}") }
-  for path in report.set_aside { warn("kept {path}, which no original accounts for") }
-  for path in report.strays {
-    warn("skipped {path}: it isn't a regular file in a collar's folder")
-  }
-
-  for animal in report.untracked { warn("skipped the track of {animal}: that name is too long") }
-}
-
 fn run(options: Options) -> u8 {
   collars = options.collars.path()
   out = options.out.path()
@@ -130,14 +83,9 @@ fn run(options: Options) -> u8 {
   }
 
   report = refile.run(table, originals, Output.open(out, options.tracks), options.time_column)
-  print_changes(report)
-  print_warnings(report)
-  problems = report.undated.size
-    + report.set_aside.size
-    + report.strays.size
-    + report.missing.size
-    + report.untracked.size
-  if problems == 0 { 0 } else { exit_needs_attention }
+  report.print_changes()
+  report.print_warnings()
+  if report.needs_attention() { exit_needs_attention } else { 0 }
 }
 
 fn main() -> u8 {

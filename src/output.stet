@@ -24,7 +24,7 @@ const file_permissions = 0o444
 pub type Kind = link | file
 
 // A finished file that's waiting under the name `name` to be moved to `path`.
-pub data Draft { kind: Kind, name: Text, path: Text }
+data Draft { name: Text, path: Text }
 
 pub type Output {
   folder: io.Folder,
@@ -36,7 +36,7 @@ pub type Output {
   pub readonly files: Map<Text, io.Stat> = Map(),
   subfolders: List<Text> = [],
   pub readonly kept: Set<Text> = Set(),  // those of `files` that are already right
-  pub readonly drafts: List<Draft> = [],
+  drafts: List<Draft> = [],
   // The access that a new file gets, by that of its model.
   trials: Map<Access?, Access> = Map(),
 }
@@ -156,10 +156,10 @@ fn Output.create_file(self, name: Str, model: read io.File?) -> io.File {
 }
 
 // Returns the name under which to write the new file for `path`.
-fn Output.begin_draft(edit self, kind: Kind, path: Str) -> Text {
+fn Output.begin_draft(edit self, path: Str) -> Text {
   if @drafts.is_empty() { @folder.make_folders(drafts_folder) }
   name = "{drafts_folder}/{@drafts.size}"
-  @drafts.push(Draft { kind, name, path })
+  @drafts.push(Draft { name, path })
   name
 }
 
@@ -169,7 +169,7 @@ fn Output.stamp_of_draft(self, name: Str) -> Stamp {
 }
 
 pub fn Output.draft_link(edit self, path: Str, target: Str) -> Stamp {
-  name = @begin_draft(:link, path)
+  name = @begin_draft(path)
 
   // An ordinary link may only lead where the program may write, and it mustn't write the originals.
   @folder.with_parent(name, (parent, last_name) => {
@@ -196,7 +196,7 @@ fn Output.draft_file(
   model: read io.File?,
   write: fn(edit file_changes.Writer) fails io.Error,
 ) -> Stamp {
-  name = @begin_draft(:file, path)
+  name = @begin_draft(path)
   file = @create_file(name, model)
   file_changes.write_from(file, 0, write)
   file.close()
@@ -215,11 +215,14 @@ pub fn Output.discard_drafts(self) { @folder.remove_tree(drafts_folder) }
 // The files that have to leave the trees.
 pub data Outdated { to_remove: List<Text> = [], to_set_aside: List<Text> = [] }
 
-pub data Move { from: Text, to: Text }
+// The files that have left the trees. `removed` leaves out those that a draft has replaced, and
+// `set_aside` has the paths that the others were moved to.
+pub data Gone { removed: List<Text> = [], set_aside: List<Text> = [] }
 
-// Changes the trees so that they hold just the drafts and the kept files. Returns the files that
-// were set aside.
-pub fn Output.commit(self, outdated: Outdated) -> List<Move> {
+data Move { from: Text, to: Text }
+
+// Changes the trees so that they hold just the drafts and the kept files.
+pub fn Output.commit(self, outdated: Outdated) -> Gone {
   // Nothing old goes until all that's new is on the disk. And a reading is never in two places,
   // because nothing new appears until all that's old has gone.
   claim before Output.take_out(_, _) { io.Folder.sync_tree(_, drafts_folder) returned _ }
@@ -243,17 +246,23 @@ pub fn Output.commit(self, outdated: Outdated) -> List<Move> {
       and unused.is_empty()
       and not @lacks_tracks_folder {
     if not @trials.is_empty() { @discard_drafts() }
-    return []
+    return Gone {}
   }
 
   @folder.make_folders(drafts_folder)
   @folder.sync_tree(drafts_folder)
-  set_aside = @take_out(outdated)
+  moves = @take_out(outdated)
   @prune_folders(unused)
   if @lacks_tracks_folder { @folder.make_folders(layout.tracks_folder) }
   @install_drafts()
   @folder.remove_tree(drafts_folder)
-  set_aside
+
+  moved_or_replaced =
+    Set.of(moves.map(move => move.from[..]) + @drafts.map(draft => draft.path[..]))
+  Gone {
+    removed: outdated.to_remove.filter(path => not moved_or_replaced.has(path)),
+    set_aside: moves.map(move => move.to),
+  }
 }
 
 fn Output.take_out(self, outdated: Outdated) -> List<Move> {

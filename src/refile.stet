@@ -5,35 +5,24 @@ import ./deletion
 import ./division { Division }
 import ./fittings { Fittings }
 import ./index { Entry, Filed, Index, Stamp, Version }
-import ./layout { Original, is_track }
-import ./output { Draft, Outdated, Output }
+import ./layout { Original }
+import ./output { Outdated, Output }
 import ./periods { Place, Schedule }
 import ./piece { Piece }
+import ./report { Made, Report, Undated }
 import ./shares
 import ./survey
-import ./track { Tally }
 import ./tracker { Tracker }
 import ./warnings { warn }
 
-pub data Report {
-  originals: Int,
-  originals_read: Int,
-  added: List<Draft>,         // This and `removed` leave out the tracks.
-  removed: List<Text>,        // This leaves out the files that were replaced or set aside.
-  tracks: List<TrackChange>,  // by animal
-  untracked: List<Text>,      // the animals whose names are too long for a track's
-  missing: List<Original>,    // These have been warned of already.
-  set_aside: List<Text>,
-  unchanged: Int,
-  undated: List<Text>,  // the paths of the files in undated/
-  strays: List<Text>,
-  collars_without_files: List<Text>,
+type Job {
+  archive: Archive,
+  output: Output,
+  time_name: Text,
+  tracker: Tracker,
+  made: List<Made> = [],
+  undated: List<Undated> = [],
 }
-
-// `written` is none if the track was deleted and not replaced.
-pub data TrackChange { animal: Text, written: Tally? }
-
-type Job { archive: Archive, output: Output, time_name: Text, tracker: Tracker }
 
 pub fn run(table: Fittings, take archive: Archive, take output: Output, time_name: Str) -> Report {
   claim if succeeds and result.missing.is_empty() { warn never called }
@@ -49,31 +38,18 @@ pub fn run(table: Fittings, take archive: Archive, take output: Output, time_nam
   missing = deletion.missing_originals(outdated.to_remove, listing.originals)
   deletion.warn_of_missing(missing)
 
-  set_aside = job.output.commit(outdated)
-
-  moved = Set.of(set_aside.map(move => move.from))
-  added = Set.of(job.output.drafts.map(draft => draft.path))
-  collars = Set.of(listing.originals.map(original => original.collar))
-  removed = outdated.to_remove.filter(path => not added.has(path) and not moved.has(path))
-  tracks = job.tracker.written.map((animal, tally) => TrackChange { animal, written: tally })
-    + removed.filter_map(path => TrackChange {
-      animal: try layout.animal_of_track(path),
-      written: none,
-    })
-
+  gone = job.output.commit(outdated)
   Report {
-    originals: listing.originals.size,
+    listing,
+    fitted_collars: table.keys(),
     originals_read: job.archive.read.size,
-    added: job.output.drafts.filter(draft => not is_track(draft.path)),
-    removed: removed.filter(path => not is_track(path)),
-    tracks: tracks.sorted_by(change => change.animal[..]),
+    made: take job.made,
+    undated: take job.undated,
+    tracks_written: job.tracker.written,
     untracked: job.tracker.untracked,
-    missing,
-    set_aside: set_aside.map(move => move.to),
+    gone,
     unchanged: job.output.kept.size,
-    undated: (job.output.kept.keys() + added.keys()).filter(path => path.starts_with("undated/")),
-    strays: listing.strays,
-    collars_without_files: table.keys().filter(collar => not collars.has(collar)),
+    missing,
   }
 }
 
@@ -91,6 +67,7 @@ fn Job.prepare(edit self, originals: [Original], table: Fittings) -> Outdated {
   for original in originals {
     schedule = table.get(original.collar) else never_fitted
     entry = @refresh(original, schedule, previous.entries.get(original.path()))
+    if entry.has_undated { @note_undated(original) }
     if @output.keeps_tracks { @tracker.add(original, entry) }
     if entry.version.is_settled(started) { next.entries[original.path()] = entry }
   }
@@ -181,9 +158,20 @@ fn Job.want_files(
 }
 
 fn Job.want_link(edit self, path: Str, target: Str) -> Stamp {
-  if @output.has_link(path, target) { @output.keep(path) } else { @output.draft_link(path, target) }
+  if @output.has_link(path, target) { return @output.keep(path) }
+
+  @made.push(Made { path, is_link: true })
+  @output.draft_link(path, target)
 }
 
 fn Job.want_piece(edit self, path: Str, piece: Piece) -> Stamp {
-  if @output.has_piece(path, piece) { @output.keep(path) } else { @output.draft_piece(path, piece) }
+  if @output.has_piece(path, piece) { return @output.keep(path) }
+
+  @made.push(Made { path, is_link: false })
+  @output.draft_piece(path, piece)
+}
+
+fn Job.note_undated(edit self, original: Original) {
+  path = layout.path_of(original, :undated)
+  @undated.push(Undated { path, is_new: not @output.kept.has(path) })
 }
