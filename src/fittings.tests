@@ -1,3 +1,5 @@
+import ./times
+
 const header = "collar,animal,fitted,removed\n"
 
 // Returns who wore the collar at that time, and for which time, as in "Luna 2".

@@ -9,6 +9,7 @@ import ./fittings
 import ./layout
 import ./output { Output }
 import ./refile
+import ./table_rows
 import ./warnings { warn }
 
 // A refused table changes nothing, because nothing touches OUT until the table is accepted.
@@ -97,7 +98,7 @@ fn main() -> u8 {
   options = cli.read<Options>("refile") catch e { return cli.report(e) }
   run(options) catch failure {
     match failure {
-      fittings.Refusal(e) => stop(exit_refused, "the table is refused: line {e.line}: {e.reason}")
+      table_rows.Refusal(e) => stop(exit_refused, "the table is refused: line {e.line}: {e.reason}")
       output.Unavailable(e) => stop(exit_refused, e.message)
       io.Error(e) => stop(exit_failed, e.unquoted())
     }
