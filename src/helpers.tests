@@ -1,12 +1,36 @@
-// Sets up and inspects the simulated machine that main's tests run on.
+// Sets up and inspects the simulated machine that the tests of the whole program run on.
 import file_details
 import io
 import unix { FileControl }
-import server/scenarios { CommandResult, main_host, run_command, write_file }
+import server/scenarios { CommandResult, main_host, read_file, run_command, write_file }
 
 pub const command = "fittings.csv collars out"
 
 pub fn refile() -> CommandResult { run_command(command) }
+
+pub fn refile_with_tracks() -> CommandResult { run_command("{command} --tracks") }
+
+// This fails unless the run exits with 0 and has no warnings.
+pub fn lines_of(result: CommandResult) -> List<Text> {
+  expect result.exit_code == 0 and result.stderr == ""
+  result.stdout.lines().map(line => copy line)
+}
+
+pub fn track_lines(animal: Str) -> List<Text> {
+  text = read_file("out/tracks/{animal}.csv") else return []
+  expect text.ends_with("\n") and not text.has('\r')
+  text.lines().map(line => copy line)
+}
+
+pub fn flags_of(animal: Str) -> List<Text> {
+  track_lines(animal)[1..].map(row => copy row.split(',').list()[3])
+}
+
+// Returns the tracks that a fresh start makes.
+pub fn fresh_tracks(out: Str) -> Map<Text, Text> {
+  expect run_command("fittings.csv collars {out} --tracks").exit_code == 0
+  files_in("./{out}/tracks")
+}
 
 pub fn set_table(rows: [Str]) {
   write_file("fittings.csv", "collar,animal,fitted,removed\n{rows.join("\n")}")
@@ -41,6 +65,13 @@ pub fn files_in(folder: Path) -> Map<Text, Text> {
 
     files
   })
+}
+
+// Returns the user, the group and the mode of a piece or a track.
+pub fn permissions_of(path: Path) -> (Int, Int, Int) {
+  file = main_host().run_function(() => file_details.metadata(path, follow: false))
+    else panic("it's been built")
+  (file.user, file.group, file.mode)
 }
 
 // Unlike `scenarios.remove_file`, this can also remove a link.

@@ -2,34 +2,9 @@
 import file_details
 import sim
 import server/scenarios { CommandResult, check_concurrent, read_file, run_command, write_file }
-import ./helpers { files_in, link, readings, set_table }
-
-// C1 passes from Luna to Rex on the 10th, when Luna gets C2. It falls off Rex on the 20th.
-fn with_study(scene: fn()) {
-  scenarios.run(main, autostart: false, () => {
-    set_handover("2026-03-10")
-    write_file("collars/C1/a.csv", readings([1, 2]))
-    write_file("collars/C1/b.csv", readings([5, 6]))
-    write_file("collars/C1/c.csv", readings([9, 10, 11, 20]))
-    write_file("collars/C2/2026/a.csv", readings([12]))
-    scenarios.wait(1m)  // A file that has only just been written isn't put in the index.
-    scene()
-  })
-}
-
-fn set_handover(time: Str) {
-  set_table(["C1,Luna,2026-03-05,{time}", "C1,Rex,{time},2026-03-20", "C2,Luna,2026-03-10,"])
-}
-
-fn study_tree() -> Map<Text, Text> {
-  Map.of_pairs([
-    ("animals/Luna/C1/period-1/b.csv", link("C1/b.csv")),
-    ("animals/Luna/C1/period-1/c.csv", readings([9])),
-    ("animals/Luna/C2/period-1/2026/a.csv", link("C2/2026/a.csv")),
-    ("animals/Rex/C1/period-1/c.csv", readings([10, 11])),
-    ("unworn/C1/a.csv", link("C1/a.csv")),
-    ("unworn/C1/c.csv", readings([20])),
-  ])
+import ./helpers { files_in, link, permissions_of, readings, set_table }
+import ./scenes {
+  Handovers, set_handovers, study, study_tree, with_built_study, with_one_collar, with_study,
 }
 
 test "files that fit one period are linked, and the others are divided" with scenarios {
@@ -270,18 +245,10 @@ test "a link among the originals is skipped, so its readings aren't filed twice"
   })
 }
 
-// The study, once its trees have been built.
-fn with_built_study(scene: fn()) {
-  with_study(() => {
-    expect helpers.refile().exit_code == 0
-    scene()
-  })
-}
-
 test "a correction that moves no reading changes nothing" with scenarios {
   with_built_study(() => {
     (handover, count) = each(("2026-03-10", 0), ("2026-03-09 12:00", 1))
-    set_handover(handover)
+    set_handovers(Handovers { ..study, to_rex: handover })
     expect helpers.refile()
       == CommandResult { stdout: "read {count} of 4 originals: 0 made, 0 removed, 6 unchanged\n" }
     expect files_in("out") == study_tree()
@@ -290,7 +257,7 @@ test "a correction that moves no reading changes nothing" with scenarios {
 
 test "a correction rebuilds only what it affects, and can be undone" with scenarios {
   with_built_study(() => {
-    set_handover("2026-03-06")
+    set_handovers(Handovers { ..study, to_rex: "2026-03-06" })
     expect helpers.refile().stdout.lines() == [
       "removed animals/Luna/C1/period-1/c.csv",
       "wrote animals/Luna/C1/period-1/b.csv",
@@ -301,7 +268,7 @@ test "a correction rebuilds only what it affects, and can be undone" with scenar
     expect read_file("out/animals/Rex/C1/period-1/c.csv") == readings([9, 10, 11])
     expect read_file("collars/C1/b.csv") == readings([5, 6])
 
-    set_handover("2026-03-10")
+    set_handovers(study)
     expect helpers.refile().exit_code == 0
     expect files_in("out") == study_tree()
   })
@@ -319,19 +286,11 @@ test "a correction reaches a file's earliest reading, wherever in the file that 
   })
 }
 
-// Returns the user, the group and the mode of one of the pieces of C1/c.csv.
-fn piece_permissions() -> (Int, Int, Int) {
-  piece = scenarios.main_host()
-      .run_function(() => file_details.metadata("out/unworn/C1/c.csv", follow: false))
-    else panic("it's been built")
-  (piece.user, piece.group, piece.mode)
-}
-
 test "a piece follows its original's permissions" with scenarios {
   with_built_study(() => {
     scenarios.main_host().run_function(() => file_details.chmod("collars/C1/c.csv", 0o600))
     expect helpers.refile().stdout.ends_with(": 3 made, 0 removed, 3 unchanged\n")
-    expect piece_permissions() == (0, 0, 0o400)
+    expect permissions_of("out/unworn/C1/c.csv") == (0, 0, 0o400)
   })
 }
 
@@ -339,7 +298,7 @@ test "a piece follows its original to another owner and group" with scenarios {
   with_built_study(() => {
     scenarios.main_host().run_function(() => file_details.chown("collars/C1/c.csv", 7, 50))
     expect helpers.refile().stdout.ends_with(": 3 made, 0 removed, 3 unchanged\n")
-    expect piece_permissions() == (7, 50, 0o444)
+    expect permissions_of("out/unworn/C1/c.csv") == (7, 50, 0o444)
   })
 }
 
@@ -353,14 +312,14 @@ test "a piece that can't have its original's group is private, and isn't rebuilt
     scenarios.main_host().edit_disk(disk => disk.user = 7)
 
     expect helpers.refile().exit_code == 0
-    expect piece_permissions() == (7, 0, 0o400)
+    expect permissions_of("out/unworn/C1/c.csv") == (7, 0, 0o400)
     expect helpers.refile().stdout == "read 1 of 4 originals: 0 made, 0 removed, 6 unchanged\n"
   })
 }
 
 test "an original that can't be read leaves the old trees" with scenarios {
   with_built_study(() => {
-    set_handover("2026-03-06")
+    set_handovers(Handovers { ..study, to_rex: "2026-03-06" })
     scenarios.main_host().run_function(() => file_details.chmod("collars/C1/c.csv", 0))
     expect helpers.refile().exit_code == 3
     expect files_in("out") == study_tree()
@@ -486,7 +445,7 @@ test "a file that's saved over a piece is kept, even after the run has examined 
     with scenarios {
   set_time_limit(120s)
   with_built_study(() => {
-    set_handover("2026-03-06")
+    set_handovers(Handovers { ..study, to_rex: "2026-03-06" })
 
     // The run sets this aside once it has examined everything, as its first change to the trees.
     write_file("out/animals/notes.txt", "mine")
@@ -626,9 +585,9 @@ test "whatever fails, no reading is in two places, and the next run finishes" wi
   with_study(() => {
     originals = files_in("collars")
     if each(false, true) {
-      set_handover("2026-03-06")
+      set_handovers(Handovers { ..study, to_rex: "2026-03-06" })
       expect helpers.refile().exit_code == 0
-      set_handover("2026-03-10")
+      set_handovers(study)
     }
 
     exit_code = simulate(() => helpers.refile()).exit_code
@@ -645,10 +604,10 @@ test "whatever fails, no reading is in two places, and the next run finishes" wi
 test "whatever fails, a correction can be withdrawn before it's finished" with scenarios {
   set_time_limit(120s)
   with_built_study(() => {
-    set_handover("2026-03-06")
+    set_handovers(Handovers { ..study, to_rex: "2026-03-06" })
     _ = simulate(() => helpers.refile())
 
-    set_handover("2026-03-10")
+    set_handovers(study)
     expect helpers.refile().exit_code == 0
     scenarios.power_loss()
     expect files_in("out") == study_tree()
@@ -706,7 +665,7 @@ test "an empty folder is removed, even if nothing else has to change" with scena
 
 test "a full disk leaves the old trees" with scenarios {
   with_built_study(() => {
-    set_handover("2026-03-06")
+    set_handovers(Handovers { ..study, to_rex: "2026-03-06" })
     scenarios.main_host().edit_disk(disk => disk.free_bytes = readings([5]).size)
     expect helpers.refile().exit_code == 3
     expect files_in("out") == study_tree()
@@ -747,14 +706,6 @@ test "a file that was written just before a run is read again by the next" with 
   with_built_study(() => {
     write_file("collars/C1/a.csv", readings([1, 3]))
     for _ in 0..2 { expect helpers.refile().stdout.starts_with("read 1 of 4") }
-  })
-}
-
-// C1 passes from Luna to Rex on the 10th, and has no files yet.
-fn with_one_collar(scene: fn()) {
-  scenarios.run(main, autostart: false, () => {
-    set_table(["C1,Luna,2026-03-02,2026-03-10", "C1,Rex,2026-03-10,"])
-    scene()
   })
 }
 

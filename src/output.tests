@@ -19,12 +19,7 @@ fn apply(change: Change) {
   })
 }
 
-data Seen { user: Int, group: Int, mode: Int }
-
-fn piece_in(out: Path) -> Seen {
-  piece = main_host().run_function(() => file_details.metadata_of(io.open("{out}/unworn/C1/a.csv")))
-  Seen { user: piece.user, group: piece.group, mode: piece.mode }
-}
+fn piece_in(out: Path) -> (Int, Int, Int) { helpers.permissions_of("{out}/unworn/C1/a.csv") }
 
 fn run_as(user: Id) { main_host().edit_disk(disk => disk.user = user) }
 
@@ -47,7 +42,8 @@ test "a piece always has the readers that a fresh start would give it" (user: Id
       expect run_command("fittings.csv collars fresh-{number}").exit_code == 0
       fresh = piece_in("fresh-{number}")
       expect piece_in("out") == fresh
-      expect fresh.mode & 0o333 == 0
+      (_, _, mode) = fresh
+      expect mode & 0o333 == 0
       expect report.contains(" 0 made") == (fresh == before)
       expect not main_host().run_function(() => io.exists("out/.refile/drafts"))
     }

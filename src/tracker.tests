@@ -2,48 +2,13 @@
 import file_details
 import sim
 import server/scenarios { CommandResult, main_host, read_file, run_command, write_file }
-import ./helpers { files_in, readings, set_table, set_table_with_hours }
-import ./main
-
-// C1 passes from Luna to Rex on the 10th, and has no files yet.
-fn with_one_collar(scene: fn()) {
-  scenarios.run(main.main, autostart: false, () => {
-    set_table(["C1,Luna,2026-03-02,2026-03-10", "C1,Rex,2026-03-10,"])
-    write_file("collars/.keep", "")
-    scene()
-  })
+import ./helpers {
+  files_in, flags_of, fresh_tracks, lines_of, permissions_of, readings, refile_with_tracks,
+  set_table, set_table_with_hours, track_lines,
 }
-
-fn refile_with_tracks() -> CommandResult { run_command("{helpers.command} --tracks") }
-
-// This fails unless the run exits with 0 and has no warnings.
-fn lines_of(result: CommandResult) -> List<Text> {
-  expect result.exit_code == 0 and result.stderr == ""
-  result.stdout.lines().map(line => copy line)
-}
-
-fn track_lines(animal: Str) -> List<Text> {
-  text = read_file("out/tracks/{animal}.csv") else return []
-  expect text.ends_with("\n") and not text.has('\r')
-  text.lines().map(line => copy line)
-}
-
-fn write_overlapping_downloads() {
-  set_table(["C1,Luna,2026-03-02,2026-03-10", "C1,Rex,2026-03-10,", "C2,Ulv,2026-03-02,"])
-  write_file(
-    "collars/C1/full.csv",
-    "Timestamp;Lat;DOP\r\n2026-03-01 08:00:00;59.9;1\r\n2026-03-05 09:00:00+01:00;61.2;2\r\n"
-      + "2026-03-04 08:00:00;61.1;3\r\n2026-03-10 00:00:00;61.4;2\r\n",
-  )
-  write_file(
-    "collars/C1/sat1.csv",
-    "timestamp,lat,lon\n2026-03-05T08:00:00Z,61.2,11.2\n2026-03-06T08:00:00Z,61.3,11.3\n",
-  )
-  write_file(
-    "collars/C1/sat2.csv",
-    "lon,timestamp,lat\n11.2,2026-03-05T08:00:00Z,\n\n\"11.3\",2026-03-06T08:00:00Z, 61.3\n",
-  )
-  write_file("collars/C2/a.csv", "timestamp,lat\n2026-03-05 08:00:00,60.1\n")
+import ./scenes {
+  Handovers, set_handovers, three_animals, with_built_tracks, with_one_collar, with_three_animals,
+  write_overlapping_downloads,
 }
 
 test "overlapping downloads make one track for each animal" with scenarios {
@@ -292,16 +257,6 @@ test "a track is replaced after new data, and set aside after a loss" with scena
   })
 }
 
-// The overlapping downloads, once their tracks have been built and the index has them all.
-fn with_built_tracks(scene: fn()) {
-  with_one_collar(() => {
-    write_overlapping_downloads()
-    scenarios.wait(1m)
-    expect refile_with_tracks().exit_code == 0
-    scene()
-  })
-}
-
 test "an edited track is rebuilt, and set aside unless the originals hold its values"
     with scenarios {
   with_built_tracks(() => {
@@ -427,31 +382,16 @@ test "another column of times can move a track's readings, and sets nothing asid
   })
 }
 
-// C1 goes from Luna to Rex to Ulv, with one file for all three. Each has another file of its own.
-fn with_three_animals(scene: fn()) {
-  with_one_collar(() => {
-    set_handovers("2026-03-10", "2026-03-20")
-    write_file("collars/C1/full.csv", readings([5, 9, 15, 25]))
-    for day in [4, 14, 24] { write_file("collars/C1/{day}.csv", readings([day])) }
-    scenarios.wait(1m)
-    scene()
-  })
-}
-
-fn set_handovers(first: Str, second: Str) {
-  set_table(["C1,Luna,2026-03-02,{first}", "C1,Rex,{first},{second}", "C1,Ulv,{second},"])
-}
-
 test "a correction reads only what it affects, and the originals of animals whose readings change"
     with scenarios {
   with_three_animals(() => {
     expect refile_with_tracks().exit_code == 0
     expect lines_of(helpers.refile()) == ["read 0 of 4 originals: 0 made, 0 removed, 9 unchanged"]
 
-    set_handovers("2026-03-11", "2026-03-21")
+    set_handovers(Handovers { ..three_animals, to_rex: "2026-03-11", off_rex: "2026-03-21" })
     expect lines_of(helpers.refile()) == ["read 1 of 4 originals: 0 made, 0 removed, 9 unchanged"]
 
-    set_handovers("2026-03-08", "2026-03-21")
+    set_handovers(Handovers { ..three_animals, to_rex: "2026-03-08", off_rex: "2026-03-21" })
     expect lines_of(helpers.refile())[2..] == [
       "wrote tracks/Luna.csv (readings 2, rows 2, flagged 0)",
       "wrote tracks/Rex.csv (readings 3, rows 3, flagged 0)",
@@ -509,18 +449,11 @@ test "a change to an original's header or first line reaches the animals further
   })
 }
 
-// Returns the user, the group and the mode.
-fn permissions_of(animal: Str) -> (Int, Int, Int) {
-  track =
-    main_host().run_function(() => file_details.metadata_of(io.open("out/tracks/{animal}.csv")))
-  (track.user, track.group, track.mode)
-}
-
 test "a track has its originals' permissions if they agree, and is otherwise private"
     with scenarios {
   with_three_animals(() => {
     expect refile_with_tracks().exit_code == 0
-    expect permissions_of("Luna") == (0, 0, 0o444)
+    expect permissions_of("out/tracks/Luna.csv") == (0, 0, 0o444)
 
     (group, mode) = each((0, 0o640), (50, 0o644))
     for name, expected in Map.of_pairs([("full", (0, 0, 0o400)), ("4", (0, group, mode & 0o444))]) {
@@ -530,22 +463,17 @@ test "a track has its originals' permissions if they agree, and is otherwise pri
       })
 
       expect helpers.refile().exit_code == 0
-      expect permissions_of("Luna") == expected and permissions_of("Rex") == (0, 0, 0o400)
+      expect permissions_of("out/tracks/Luna.csv") == expected
+        and permissions_of("out/tracks/Rex.csv") == (0, 0, 0o400)
     }
 
     main_host().run_function(() => file_details.chmod("out/tracks/Rex.csv", 0o666))
     expect helpers.refile().exit_code == 0
-    expect permissions_of("Rex") == (0, 0, 0o400)
+    expect permissions_of("out/tracks/Rex.csv") == (0, 0, 0o400)
 
     helpers.remove("out/.refile/index")
     expect lines_of(helpers.refile()) == ["read 4 of 4 originals: 0 made, 0 removed, 9 unchanged"]
   })
-}
-
-// Returns the tracks that a fresh start makes.
-fn fresh_tracks(out: Str) -> Map<Text, Text> {
-  expect run_command("fittings.csv collars {out} --tracks").exit_code == 0
-  files_in("./{out}/tracks")
 }
 
 test "whatever fails, tracks are whole and share no reading, and the next run finishes"
@@ -556,7 +484,7 @@ test "whatever fails, tracks are whole and share no reading, and the next run fi
     if each(true, false) { expect refile_with_tracks().exit_code == 0 }
 
     // A reading moves back to Luna, and all of Ulv's go to Rex.
-    set_handovers("2026-03-15", "2026-03-30")
+    set_handovers(Handovers { ..three_animals, to_rex: "2026-03-15", off_rex: "2026-03-30" })
     after = fresh_tracks("after")
     exit_code = simulate(() => refile_with_tracks()).exit_code
 
@@ -567,7 +495,7 @@ test "whatever fails, tracks are whole and share no reading, and the next run fi
     expect Set.of(times).size == times.size
 
     is_withdrawn = each(false, true)
-    if is_withdrawn { set_handovers("2026-03-10", "2026-03-20") }
+    if is_withdrawn { set_handovers(three_animals) }
     if exit_code != 0 or is_withdrawn { expect refile_with_tracks().exit_code == 0 }
     scenarios.power_loss()
     expect files_in("out") == files_in(if is_withdrawn { "before" } else { "after" })
@@ -624,10 +552,6 @@ test "two runs at once leave the tracks as if one came after the other" with sce
       "another run is using OUT",
     ])
   })
-}
-
-fn flags_of(animal: Str) -> List<Text> {
-  track_lines(animal)[1..].map(row => copy row.split(',').list()[3])
 }
 
 test "a recovery includes its first instant, and not the one at which it ends" with scenarios {
@@ -719,22 +643,13 @@ test "a recovery doesn't cover the animal's other collar" with scenarios {
   })
 }
 
-// Luna has readings on the 4th, the 5th and the 9th, in two of the four originals.
-fn set_lunas_recovery(fitted: Str, hours: Int) {
-  set_table_with_hours([
-    "C1,Luna,{fitted},2026-03-10,{hours}",
-    "C1,Rex,2026-03-10,2026-03-20,",
-    "C1,Ulv,2026-03-20,,",
-  ])
-}
-
 test "correcting the hours rewrites only that track, and can be undone" with scenarios {
   with_three_animals(() => {
     expect refile_with_tracks().exit_code == 0
     before = files_in("out")
     trees = helpers.identities_in("out/animals")
 
-    set_lunas_recovery("2026-03-02", 73)
+    set_handovers(Handovers { ..three_animals, lunas_hours: 73 })
     expect lines_of(helpers.refile()) == [
       "wrote tracks/Luna.csv (readings 3, rows 3, flagged 2)",
       "read 2 of 4 originals: 1 made, 0 removed, 8 unchanged",
@@ -743,7 +658,7 @@ test "correcting the hours rewrites only that track, and can be undone" with sce
     expect helpers.identities_in("out/animals") == trees
 
     if each(false, true) { helpers.remove("out/.refile/index") }
-    set_handovers("2026-03-10", "2026-03-20")
+    set_handovers(three_animals)
     expect helpers.refile().exit_code == 0 and files_in("out") == before
   })
 }
@@ -751,10 +666,10 @@ test "correcting the hours rewrites only that track, and can be undone" with sce
 test "a corrected fitting moves the end of its recovery, even if no reading changes place"
     with scenarios {
   with_three_animals(() => {
-    set_lunas_recovery("2026-03-02", 73)
+    set_handovers(Handovers { ..three_animals, lunas_hours: 73 })
     expect refile_with_tracks().exit_code == 0
 
-    set_lunas_recovery("2026-03-01", 73)
+    set_handovers(Handovers { ..three_animals, to_luna: "2026-03-01", lunas_hours: 73 })
     expect helpers.refile().exit_code == 0 and flags_of("Luna") == ["capture", "", ""]
   })
 }
@@ -762,15 +677,15 @@ test "a corrected fitting moves the end of its recovery, even if no reading chan
 test "hours that change no reading's flag are only looked for in the originals that span them"
     with scenarios {
   with_three_animals(() => {
-    set_lunas_recovery("2026-03-02", 49)
+    set_handovers(Handovers { ..three_animals, lunas_hours: 49 })
     expect refile_with_tracks().exit_code == 0
 
-    set_lunas_recovery("2026-03-02", 72)
+    set_handovers(Handovers { ..three_animals, lunas_hours: 72 })
     expect lines_of(helpers.refile()) == ["read 0 of 4 originals: 0 made, 0 removed, 9 unchanged"]
 
-    set_lunas_recovery("2026-03-02", 73)
+    set_handovers(Handovers { ..three_animals, lunas_hours: 73 })
     expect helpers.refile().exit_code == 0
-    set_lunas_recovery("2026-03-02", 168)
+    set_handovers(Handovers { ..three_animals, lunas_hours: 168 })
     expect lines_of(helpers.refile()) == ["read 1 of 4 originals: 0 made, 0 removed, 9 unchanged"]
   })
 }
@@ -781,7 +696,7 @@ test "without tracks the hours cost no reading, and they're noticed once tracks 
     expect refile_with_tracks().exit_code == 0
     helpers.rename("out/tracks", "tracks")
 
-    set_lunas_recovery("2026-03-02", 73)
+    set_handovers(Handovers { ..three_animals, lunas_hours: 73 })
     expect lines_of(helpers.refile()) == ["read 0 of 4 originals: 0 made, 0 removed, 6 unchanged"]
 
     helpers.rename("tracks", "out/tracks")
@@ -793,14 +708,14 @@ test "whatever fails, the next run finishes a correction of the hours, or withdr
     with scenarios {
   set_time_limit(120s)
   with_three_animals(() => {
-    set_lunas_recovery("2026-03-02", 73)
+    set_handovers(Handovers { ..three_animals, lunas_hours: 73 })
     expect refile_with_tracks().exit_code == 0
 
-    set_lunas_recovery("2026-03-02", 49)
+    set_handovers(Handovers { ..three_animals, lunas_hours: 49 })
     _ = simulate(() => helpers.refile())
 
     (hours, second) = each((49, ""), (73, "capture"))
-    set_lunas_recovery("2026-03-02", hours)
+    set_handovers(Handovers { ..three_animals, lunas_hours: hours })
     expect helpers.refile().exit_code == 0 and flags_of("Luna") == ["capture", second, ""]
   })
 }
@@ -1005,24 +920,24 @@ type Occasion = first_run | first_tracks | new_handover | new_hours
 // Its last line is still arriving.
 const unfinished = "timestamp,lat\n2026-03-05T00:00:00Z,61.5\n2026-03-15T00:00:00Z,61.1"
 
-fn set_up(occasion: Occasion, option: Str) {
+// Leaves the original, the table and OUT so that the next run has this occasion to read.
+fn give_occasion_to_read(occasion: Occasion, option: Str) {
   main_host().run_function(() => io.remove_tree("out"))
   write_file("collars/C1/a.csv", unfinished)
   scenarios.wait(3s)
 
-  (handover, hours) = (if occasion is :new_handover { 4 } else { 10 }, Int(occasion is :new_hours))
-  set_rex("2026-03-{handover.zero_pad(2)}", 999 * hours)
+  set_handovers(Handovers {
+    to_rex: if occasion is :new_handover { "2026-03-04" } else { "2026-03-10" },
+    rexs_hours: if occasion is :new_hours { 999 } else { 0 },
+  })
+
   match occasion {
     :first_run => {}
     :first_tracks => expect helpers.refile().exit_code == 0
     :new_handover | :new_hours => expect run_command(helpers.command + option).exit_code == 0
   }
 
-  set_rex("2026-03-10", 0)
-}
-
-fn set_rex(fitted: Str, hours: Int) {
-  set_table_with_hours(["C1,Luna,2026-03-02,{fitted},", "C1,Rex,{fitted},,{hours}"])
+  set_handovers(Handovers { rexs_hours: 0 })
 }
 
 // Changes the original before each of a run's file operations in turn. The run has to stop with
@@ -1031,7 +946,7 @@ fn set_rex(fitted: Str, hours: Int) {
 fn count_stops(occasion: Occasion, option: Str, change: concurrent fn()) -> Int {
   command = helpers.command + option
   fresh = [false, true].map(is_changed => {
-    set_up(:first_run, option)
+    give_occasion_to_read(:first_run, option)
     if is_changed { change() }
     expect run_command(command).exit_code == 0
     files_in("out")
@@ -1040,7 +955,7 @@ fn count_stops(occasion: Occasion, option: Str, change: concurrent fn()) -> Int 
   var stops = 0, operation = 0
   loop {
     operation += 1
-    set_up(occasion, option)
+    give_occasion_to_read(occasion, option)
     before = files_in("out")
     (result, changed) =
       sim.pause_at_file_operation(operation, 1m, () => run_command(command), _ => change())
@@ -1084,7 +999,7 @@ test "a rewrite of the readings that a run is using stops it, even if the file o
 test "a wrong digest in the index isn't taken for a rewrite, which would stop every run"
     with scenarios {
   with_one_collar(() => {
-    set_up(each(:first_tracks, :new_hours), " --tracks")
+    give_occasion_to_read(each(:first_tracks, :new_hours), " --tracks")
     saved = scenarios.read_file_bytes("out/.refile/index") else panic("a run has saved it")
     var damaged = index.Index.decode(saved, "/here/collars", "timestamp")
     edit entry = damaged.entries["C1/a.csv"]
@@ -1095,7 +1010,7 @@ test "a wrong digest in the index isn't taken for a rewrite, which would stop ev
 
     write_file("out/.refile/index", damaged.encode())
 
-    if each(false, true) { set_rex("2026-03-10", 999) }
+    if each(false, true) { set_handovers(Handovers { rexs_hours: 999 }) }
     expect refile_with_tracks().exit_code == 0 and files_in("out/tracks") == fresh_tracks("fresh")
   })
 }
