@@ -6,6 +6,8 @@ import server/scenarios { CommandResult, main_host, read_file, run_command, writ
 
 pub const command = "fittings.csv collars out"
 
+pub const undated_warning = "refile: some lines have no readable time: see undated/C1/a.csv\n"
+
 pub fn refile() -> CommandResult { run_command(command) }
 
 pub fn refile_with_tracks() -> CommandResult { run_command("{command} --tracks") }

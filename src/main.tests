@@ -1,5 +1,4 @@
-// These tests run the real main on a simulated machine.
-import file_details
+// Runs the program to see what it files, what it reports and what it refuses.
 import sim
 import server/scenarios { CommandResult, check_concurrent, read_file, run_command, write_file }
 import ./helpers { files_in, link, permissions_of, readings, set_table }
@@ -58,6 +57,28 @@ test "a handover is exact across offsets, and a collar with no files only gets a
   })
 }
 
+test "commas in a table's notes aren't taken for its separator" with scenarios {
+  with_one_collar(() => {
+    write_file(
+      "fittings.csv",
+      """
+        collar;animal;fitted;removed;notes (sex, age, weight, drug, dose, vet)
+        C1;Luna;2026-03-02;2026-03-10;"Female, adult
+        Zoletil, 5 ml
+        Lame, left leg"
+        C1;Rex;2026-03-10;;M, 3, 35, Zoletil, 5 ml, none
+
+        """,
+    )
+    write_file("collars/C1/a.csv", "timestamp,lat\n2026-03-05 08:00:00,61.0\n")
+    write_file("collars/C1/b.csv", "timestamp,lat\n2026-03-12 08:00:00,61.0\n")
+    expect helpers.refile() == CommandResult {
+      stdout: "linked animals/Luna/C1/period-1/a.csv\nlinked animals/Rex/C1/period-1/b.csv\n"
+        + "read 2 of 2 originals: 2 made, 0 removed, 0 unchanged\n",
+    }
+  })
+}
+
 test "what can't be filed by animal is reported" with scenarios {
   with_study(() => {
     set_table(["C1,Luna,2026-03-01,", "C9,Rex,2026-03-01,"])
@@ -96,36 +117,6 @@ test "undated files are warned of on every run, with those that are new last" wi
       "refile: some lines have no readable time: see undated/C2/boot.log",
       "refile: some lines have no readable time: see undated/C1/boot.log",
     ]
-  })
-}
-
-test "a damaged line is undated, and not filed by another time that's in it" with scenarios {
-  with_study(() => {
-    (luna, rex) = ("2026-03-09T00:00:00Z", "2026-03-11T00:00:00Z")
-    contents = each(
-      "timestamp,lat,lon\n{luna},61.2,11.{rex},61.3,11.5\n",  // A write was cut off.
-      "note,received,timestamp\nok, moving,{rex},{luna}\n",   // The note has a comma.
-      "timestamp,lat{luna},61.2\n",                           // The header lost its newline.
-    )
-    write_file("collars/C1/d.csv", contents)
-
-    expect helpers.refile().exit_code == 1
-    var expected = study_tree()
-    expected["undated/C1/d.csv"] = link("C1/d.csv")
-    expect files_in("out") == expected
-  })
-}
-
-test "a memory dump with no lines takes no more reading for being larger" with scenarios {
-  with_built_study(() => {
-    operations = [2, 4, 8].map(megabytes => {
-      write_file("collars/C1/dump.bin", List.filled(megabytes << 20, u8(0xff)))
-      before = sim.file_operations()
-      expect helpers.refile().stderr.contains("undated/C1/dump.bin")
-      sim.file_operations() - before
-    })
-
-    expect operations[1] == operations[2]  // The first run also made the link.
   })
 }
 
@@ -709,125 +700,6 @@ test "a file that was written just before a run is read again by the next" with 
   })
 }
 
-const undated_warning = "refile: some lines have no readable time: see undated/C1/a.csv\n"
-
-test "a reading below a changed header isn't filed by the time it was received" with scenarios {
-  with_one_collar(() => {
-    header = "timestamp,received\n"
-    above = "2026-03-05 08:00:00,2026-03-05 09:00:00\n"
-    changed = "received,timestamp\n2026-03-11 09:00:00,2026-03-09 08:00:00\n"
-    write_file("collars/C1/a.csv", header + above + changed)
-
-    expect helpers.refile() == CommandResult {
-      exit_code: 1,
-      stdout: "wrote animals/Luna/C1/period-1/a.csv\nwrote undated/C1/a.csv\n"
-        + "read 1 of 1 originals: 2 made, 0 removed, 0 unchanged\n",
-      stderr: undated_warning,
-    }
-
-    expect files_in("out") == Map.of_pairs([
-      ("animals/Luna/C1/period-1/a.csv", header + above),
-      ("undated/C1/a.csv", header + changed),
-    ])
-  })
-}
-
-test "readings are dated again once the first header returns" with scenarios {
-  with_one_collar(() => {
-    header = "timestamp,received\n"
-    above = "2026-03-01 08:00:00,2026-03-01 09:00:00\n"
-    changed = "received,timestamp\n2026-03-05 09:00:00,2026-03-01 10:00:00\n\n"
-      + "2026-03-06 09:00:00,2026-03-01 11:00:00\n"
-    below = "2026-03-10 00:00:00,2026-03-12 09:00:00\n"
-    write_file("collars/C1/a.csv", header + above + changed + header + below)
-
-    expect helpers.refile() == CommandResult {
-      exit_code: 1,
-      stdout: "wrote unworn/C1/a.csv\nwrote undated/C1/a.csv\n"
-        + "wrote animals/Rex/C1/period-1/a.csv\n"
-        + "read 1 of 1 originals: 3 made, 0 removed, 0 unchanged\n",
-      stderr: undated_warning,
-    }
-
-    expect files_in("out") == Map.of_pairs([
-      ("animals/Rex/C1/period-1/a.csv", header + below),
-      ("undated/C1/a.csv", header + changed + header),
-      ("unworn/C1/a.csv", header + above),
-    ])
-  })
-}
-
-test "a header that has run into a line is noticed by another separator" with scenarios {
-  with_one_collar(() => {
-    write_file(
-      "collars/C1/a.csv",
-      "timestamp,lat,lon\n2026-03-05 08:00:00,61.0,11.0\n2026-03-0timestamp;lon;lat\n"
-        + "2026-03-12 08:00:00,61.1,11.1\n",
-    )
-    expect helpers.refile() == CommandResult {
-      exit_code: 1,
-      stdout: "wrote animals/Luna/C1/period-1/a.csv\nwrote undated/C1/a.csv\n"
-        + "read 1 of 1 originals: 2 made, 0 removed, 0 unchanged\n",
-      stderr: undated_warning,
-    }
-  })
-}
-
-test "a file whose lines all end in a comma is filed by animal" with scenarios {
-  with_one_collar(() => {
-    header = "timestamp,received,lat\n"
-    luna = "2026-03-05 08:00:00,2026-03-11 09:00:00,61.2,\n"
-    rex = "2026-03-12 08:00:00,2026-03-12 09:00:00,61.3,\n"
-    write_file("collars/C1/a.csv", header + luna + rex)
-
-    expect helpers.refile() == CommandResult {
-      stdout: "wrote animals/Luna/C1/period-1/a.csv\nwrote animals/Rex/C1/period-1/a.csv\n"
-        + "read 1 of 1 originals: 2 made, 0 removed, 0 unchanged\n",
-    }
-
-    expect files_in("out") == Map.of_pairs([
-      ("animals/Luna/C1/period-1/a.csv", header + luna),
-      ("animals/Rex/C1/period-1/a.csv", header + rex),
-    ])
-  })
-}
-
-test "a comma in a note isn't taken for one that ends every line" with scenarios {
-  with_one_collar(() => {
-    write_file(
-      "collars/C1/a.csv",
-      """
-        note,received,timestamp
-        ok,2026-03-11 09:00:00,2026-03-05 08:00:00,
-        wet, cold,2026-03-11 09:00:00,2026-03-09 08:00:00,
-
-        """,
-    )
-    write_file(
-      "collars/C1/b.csv",
-      """
-        note,received,timestamp,heat
-        ok,2026-03-11 09:00:00,2026-03-06 08:00:00,4
-        wet, cold,2026-03-11 09:00:00,2026-03-09 10:00:00,
-
-        """,
-    )
-
-    expect helpers.refile() == CommandResult {
-      exit_code: 1,
-      stdout: """
-        wrote animals/Luna/C1/period-1/a.csv
-        wrote undated/C1/a.csv
-        wrote animals/Luna/C1/period-1/b.csv
-        wrote undated/C1/b.csv
-        read 2 of 2 originals: 4 made, 0 removed, 0 unchanged
-
-        """,
-      stderr: undated_warning + undated_warning.replace("a.csv", "b.csv"),
-    }
-  })
-}
-
 test "after a move of COLLARS, only the original that was left behind is missing" with scenarios {
   with_one_collar(() => {
     write_file("collars/C1/a.csv", "timestamp,lat\n2026-03-05 08:00:00,61.2\n")
@@ -914,72 +786,5 @@ test "only that very name is ignored, and only at the top of COLLARS" with scena
     write_file("collars/{path}", readings([1]))
     expect helpers.refile().exit_code == 0
     expect files_in("out").get("unworn/{path}") == link(path)
-  })
-}
-
-test "a line that's too long is undated even if its second time ends it" with scenarios {
-  with_one_collar(() => {
-    line = "wet, cold,2026-03-11 09:00:00,2026-03-09 08:00:00"
-    write_file("collars/C1/a.csv", "note,received,timestamp\n{line}\n")
-    expect helpers.refile() == CommandResult {
-      exit_code: 1,
-      stdout: "linked undated/C1/a.csv\nread 1 of 1 originals: 1 made, 0 removed, 0 unchanged\n",
-      stderr: undated_warning,
-    }
-  })
-}
-
-test "a space before a time is ignored on a line that has quotes" with scenarios {
-  with_one_collar(() => {
-    write_file("collars/C1/a.csv", "note, timestamp\n\"wet, cold\", 2026-03-05 08:00:00\n")
-    expect helpers.refile() == CommandResult {
-      stdout: "linked animals/Luna/C1/period-1/a.csv\n"
-        + "read 1 of 1 originals: 1 made, 0 removed, 0 unchanged\n",
-    }
-  })
-}
-
-test "commas in a table's notes aren't taken for its separator" with scenarios {
-  with_one_collar(() => {
-    write_file(
-      "fittings.csv",
-      """
-        collar;animal;fitted;removed;notes (sex, age, weight, drug, dose, vet)
-        C1;Luna;2026-03-02;2026-03-10;"Female, adult
-        Zoletil, 5 ml
-        Lame, left leg"
-        C1;Rex;2026-03-10;;M, 3, 35, Zoletil, 5 ml, none
-
-        """,
-    )
-    write_file("collars/C1/a.csv", "timestamp,lat\n2026-03-05 08:00:00,61.0\n")
-    write_file("collars/C1/b.csv", "timestamp,lat\n2026-03-12 08:00:00,61.0\n")
-    expect helpers.refile() == CommandResult {
-      stdout: "linked animals/Luna/C1/period-1/a.csv\nlinked animals/Rex/C1/period-1/b.csv\n"
-        + "read 2 of 2 originals: 2 made, 0 removed, 0 unchanged\n",
-    }
-  })
-}
-
-test "a failed fix with a cell too many isn't filed by the time it was received" with scenarios {
-  with_one_collar(() => {
-    header = "id,received,timestamp,lat\n"
-    failed = "2,,2026-03-11 08:00:00,,\n2,203,2026-03-11 08:00:00,,\n"
-    sound = "1,2026-03-05 09:00:00,2026-03-05 08:00:00,61.0\n"
-    write_file("collars/C1/a.csv", header + sound + failed)
-    write_file(
-      "collars/C1/b.csv",
-      "id,timestamp,lat\n1,2026-03-12 08:00:00,61.0,\n2,2026-03-13 08:00:00,61.1,\n",
-    )
-
-    expect helpers.refile() == CommandResult {
-      exit_code: 1,
-      stdout: "wrote animals/Luna/C1/period-1/a.csv\nwrote undated/C1/a.csv\n"
-        + "linked animals/Rex/C1/period-1/b.csv\n"
-        + "read 2 of 2 originals: 3 made, 0 removed, 0 unchanged\n",
-      stderr: undated_warning,
-    }
-
-    expect read_file("out/undated/C1/a.csv") == header + failed
   })
 }

@@ -1,4 +1,4 @@
-// These tests run the real main with tracks, on a simulated machine.
+// Runs the program to see which tracks it makes, and what's in them.
 import file_details
 import sim
 import server/scenarios { CommandResult, main_host, read_file, run_command, write_file }
@@ -717,170 +717,6 @@ test "whatever fails, the next run finishes a correction of the hours, or withdr
     (hours, second) = each((49, ""), (73, "capture"))
     set_handovers(Handovers { ..three_animals, lunas_hours: hours })
     expect helpers.refile().exit_code == 0 and flags_of("Luna") == ["capture", second, ""]
-  })
-}
-
-test "the column of times ignores case beyond ASCII, in a first header and in a later one"
-    with scenarios {
-  with_one_collar(() => {
-    write_file("collars/C1/a.csv", "Čas,lat\n2026-03-04 08:00:00,60.9\n")
-    write_file(
-      "collars/C1/b.csv",
-      "čas,lat,lon\n2026-03-05 08:00:00,61.0,11.0\nČas,lon,lat\n2026-03-06 08:00:00,11.1,61.1\n",
-    )
-    expect run_command("{helpers.command} --tracks --time-column čas") == CommandResult {
-      exit_code: 1,
-      stdout: """
-        linked animals/Luna/C1/period-1/a.csv
-        wrote animals/Luna/C1/period-1/b.csv
-        wrote undated/C1/b.csv
-        wrote tracks/Luna.csv (readings 2, rows 2, flagged 0)
-        read 2 of 2 originals: 4 made, 0 removed, 0 unchanged
-
-        """,
-      stderr: "refile: some lines have no readable time: see undated/C1/b.csv\n",
-    }
-
-    expect track_lines("Luna") == [
-      "animal,collar,time_utc,flag,lat,lon",
-      "Luna,C1,2026-03-04T08:00:00Z,,60.9,",
-      "Luna,C1,2026-03-05T08:00:00Z,,61.0,11.0",
-    ]
-  })
-}
-
-test "a time that a stray separator has parted from its offset is undated" with scenarios {
-  with_one_collar(() => {
-    write_file(
-      "collars/C1/a.csv",
-      """
-        timestamp,lat
-        2026-03-09T12:00:00+02:00,61.0
-        2026-03-10T01:00:00,+02:00,61.1
-        2026-03-10T01:30:00,500000000+02:00,61.2
-        2026-03-10T05:30:00+05,:45,61.3
-        2026-03-09T23:00:00,-08,61.4
-        2026-03-09 13:00:00,61,5
-
-        """,
-    )
-    expect refile_with_tracks() == CommandResult {
-      exit_code: 1,
-      stdout: """
-        wrote animals/Luna/C1/period-1/a.csv
-        wrote undated/C1/a.csv
-        wrote tracks/Luna.csv (readings 2, rows 2, flagged 1)
-        read 1 of 1 originals: 3 made, 0 removed, 0 unchanged
-
-        """,
-      stderr: "refile: some lines have no readable time: see undated/C1/a.csv\n",
-    }
-
-    expect flags_of("Luna") == ["", "damaged"]
-  })
-}
-
-test "quotes make no difference to trailing separators or extra cells" with scenarios {
-  with_one_collar(() => {
-    lines = [
-      "\u{feff}\"timestamp\";note;lat",
-      "2026-03-05 08:00:00;dry;61,0;",
-      `" 2026-03-05 08:00:00";"dry";"61,0";""`,
-      `2026-03-06 08:00:00;2" of snow;61,1`,
-      `2026-03-07 08:00:00;"2"" of snow; wet";61,2`,
-      `"2026-03-08 08:00:00";dry;61,3;x`,
-      `"2026-03-09 08:00:00";"ice-free";61,4;x`,
-    ]
-    write_file("collars/C1/a.csv", lines.map(line => "{line}\r\n").join(""))
-    expect refile_with_tracks() == CommandResult {
-      exit_code: 1,
-      stdout: """
-        wrote animals/Luna/C1/period-1/a.csv
-        wrote undated/C1/a.csv
-        wrote tracks/Luna.csv (readings 4, rows 3, flagged 1)
-        read 1 of 1 originals: 3 made, 0 removed, 0 unchanged
-
-        """,
-      stderr: "refile: some lines have no readable time: see undated/C1/a.csv\n",
-    }
-
-    expect track_lines("Luna") == [
-      "animal,collar,time_utc,flag,note,lat",
-      `Luna,C1,2026-03-05T08:00:00Z,,dry,"61,0"`,
-      `Luna,C1,2026-03-07T08:00:00Z,,"2"" of snow; wet","61,2"`,
-      "Luna,C1,2026-03-08T08:00:00Z,damaged,,",
-    ]
-  })
-}
-
-test "a changed header that has run into the line above is noticed" with scenarios {
-  with_one_collar(() => {
-    write_file(
-      "collars/C1/a.csv",
-      "timestamp,received,lat\n2026-03-05 08:00:00,2026-03-0received,timestamp,lat\n"
-        + "2026-03-11 08:00:00,2026-03-09 08:00:00,61.1\n",
-    )
-    write_file(
-      "collars/C1/b.csv",
-      """
-        timestamp,lat,lon
-        2026-03-04 08:00:00,60.9,10.9
-        2026-03-05 08:00:00,61.0,11.0"Timestamp","lon","lat"
-        2026-03-06 08:00:00,11.1,61.1
-        timestamp,lat,lon
-        2026-03-12 08:00:00,61.2,11.2
-
-        """,
-    )
-    write_file(
-      "collars/C1/c.csv",
-      "timestamp,lat,lon\n2026-03-07 08:00:00,61.0,11.0timestamp,lon,lat\n"
-        + "2026-03-08 08:00:00,11.1,61.1\n",
-    )
-
-    result = refile_with_tracks()
-    expect result.exit_code == 1 and result.stderr.contains("undated/C1/a.csv")
-    expect result.stdout.lines() == [
-      "linked undated/C1/a.csv",
-      "wrote animals/Luna/C1/period-1/b.csv",
-      "wrote undated/C1/b.csv",
-      "wrote animals/Rex/C1/period-1/b.csv",
-      "linked undated/C1/c.csv",
-      "wrote tracks/Luna.csv (readings 1, rows 1, flagged 0)",
-      "wrote tracks/Rex.csv (readings 1, rows 1, flagged 0)",
-      "read 3 of 3 originals: 7 made, 0 removed, 0 unchanged",
-    ]
-    expect track_lines("Luna")[1..] == ["Luna,C1,2026-03-04T08:00:00Z,,60.9,10.9"]
-  })
-}
-
-test "neither a failed fix nor a repeat that has run in is taken for a changed header"
-    with scenarios {
-  with_one_collar(() => {
-    write_file(
-      "collars/C1/a.csv",
-      """
-        fix,status,lat
-        no fix,no fix,
-        2026-03-06 08:00:00,3D fix,61.1
-        2026-03-07 08:00:00,3D fix,61.2fix,status,lat
-        2026-03-12 08:00:00,3D fix,61.3
-
-        """,
-    )
-    expect run_command("{helpers.command} --tracks --time-column fix") == CommandResult {
-      exit_code: 1,
-      stdout: """
-        wrote undated/C1/a.csv
-        wrote animals/Luna/C1/period-1/a.csv
-        wrote animals/Rex/C1/period-1/a.csv
-        wrote tracks/Luna.csv (readings 2, rows 2, flagged 1)
-        wrote tracks/Rex.csv (readings 1, rows 1, flagged 0)
-        read 1 of 1 originals: 5 made, 0 removed, 0 unchanged
-
-        """,
-      stderr: "refile: some lines have no readable time: see undated/C1/a.csv\n",
-    }
   })
 }
 
