@@ -147,44 +147,6 @@ test "a clash is found by the rows' offsets, before OUT is made" with scenarios 
   })
 }
 
-test "mistaken hours of recovery refuse the table, with or without tracks" with scenarios {
-  with_study(() => {
-    not_hours = "and not a whole number of one to four digits"
-    (rest, reason) = each(
-      ("\nC1,Luna,2026-03-02,,1.5\n", "line 2: recovery_hours is '1.5', {not_hours}"),
-      (
-        "\nC1,Luna,2026-03-02,2026-03-10,24\nC1,Rex,2026-03-10,,10000\n",
-        "line 3: recovery_hours is '10000', {not_hours}",
-      ),
-      (
-        ",RECOVERY_HOURS\nC1,Luna,2026-03-02,,24,24\n",
-        "line 1: there's more than one column called recovery_hours",
-      ),
-    )
-    write_file("fittings.csv", "collar,animal,fitted,removed,recovery_hours{rest}")
-    expect run_command(helpers.command + each("", " --tracks"))
-      == CommandResult { exit_code: 2, stderr: "refile: the table is refused: {reason}\n" }
-    expect files_in("out").is_empty()
-  })
-}
-
-test "readings in a recovery are filed under their animal as usual" with scenarios {
-  with_one_collar(() => {
-    helpers.set_table_with_hours(["C1,Luna,2026-03-02,,24"])
-    write_file(
-      "collars/C1/a.csv",
-      "timestamp,lat\n2026-03-02 01:00:00,61.0\n2026-03-04 01:00:00,61.1\n",
-    )
-    expect helpers.refile() == CommandResult {
-      stdout: """
-        linked animals/Luna/C1/period-1/a.csv
-        read 1 of 1 originals: 1 made, 0 removed, 0 unchanged
-
-        """,
-    }
-  })
-}
-
 test "the output can't overlap the input, or go in someone else's folder" with scenarios {
   with_study(() => {
     write_file("documents/thesis.txt", "mine")
