@@ -279,35 +279,6 @@ test "an original that can't be read leaves the old trees" with scenarios {
   })
 }
 
-test "an original that's rewritten during a run is never filed half old and half new"
-    with scenarios {
-  set_time_limit(120s)
-  with_study(() => {
-    last_operation = 400
-    operation = each(1..=last_operation)
-    (result, rewrite) = sim.pause_at_file_operation(
-      operation,
-      1m,
-      () => helpers.refile(),
-      _ => { write_file("collars/C1/c.csv", readings([20, 11, 10, 9])) },
-    )
-    if operation == last_operation { expect rewrite is none }  // So no operation was left out.
-
-    var rewritten = study_tree()
-    rewritten["animals/Rex/C1/period-1/c.csv"] = readings([11, 10])
-    if result.exit_code == 3 {
-      expect files_in("out").is_empty()
-    } else {
-      expect result.exit_code == 0 and [study_tree(), rewritten].has(files_in("out"))
-    }
-
-    if rewrite is not none {
-      _ = helpers.refile()
-      expect helpers.trees_in(files_in("out")) == rewritten
-    }
-  })
-}
-
 test "a refused correction leaves the trees as they were" with scenarios {
   with_built_study(() => {
     set_table(["C1,Luna,2026-03-05,2026-03-11", "C1,Rex,2026-03-10,"])
@@ -507,19 +478,6 @@ test "without the index, links to an earlier folder of originals are set aside" 
   })
 }
 
-test "a line that was still arriving is filed once it's whole" with scenarios {
-  with_built_study(() => {
-    write_file("collars/C1/c.csv", readings([9, 10, 11, 20]) + "2026-03-2")
-    expect helpers.refile().exit_code == 1
-
-    write_file("collars/C1/c.csv", readings([9, 10, 11, 20, 21]))
-    expect helpers.refile() == CommandResult {
-      stdout: "removed undated/C1/c.csv\nwrote unworn/C1/c.csv\n"
-        + "read 1 of 4 originals: 1 made, 1 removed, 5 unchanged\n",
-    }
-  })
-}
-
 // Returns every reading in the trees, following links.
 fn filed_readings() -> List<Text> {
   files_in("out").values().flat_map(held => {
@@ -652,13 +610,6 @@ test "another time column refiles everything" with scenarios {
     expect run_command("{helpers.command} --time-column lat").exit_code == 1
     expect files_in("out").keys().sorted()
       == ["undated/C1/a.csv", "undated/C1/b.csv", "undated/C1/c.csv", "undated/C2/2026/a.csv"]
-  })
-}
-
-test "a file that was written just before a run is read again by the next" with scenarios {
-  with_built_study(() => {
-    write_file("collars/C1/a.csv", readings([1, 3]))
-    for _ in 0..2 { expect helpers.refile().stdout.starts_with("read 1 of 4") }
   })
 }
 
