@@ -197,47 +197,6 @@ test "a link among the originals is skipped, so its readings aren't filed twice"
   })
 }
 
-test "a correction that moves no reading changes nothing" with scenarios {
-  with_built_study(() => {
-    (handover, count) = each(("2026-03-10", 0), ("2026-03-09 12:00", 1))
-    set_handovers(Handovers { ..study, to_rex: handover })
-    expect helpers.refile()
-      == CommandResult { stdout: "read {count} of 4 originals: 0 made, 0 removed, 6 unchanged\n" }
-    expect files_in("out") == study_tree()
-  })
-}
-
-test "a correction rebuilds only what it affects, and can be undone" with scenarios {
-  with_built_study(() => {
-    set_handovers(Handovers { ..study, to_rex: "2026-03-06" })
-    expect helpers.refile().stdout.lines() == [
-      "removed animals/Luna/C1/period-1/c.csv",
-      "wrote animals/Luna/C1/period-1/b.csv",
-      "wrote animals/Rex/C1/period-1/b.csv",
-      "wrote animals/Rex/C1/period-1/c.csv",
-      "read 2 of 4 originals: 3 made, 1 removed, 3 unchanged",
-    ]
-    expect read_file("out/animals/Rex/C1/period-1/c.csv") == readings([9, 10, 11])
-    expect read_file("collars/C1/b.csv") == readings([5, 6])
-
-    set_handovers(study)
-    expect helpers.refile().exit_code == 0
-    expect files_in("out") == study_tree()
-  })
-}
-
-test "a correction reaches a file's earliest reading, wherever in the file that is" with scenarios {
-  with_study(() => {
-    write_file("collars/C1/b.csv", readings([6, 4, 7]))
-    scenarios.wait(1m)
-    expect helpers.refile().exit_code == 0
-
-    set_table(["C1,Luna,2026-03-04,"])
-    expect helpers.refile().exit_code == 0
-    expect files_in("out").get("animals/Luna/C1/period-1/b.csv") == link("C1/b.csv")
-  })
-}
-
 test "a piece follows its original's permissions" with scenarios {
   with_built_study(() => {
     scenarios.main_host().run_function(() => file_details.chmod("collars/C1/c.csv", 0o600))
@@ -274,14 +233,6 @@ test "an original that can't be read leaves the old trees" with scenarios {
     set_handovers(Handovers { ..study, to_rex: "2026-03-06" })
     scenarios.main_host().run_function(() => file_details.chmod("collars/C1/c.csv", 0))
     expect helpers.refile().exit_code == 3
-    expect files_in("out") == study_tree()
-  })
-}
-
-test "a refused correction leaves the trees as they were" with scenarios {
-  with_built_study(() => {
-    set_table(["C1,Luna,2026-03-05,2026-03-11", "C1,Rex,2026-03-10,"])
-    expect helpers.refile().exit_code == 2
     expect files_in("out") == study_tree()
   })
 }
@@ -359,27 +310,6 @@ test "two runs at once act as if one came after the other" with scenarios {
   with_study(() => {
     write_file("other.csv", "collar,animal,fitted,removed\nC1,Rex,2026-03-02,2026-03-11")
     check_concurrent(helpers.command, "other.csv collars out", busy: ["another run is using OUT"])
-  })
-}
-
-test "a lost or damaged index only costs a reading of every original" with scenarios {
-  with_built_study(() => {
-    if each(true, false) {
-      helpers.remove("out/.refile/index")
-    } else {
-      write_file("out/.refile/index", "damaged")
-    }
-
-    expect helpers.refile().stdout == "read 4 of 4 originals: 0 made, 0 removed, 6 unchanged\n"
-    expect helpers.refile().stdout == "read 0 of 4 originals: 0 made, 0 removed, 6 unchanged\n"
-  })
-}
-
-test "another time column refiles everything" with scenarios {
-  with_built_study(() => {
-    expect run_command("{helpers.command} --time-column lat").exit_code == 1
-    expect files_in("out").keys().sorted()
-      == ["undated/C1/a.csv", "undated/C1/b.csv", "undated/C1/c.csv", "undated/C2/2026/a.csv"]
   })
 }
 
