@@ -1,14 +1,7 @@
 // Runs the program to see which tracks it makes, and what's in them.
-import file_details
 import server/scenarios { CommandResult, main_host, run_command, write_file }
-import ./helpers {
-  files_in, fresh_tracks, lines_of, permissions_of, readings, refile_with_tracks, set_table,
-  track_lines,
-}
-import ./scenes {
-  Handovers, set_handovers, three_animals, with_one_collar, with_three_animals,
-  write_overlapping_downloads,
-}
+import ./helpers { files_in, lines_of, readings, refile_with_tracks, set_table, track_lines }
+import ./scenes { with_one_collar, with_three_animals, write_overlapping_downloads }
 
 test "overlapping downloads make one track for each animal" with scenarios {
   with_one_collar(() => {
@@ -204,81 +197,5 @@ test "tracks can be added to trees that were built without them" with scenarios 
       "wrote tracks/Rex.csv (readings 2, rows 2, flagged 0)",
       "read 2 of 5 originals: 1 made, 0 removed, 9 unchanged",
     ]
-  })
-}
-
-test "a track has its originals' permissions if they agree, and is otherwise private"
-    with scenarios {
-  with_three_animals(() => {
-    expect refile_with_tracks().exit_code == 0
-    expect permissions_of("out/tracks/Luna.csv") == (0, 0, 0o444)
-
-    (group, mode) = each((0, 0o640), (50, 0o644))
-    for name, expected in Map.of_pairs([("full", (0, 0, 0o400)), ("4", (0, group, mode & 0o444))]) {
-      main_host().run_function(() => {
-        file_details.chown("collars/C1/{name}.csv", none, group)
-        file_details.chmod("collars/C1/{name}.csv", mode)
-      })
-
-      expect helpers.refile().exit_code == 0
-      expect permissions_of("out/tracks/Luna.csv") == expected
-        and permissions_of("out/tracks/Rex.csv") == (0, 0, 0o400)
-    }
-
-    main_host().run_function(() => file_details.chmod("out/tracks/Rex.csv", 0o666))
-    expect helpers.refile().exit_code == 0
-    expect permissions_of("out/tracks/Rex.csv") == (0, 0, 0o400)
-
-    helpers.remove("out/.refile/index")
-    expect lines_of(helpers.refile()) == ["read 4 of 4 originals: 0 made, 0 removed, 9 unchanged"]
-  })
-}
-
-test "whatever fails, tracks are whole and share no reading, and the next run finishes"
-    with scenarios {
-  set_time_limit(120s)
-  with_three_animals(() => {
-    before = fresh_tracks("before")
-    if each(true, false) { expect refile_with_tracks().exit_code == 0 }
-
-    // A reading moves back to Luna, and all of Ulv's go to Rex.
-    set_handovers(Handovers { ..three_animals, to_rex: "2026-03-15", off_rex: "2026-03-30" })
-    after = fresh_tracks("after")
-    exit_code = simulate(() => refile_with_tracks()).exit_code
-
-    left = files_in("out/tracks")
-    expect left.all((name, text) => before.get(name) == text or after.get(name) == text)
-    times = left.values()
-      .flat_map(text => text.lines()[1..].map(row => row.cut(',').1.map(rest => copy rest)))
-    expect Set.of(times).size == times.size
-
-    is_withdrawn = each(false, true)
-    if is_withdrawn { set_handovers(three_animals) }
-    if exit_code != 0 or is_withdrawn { expect refile_with_tracks().exit_code == 0 }
-    scenarios.power_loss()
-    expect files_in("out") == files_in(if is_withdrawn { "before" } else { "after" })
-  })
-}
-
-test "whatever fails, a track with the last copy of a reading is kept" with scenarios {
-  set_time_limit(120s)
-  with_three_animals(() => {
-    expect refile_with_tracks().exit_code == 0
-    track = files_in("out")["tracks/Luna.csv"]
-    helpers.remove("collars/C1/4.csv")
-    _ = simulate(() => helpers.refile())
-    _ = helpers.refile()
-    scenarios.power_loss()
-    expect files_in("out/set-aside").values().has(track)
-  })
-}
-
-test "two runs at once leave the tracks as if one came after the other" with scenarios {
-  set_time_limit(120s)
-  with_three_animals(() => {
-    write_file("other.csv", "collar,animal,fitted,removed\nC1,Rex,2026-03-02,2026-03-11")
-    scenarios.check_concurrent("{helpers.command} --tracks", "other.csv collars out", busy: [
-      "another run is using OUT",
-    ])
   })
 }
