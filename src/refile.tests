@@ -1,6 +1,6 @@
 // Compares the whole program with a slow model of the spec, through a history of changes.
 import system
-import server/scenarios { write_file }
+import server/scenarios { CommandResult, write_file }
 import ./fittings
 import ./helpers { files_in, identities_in, trees_in }
 import ./main
@@ -317,8 +317,39 @@ fn World.table_text(self) -> Text {
   "collar,animal,fitted,removed,recovery_hours\n" + @rows.map(Row.line).join("\n")
 }
 
+// What the program did, with the files that were in OUT beforehand and their `identities_in`.
+data Run { result: CommandResult, before: Map<Text, Text>, identities: Map<Text, Text> }
+
+// What it should have done. `files` are all those in OUT, and `tree` leaves out any set aside.
+data Expected {
+  tree: Map<Text, Text>,
+  files: Map<Text, Text>,
+  set_aside: Int = 0,
+  removed: Int = 0,
+  missing_warnings: List<Text> = [],
+}
+
 // Runs the program, and compares all that it did with the model.
 fn World.check_run(edit self) {
+  run = @run()
+  if @has_clash() {
+    run.check_refused()
+    while @has_clash() { _ = @rows.pop() }  // So that later steps have an effect.
+    return
+  }
+
+  @known_roots.push(@root())
+  expected = @expected_after(run.before)
+  run.check_files(expected)
+  run.check_warnings(expected)
+  run.check_exit_code(expected)
+
+  must_read = @note_originals()
+  run.check_counts(expected, must_read, originals: @files.size)
+}
+
+// This also checks that the originals are left as they were.
+fn World.run(self) -> Run {
   write_file("fittings.csv", @table_text())
   scenarios.wait(3s)
 
@@ -328,64 +359,82 @@ fn World.check_run(edit self) {
   option = if @has_tracks and @made_from.is_empty() { " --tracks" } else { "" }
   result = scenarios.run_command("fittings.csv {@root()} out{option}")
   expect identities_in(here(@root())) == originals
+  Run { result, before, identities }
+}
 
-  if @has_clash() {
-    expect result.exit_code == 2
-      and files_in("out") == before
-      and identities_in("out") == identities
-    while @has_clash() { _ = @rows.pop() }  // So that later steps have an effect.
-    return
-  }
-
-  // What was set aside before stays, and is joined by each outdated file that can't be made again.
-  @known_roots.push(@root())
+// What was set aside before stays, and is joined by each outdated file that can't be made again.
+fn World.expected_after(self, before: Map<Text, Text>) -> Expected {
   tree = @tree()
-  var expected = copy tree, number = 1, set_aside = 0, removed = 0, missing = List<Text>()
+  var expected = Expected { tree, files: tree }, number = 1
   while before.any((path, _) => path.starts_with("set-aside/{number}/")) { number += 1 }
   for path, held in before {
     if path.starts_with("set-aside/") {
-      expected[path] = held
+      expected.files[path] = held
     } else if tree.get(path) != held and not @accounts_for(path, held) {
-      expected["set-aside/{number}/{path}"] = held
-      set_aside += 1
+      expected.files["set-aside/{number}/{path}"] = held
+      expected.set_aside += 1
     } else if not tree.has(path) {
-      removed += 1
+      expected.removed += 1
       if original_at(path) is some((collar, file)) and not @files.has((collar, file)) {
-        missing.push_unique("refile: missing original {collar.name}/{file.name}")
+        expected.missing_warnings.push_unique("refile: missing original {collar.name}/{file.name}")
       }
     }
   }
 
-  expect files_in("out") == expected
+  expected
+}
+
+fn Run.check_refused(self) {
+  expect @result.exit_code == 2
+  expect files_in("out") == @before and identities_in("out") == @identities
+}
+
+fn Run.check_files(self, expected: Expected) {
+  expect files_in("out") == expected.files
   expect not helpers.has_empty_folder("out")
-  expect result.exit_code
-    == Int(set_aside + missing.size > 0 or tree.any((path, _) => path.starts_with("undated/")))
-  expect result.stderr.lines().filter(line => line.contains("missing")).join("\n")
-    == missing.join("\n")
 
   // A file that was already right is still the very same file.
   for path, identity in identities_in("out") {
-    if before.get(path) == expected.get(path) { expect identities.get(path) == identity }
+    if @before.get(path) == expected.files.get(path) { expect @identities.get(path) == identity }
+  }
+}
+
+fn Run.check_warnings(self, expected: Expected) {
+  expect @result.stderr.lines().filter(line => line.contains("missing")).join("\n")
+    == expected.missing_warnings.join("\n")
+}
+
+fn Run.check_exit_code(self, expected: Expected) {
+  has_undated = expected.tree.any((path, _) => path.starts_with("undated/"))
+  expect @result.exit_code
+    == Int(expected.set_aside + expected.missing_warnings.size > 0 or has_undated)
+}
+
+// `must_read` is how many of the `originals` had to be read.
+fn Run.check_counts(self, expected: Expected, must_read: Int, originals: Int) {
+  summary = @result.stdout.lines().last() else ""
+
+  // Before a track is set aside, its values are looked for in more originals.
+  var read = must_read
+  if @result.stderr.contains("/tracks/") {
+    while read < originals and not summary.starts_with("read {read} ") { read += 1 }
   }
 
+  made = expected.tree.count((path, held) => @before.get(path) != held)
+  expect summary
+    == "read {read} of {originals} originals: "
+      + "{made} made, {expected.removed} removed, {expected.tree.size - made} unchanged"
+}
+
+// Remembers what this run has learned of the originals, and returns how many it had to read.
+fn World.note_originals(edit self) -> Int {
   remembered = Map.of_pairs(
     @files.map(((collar, file), sample) => ((collar, file), @folders_over(collar, sample)))
   )
   var read = Set.of(remembered.keys().filter(key => @remembered.get(key) != remembered[key]))
   if @has_tracks { @note_tracks(edit read) }
-
-  // Before a track is set aside, its values are looked for in more originals.
-  summary = result.stdout.lines().last() else ""
-  if result.stderr.contains("/tracks/") {
-    for original in @files.keys() {
-      if not summary.starts_with("read {read.size} ") { _ = read.add(original) }
-    }
-  }
-
-  made = tree.count((path, held) => before.get(path) != held)
-  expect summary
-    == "read {read.size} of {@files.size} originals: {made} made, {removed} removed, {tree.size - made} unchanged"
   @remembered = remembered
+  read.size
 }
 
 // Remembers this run's tracks, and adds the originals that had to be read for them.

@@ -1,4 +1,5 @@
-// A slow model of a track, written from the ticket's words, for the histories in refile.tests.
+// A slow model of a track, for the histories in refile.tests. It follows the rules for tracks in
+// README.md and NOTES.md, and shares no code with the program.
 import ./samples { Reading, Sample }
 
 // A line that has a time. `values` are by the column's name in lower case, and are none if the line
