@@ -88,6 +88,8 @@ pub fn Entry.needs_shares(self, schedule: Schedule) -> Bool {
 }
 
 pub fn Entry.with_shares(take self, take shares: List<Share>, schedule: Schedule) -> Entry {
+  claim result == Entry { ..old self, shares: result.shares }
+
   recoveries = recoveries_during(@span, schedule)
   Entry { ..self, shares: :summed(shares, recoveries) }
 }
