@@ -103,6 +103,9 @@ pub fn Scan.each_dated<E>(edit self, handle: fn(Dated) fails E) {
 
     // This is the state that a dated line is read in, so the lines in between have nothing to add.
     is_settled = @body.allows_trailing_separator is not none and not @body.has_changed_header
-    if is_settled and @position() < @start and @reader.seek(@start) { @line_size = 0 }
+    if is_settled and @position() < @start {
+      _ = @reader.seek(@start)  // This goes to the end, if the file has been cut short.
+      @line_size = 0
+    }
   }
 }
